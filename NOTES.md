@@ -1,0 +1,18 @@
+# Notes
+
+## Open questions about the spec
+- Should pruning also shorten the line of edits that leads to the current score or to an edition?
+  The spec speaks only of old branches, so it doesn't: undo can always go back to the empty score.
+- May an edition be renamed or removed? The spec is silent. A name never moves to another state,
+  but `unname` removes one, or its history could never be reclaimed.
+
+## Rules that must always hold
+1. Undo gives me back exactly the score that I had, and so does coming back to any state by any
+   route.
+2. Editing after an undo never costs me the first attempt. Only pruning removes history.
+3. My editions and my current score come back exactly as they were, however much I prune.
+4. Pruning takes the old branches that nothing needs, and never part of one that I've used lately.
+5. If a command is killed, or the power fails, I get the score from before it or from after it, at
+   its own place in the history. A command that reported success is never lost.
+6. Damaged files are reported. They're never shown to me as my score, or written over.
+7. Two commands that run at once act as if one ran after the other.
