@@ -1,0 +1,58 @@
+// Reversible edits to a score, which is a list of measures.
+
+// An edit carries the text that it takes out, so it can be undone without the rest of the history.
+// `at` counts from 0.
+pub type Edit =
+  | insert(at: Size, text: Text)
+  | replace(at: Size, was: Text, text: Text)
+  | delete(at: Size, was: Text)
+
+// Whether the edit names a place in this score, and is right about the text that it takes out.
+pub spec fn fits(change: Edit, score: [Text]) -> Bool {
+  match change {
+    :insert(at, _) => at <= score.size
+    :replace(at, was, _) | :delete(at, was) => at < score.size and score[at] == was
+  }
+}
+
+// The score after an edit.
+pub spec fn edited(change: Edit, score: [Text]) -> [Text] {
+  if not fits(change, score) { return score }
+  match change {
+    :insert(at, text) => score[..at] + [text] + score[at..]
+    :replace(at, _, text) => score[..at] + [text] + score[at + 1..]
+    :delete(at, _) => score[..at] + score[at + 1..]
+  }
+}
+
+pub fn Edit.can_apply(self, score: [Text]) -> Bool {
+  claim result == fits(self, score)
+
+  match self {
+    :insert(at, _) => at <= score.size
+    :replace(at, was, _) | :delete(at, was) => at < score.size and score[at] == was
+  }
+}
+
+pub fn Edit.apply(self, edit score: List<Text>) {
+  proved require fits(self, score)
+  claim score == edited(self, old score)
+
+  match self {
+    :insert(at, text) => score.insert(at, text)
+    :replace(at, _, text) => score[at] = text
+    :delete(at, _) => _ = score.remove(at)
+  }
+}
+
+// Takes the edit back. `before` is the score that it was applied to, which only the proof needs.
+pub fn Edit.revert(self, edit score: List<Text>, before: ProofOnly<List<Text>>) {
+  proved require fits(self, before) and score == edited(self, before)
+  claim score == before
+
+  match self {
+    :insert(at, _) => _ = score.remove(at)
+    :replace(at, was, _) => score[at] = was
+    :delete(at, was) => score.insert(at, was)
+  }
+}

@@ -1,0 +1,24 @@
+fn check_both_ways(change: Edit, before: List<Text>, after: List<Text>) {
+  var score = copy before
+  if not change.can_apply(score) { panic("the edit should fit") }
+  change.apply(edit score)
+  expect score == after
+  change.revert(edit score, proof_only(before))
+  expect score == before
+}
+
+test "each kind of edit can be made and taken back" {
+  check_both_ways(:insert(0, "C"), [], ["C"])
+  check_both_ways(:insert(1, "D"), ["C", "E"], ["C", "D", "E"])
+  check_both_ways(:insert(2, ""), ["C", "E"], ["C", "E", ""])
+  check_both_ways(:replace(1, "E", "Eb"), ["C", "E", "G"], ["C", "Eb", "G"])
+  check_both_ways(:delete(0, "C"), ["C", "E"], ["E"])
+}
+
+test "an edit doesn't fit past the end, or where the text differs" {
+  score: List<Text> = ["C"]
+  expect not Edit.insert(2, "D").can_apply(score)
+  expect not Edit.replace(1, "C", "D").can_apply(score)
+  expect not Edit.replace(0, "E", "D").can_apply(score)
+  expect not Edit.delete(0, "E").can_apply(score)
+}
