@@ -1,0 +1,161 @@
+// The undo tree: every state that the score has been in, and the composer's place among them.
+import ./edits { Edit, edited, fits }
+
+// States are numbered as they're made, so a state's number is above its parent's.
+pub type StateId = Size
+
+// The empty score that every history starts from. No edit made it, so it has no State.
+pub const root: StateId = 0
+
+pub type State {
+  pub readonly parent: StateId,
+  pub readonly change: Edit,  // what turned the parent's score into this one
+
+  // The whole score as it was when this state was made. It exists only in proofs, where it's what
+  // "comes back exactly" is measured against.
+  pub readonly score: ProofOnly<List<Text>>,
+}
+
+pub type States = Map<StateId, State>
+
+pub spec fn is_state(states: States, id: Int) -> Bool { id == root or states.has(id) }
+
+pub spec fn score_of(states: States, id: Int) -> [Text] {
+  if states.get(id) is some(state) { state.score } else { [] }
+}
+
+// Every state has its parent, and is that parent's score with one edit made.
+pub spec fn is_tree(states: States) -> Bool {
+  every id, state in states {
+    state.parent < id
+      and is_state(states, state.parent)
+      and fits(state.change, score_of(states, state.parent))
+      and state.score == edited(state.change, score_of(states, state.parent))
+  }
+}
+
+// Every state of `part` is in `whole`, at the same place and with the same score.
+pub spec fn is_part_of(part: States, whole: States) -> Bool {
+  every id, state in part {
+    whole.get(id) is some(same)
+      and same.parent == state.parent
+      and same.change == state.change
+      and same.score == state.score
+  }
+}
+
+pub type History {
+  pub readonly states: States = Map(),
+  pub readonly current: StateId = root,
+  pub readonly measures: List<Text> = [],  // the current score
+  pub readonly next_id: StateId = 1,
+}
+  claim is_tree(@states)
+  claim @next_id > root and every id, _ in @states { id < @next_id }
+
+  // The current score always matches the place in the history.
+  claim is_state(@states, @current) and @measures == score_of(@states, @current)
+
+  // No state is lost or altered.
+  claim every method { is_part_of(old @states, @states) }
+
+pub type Refusal = misfit | no_state(Int)
+
+pub Refusal is Shown {
+  fn text(self) -> LogLine {
+    match self {
+      :misfit => "the edit doesn't fit the score"
+      :no_state(id) => "there's no state {id}"
+    }
+  }
+}
+
+pub fn History.new() -> History { History {} }
+
+pub fn History.has(self, id: StateId) -> Bool {
+  claim result == is_state(@states, id)
+
+  id == root or @states.has(id)
+}
+
+// Makes an edit, as a new child of the current state. Its other children stay as branches.
+pub fn History.make(edit self, change: Edit) {
+  claim succeeds == fits(change, old @measures)
+  claim if fails { identical(self, old self) }
+  claim if succeeds { @measures == edited(change, old @measures) }
+  claim if succeeds {
+    not (old @states).has(@current)
+      and @states.has(@current)
+      and @states[@current].parent == old @current
+  }
+
+  if not change.can_apply(@measures) { fail Refusal.misfit }
+  change.apply(edit @measures)
+  @states[@next_id] = State { parent: @current, change, score: proof_only(@measures) }
+  @current = @next_id
+  @next_id += 1
+}
+
+// Moves to any state. Undo and redo are moves to a parent and to a child.
+pub fn History.go_to(edit self, target: StateId) {
+  claim succeeds == is_state(old @states, target)
+  claim if fails { identical(self, old self) }
+  claim if succeeds {
+    @current == target and @measures == score_of(old @states, target)
+  }
+
+  if not @has(target) { fail Refusal.no_state(target) }
+  walk(@states, edit @measures, @current, target)
+  @current = target
+}
+
+// Returns a state's score, without moving there.
+pub fn History.score_at(self, id: StateId) -> List<Text> {
+  claim succeeds == is_state(@states, id)
+  claim if succeeds { result == score_of(@states, id) }
+
+  if not @has(id) { fail Refusal.no_state(id) }
+  var score = copy @measures
+  walk(@states, edit score, @current, id)
+  score
+}
+
+// Turns one state's score into another's, by reverting edits back to the state where their lines
+// part, and applying edits from there.
+fn walk(states: States, edit score: List<Text>, from: StateId, to: StateId) {
+  proved require is_tree(states) and is_state(states, from) and is_state(states, to)
+  proved require score == score_of(states, from)
+  claim score == score_of(states, to)
+
+  var here = from, there = to, descent = List<StateId>()
+  while here != there {
+    invariant is_state(states, here) and is_state(states, there)
+    invariant score == score_of(states, here)
+    invariant leads_down(states, descent, there, to)
+
+    // The higher number can't be the other's ancestor, so it's still below the fork.
+    if here > there {
+      state = states[here]
+      state.change.revert(edit score, proof_only(score_of(states, state.parent)))
+      here = state.parent
+    } else {
+      descent.push(there)
+      there = states[there].parent
+    }
+  }
+
+  while descent.pop() is some(next) {
+    invariant score == score_of(states, here) and leads_down(states, descent, here, to)
+
+    states[next].change.apply(edit score)
+    here = next
+  }
+}
+
+// Read from its end, `descent` goes from parent to child, starting below `top` and ending at
+// `bottom`.
+spec fn leads_down(states: States, descent: [StateId], top: Int, bottom: Int) -> Bool {
+  (descent.first() else top) == bottom and every i in 0..descent.size {
+    states.has(descent[i]) and states[descent[i]].parent == (descent.get(i + 1) else top)
+  }
+}
