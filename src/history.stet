@@ -59,6 +59,9 @@ pub type History {
   // No state is lost or altered.
   claim every method { is_part_of(old @states, @states) }
 
+// What a command does to a history. The log saves these, and recovery applies them again.
+pub type Change = make(Edit) | go_to(StateId)
+
 pub type Refusal = misfit | no_state(Int)
 
 pub Refusal is Shown {
@@ -76,6 +79,13 @@ pub fn History.has(self, id: StateId) -> Bool {
   claim result == is_state(@states, id)
 
   id == root or @states.has(id)
+}
+
+pub fn History.apply(edit self, change: Change) {
+  match change {
+    :make(made) => @make(made)
+    :go_to(target) => @go_to(target)
+  }
 }
 
 // Makes an edit, as a new child of the current state. Its other children stay as branches.

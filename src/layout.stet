@@ -1,0 +1,69 @@
+// The bytes of a score's two files.
+//
+// The log is a run of records, which rebuild the history when they're replayed in order. The head
+// says how much of the log is committed, and has a checksum of that part. So a write that was cut
+// short, which lies past that point, is never confused with damage, which lies before it.
+import bytes { Bytes }
+import crc
+import ./history { Change, History }
+
+// The default is the head of a new score, whose log is empty and needn't exist.
+pub data Head { log_size: Size = 0, log_checksum: u32 = 0 }
+pub Head is Bytes { is_saved = true }
+
+type Record = change(Change)
+Record is Bytes { is_saved = true }
+
+pub table Damage | message: LogLine {
+  bad_head       | "its head file is damaged, or is from another program"
+  short_log      | "part of its log is missing"
+  bad_checksum   | "its log doesn't match its checksum"
+  bad_record     | "its log has a record that this version can't replay"
+}
+
+const signature = "score undo tree\n"
+
+// The head file is the signature, the checksum of the rest, and the Head.
+pub fn Head.encode(self) -> List<u8> {
+  body = bytes.encode(self)
+  concat([signature, crc.crc32c(0, body).be_bytes(), body])
+}
+
+pub fn Head.decode(file: [u8]) -> Head {
+  rest = file.strip_prefix(signature) else fail Damage.bad_head
+  checksum = rest.be32(0) else fail Damage.bad_head
+  body = rest[4..]
+  if crc.crc32c(0, body) != checksum { fail Damage.bad_head }
+  bytes.try_decode<Head>(body) else fail Damage.bad_head
+}
+
+// The head that commits these records, once they've been added to the log.
+pub fn Head.extended(self, records: [u8]) -> Head {
+  Head { log_size: @log_size + records.size, log_checksum: crc.crc32c(@log_checksum, records) }
+}
+
+pub fn encode_changes(changes: [Change]) -> List<u8> {
+  var records = List<u8>()
+  for change in changes { bytes.encode_to(Record.change(change), edit records) }
+  records
+}
+
+// Rebuilds the committed history, and ignores whatever follows it in the log.
+pub fn replay(head: Head, log: [u8]) -> History {
+  claim if succeeds {
+    head.log_size <= log.size and crc.crc32c(0, log[..head.log_size]) == head.log_checksum
+  }
+
+  committed = log.slice(0, head.log_size) else fail Damage.short_log
+  if crc.crc32c(0, committed) != head.log_checksum { fail Damage.bad_checksum }
+
+  var replayed = History.new(), at = 0
+  while at < committed.size {
+    record = bytes.try_decode_at<Record>(committed, edit at) else fail Damage.bad_record
+    match record {
+      :change(change) => replayed.apply(change) catch _ { fail Damage.bad_record }
+    }
+  }
+
+  replayed
+}

@@ -1,0 +1,40 @@
+fn sample_log() -> List<u8> {
+  encode_changes([:make(:insert(0, "C")), :make(:replace(0, "C", "D")), :go_to(1)])
+}
+
+test "a head reads back" (head: Head) { expect Head.decode(head.encode()) == head }
+
+test "a log replays to its score and place, whatever follows the commit" (torn: List<u8>) {
+  replayed = replay(Head {}.extended(sample_log()), sample_log() + torn)
+  expect replayed.current == 1 and replayed.measures == ["C"] and replayed.score_at(2) == ["D"]
+}
+
+test "every flipped bit and every cut in a head is noticed" {
+  file = Head {}.extended(sample_log()).encode()
+  for at in 0..file.size {
+    expect Head.decode(file[..at]) fails :bad_head
+    for bit in 0..8 {
+      var damaged = copy file
+      damaged[at] ^= u8(1 << bit)
+      expect Head.decode(damaged) fails :bad_head
+    }
+  }
+}
+
+test "every flipped bit and every cut in a log is noticed" {
+  log = sample_log()
+  head = Head {}.extended(log)
+  for at in 0..log.size {
+    expect replay(head, log[..at]) fails :short_log
+    for bit in 0..8 {
+      var damaged = copy log
+      damaged[at] ^= u8(1 << bit)
+      expect replay(head, damaged) fails :bad_checksum
+    }
+  }
+}
+
+test "a record that makes no sense is refused, even with a good checksum" {
+  log = each(encode_changes([:go_to(1)]), encode_changes([:make(:delete(0, "C"))]), [0xff])
+  expect replay(Head {}.extended(log), log) fails :bad_record
+}
