@@ -1,14 +1,22 @@
 // Turns what the composer asks for into changes to the history. Here measures count from 1.
-import ./history { Change, History }
+import ./branches
+import ./history { Change, History, Refusal, StateId, root }
 
 pub type MeasureNumber = Int where it >= 1, "measures are numbered from 1"
 
-pub type Mistake = no_measure(number: Int, count: Int)
+pub type Mistake =
+  | no_measure(number: Int, count: Int)
+  | nothing_to_undo
+  | nothing_to_redo
+  | not_ahead(StateId)
 
 pub Mistake is Shown {
   fn text(self) -> LogLine {
     match self {
       :no_measure(number, count) => "there's no measure {number}: the score has {count}"
+      :nothing_to_undo => "there's nothing to undo"
+      :nothing_to_redo => "there's nothing to redo"
+      :not_ahead(id) => "state {id} doesn't follow from the current state, but goto can reach it"
     }
   }
 }
@@ -34,6 +42,37 @@ pub fn replace_measure(history: History, number: MeasureNumber, text: Str) -> Ch
 pub fn delete(history: History, number: MeasureNumber) -> Change {
   was = measure(history, number)
   :make(:delete(number - 1, was))
+}
+
+pub fn undo(history: History) -> Change {
+  claim succeeds == (history.current != root)
+  claim if succeeds { result == :go_to(history.states[history.current].parent) }
+
+  state = history.states.get(history.current) else fail Mistake.nothing_to_undo
+  :go_to(state.parent)
+}
+
+// Redoes one edit, along the branch that was used last.
+pub fn redo(history: History) -> Change {
+  :go_to(branches.next_state(history) else fail Mistake.nothing_to_redo)
+}
+
+// Redoes one edit, along the branch that leads to `goal`.
+pub fn redo_toward(history: History, goal: StateId) -> Change {
+  claim if succeeds {
+    result is :go_to(next)
+      and history.states.has(next)
+      and history.states[next].parent == history.current
+  }
+
+  if not history.has(goal) { fail Refusal.no_state(goal) }
+  var id = goal
+  while history.states.get(id) is some(state) {
+    if state.parent == history.current { return :go_to(id) }
+    id = state.parent
+  }
+
+  fail Mistake.not_ahead(goal)
 }
 
 fn measure(history: History, number: MeasureNumber) -> Text {

@@ -9,7 +9,8 @@ pub const root: StateId = 0
 
 pub type State {
   pub readonly parent: StateId,
-  pub readonly change: Edit,  // what turned the parent's score into this one
+  pub readonly change: Edit,   // what turned the parent's score into this one
+  pub readonly visited: Size,  // the clock when this last became the current state
 
   // The whole score as it was when this state was made. It exists only in proofs, where it's what
   // "comes back exactly" is measured against.
@@ -49,6 +50,7 @@ pub type History {
   pub readonly current: StateId = root,
   pub readonly measures: List<Text> = [],  // the current score
   pub readonly next_id: StateId = 1,
+  pub readonly clock: Size = 0,  // how many moves there have been, counting each edit as one
 }
   claim is_tree(@states)
   claim @next_id > root and every id, _ in @states { id < @next_id }
@@ -101,7 +103,14 @@ pub fn History.make(edit self, change: Edit) {
 
   if not change.can_apply(@measures) { fail Refusal.misfit }
   change.apply(edit @measures)
-  @states[@next_id] = State { parent: @current, change, score: proof_only(@measures) }
+  @clock += 1
+  @states[@next_id] = State {
+    parent: @current,
+    change,
+    visited: @clock,
+    score: proof_only(@measures),
+  }
+
   @current = @next_id
   @next_id += 1
 }
@@ -117,6 +126,8 @@ pub fn History.go_to(edit self, target: StateId) {
   if not @has(target) { fail Refusal.no_state(target) }
   walk(@states, edit @measures, @current, target)
   @current = target
+  @clock += 1
+  if edit @states.get(target) is some(state) { state.visited = @clock }
 }
 
 // Returns a state's score, without moving there.

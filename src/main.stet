@@ -3,7 +3,7 @@ import cli
 import io
 import system
 import ./commands { MeasureNumber }
-import ./history { Change, History }
+import ./history { Change, History, StateId }
 import ./layout
 import ./store
 import ./views
@@ -14,13 +14,17 @@ data Options { folder: cli.File, command: Command }
 Options is cli.Cli { folder as "FOLDER", command as "COMMAND" }
 
 type Command =
-  | init                                            // start an empty score
-  | append(text: Measures)                          // add measures at the end
+  | init  // start an empty score
+  | append(text: Measures)  // add measures at the end
   | insert(measure: MeasureNumber, text: Measures)  // add measures before this one
   | replace(measure: MeasureNumber, text: Measure)  // change a measure's text
-  | delete(measure: MeasureNumber)                  // remove a measure
-  | print                                           // print the score
-  | status                                          // print the place in the history
+  | delete(measure: MeasureNumber)  // remove a measure
+  | undo  // take back the last edit
+  | redo(toward: StateId?)  // redo an edit, along the latest branch or the one with this state
+  | goto(state: StateId)  // move to any state
+  | print  // print the score
+  | status  // print the place in the history
+  | history  // list the branches and their states
 
 type Measure = Text where is_utf8(it), "has to be UTF-8 text"
 type Measures = List<Measure> where it.size > 0
@@ -39,12 +43,17 @@ fn run(folder: Path, command: Command) -> Text {
     :insert(number, texts) => commit(folder, now => commands.insert(now, number, texts))
     :replace(number, text) => commit(folder, now => [commands.replace_measure(now, number, text)])
     :delete(number) => commit(folder, now => [commands.delete(now, number)])
+    :undo => commit(folder, now => [commands.undo(now)])
+    :redo(none) => commit(folder, now => [commands.redo(now)])
+    :redo(some(goal)) => commit(folder, now => [commands.redo_toward(now, goal)])
+    :goto(state) => commit(folder, _ => [:go_to(state)])
+    :history => views.tree(store.load(folder))
     :print => views.score(store.load(folder).measures)
     :status => views.status(store.load(folder))
   }
 }
 
-fn commit(folder: Path, plan: fn(History) -> List<Change> fails commands.Mistake) -> Text {
+fn commit<E>(folder: Path, plan: fn(History) -> List<Change> fails E) -> Text {
   views.status(store.commit(folder, plan))
 }
 

@@ -27,7 +27,7 @@ fn failure(exit_code: Int, message: Str) -> CommandResult {
 fn file(path: Str) -> List<u8> { read_file_bytes(path) else panic("the file should exist") }
 
 // Together, these show all that a score holds.
-const reads: List<Text> = ["s print", "s status"]
+const reads: List<Text> = ["s print", "s history"]
 
 test "measures are inserted, replaced and deleted" with scenarios {
   with_score([], () => {
@@ -50,6 +50,38 @@ test "a measure that isn't there is refused" with scenarios {
     expect run_command("s delete 0").exit_code == 2
     expect run_command("s append").exit_code == 2
     expect score("status") == "state 1, 1 measure\n"
+  })
+}
+
+test "editing after an undo keeps the first attempt, and redo can choose either" with scenarios {
+  with_score(["append C D E", "undo", "undo", "replace 1 Cm", "delete 1", "goto 1"], () => {
+    expect score("history") == """
+      branch 5, age 0
+        0: the empty score
+      * 1: insert 1 "C"
+        4: replace 1 "C" with "Cm"
+        5: delete 1 "Cm"
+      branch 3, from state 1, age 4
+        2: insert 2 "D"
+        3: insert 3 "E"
+
+      """
+    expect score("redo") == "state 4, 1 measure\n"
+    expect score("undo") == "state 1, 1 measure\n"
+    expect score("redo 3") == "state 2, 2 measures\n"
+    expect score("redo") == "state 3, 3 measures\n"
+    expect score("print") == "1 | C\n2 | D\n3 | E\n"
+  })
+}
+
+test "a move that leads nowhere is refused" with scenarios {
+  with_score([], () => {
+    expect run_command("s undo") == failure(1, "there's nothing to undo")
+    _ = score("append C D")
+    expect run_command("s redo") == failure(1, "there's nothing to redo")
+    expect run_command("s redo 1")
+      == failure(1, "state 1 doesn't follow from the current state, but goto can reach it")
+    expect run_command(each("s redo 3", "s goto 3")) == failure(1, "there's no state 3")
   })
 }
 
@@ -97,15 +129,15 @@ test "whatever fails, init and the first edit are all or nothing" with scenarios
   })
 }
 
-const prepared: List<Str> = ["append C D"]
+const prepared: List<Str> = ["append C D", "undo", "append G", "undo"]
 
 test "whatever fails, a command is all or nothing" with scenarios {
-  command = each("append E F", "delete 1")
+  command = each("append E F", "delete 1", "undo", "redo 2")
   with_score(prepared, () => check_all_or_nothing("s {command}", reads: reads))
 }
 
 test "two commands at once act as if one ran after the other" with scenarios {
   first = each("append E", "print")
-  second = each("delete 1", "print")
+  second = each("delete 1", "undo", "print")
   with_score(prepared, () => check_concurrent("s {first}", "s {second}", reads: reads))
 }

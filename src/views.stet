@@ -1,4 +1,7 @@
 // What the commands print.
+import json
+import ./branches
+import ./edits { Edit }
 import ./history { History }
 
 // Only a measure's first line has its number, so text with line breaks can't pass for two measures.
@@ -20,6 +23,31 @@ pub fn status(history: History) -> Text {
   "state {history.current}, {history.measures.size.with_noun("measure", "measures")}\n"
 }
 
+// Lists each branch, and below it the states that are on it.
+pub fn tree(history: History) -> Text {
+  var page = ""
+  for branch in branches.list(history) {
+    origin = if branch.fork is some(fork) { ", from state {fork}" } else { "" }
+    page.add("branch {branch.tip()}{origin}, age {branch.age}\n")
+    for id in branch.states {
+      mark = if id == history.current { "*" } else { " " }
+      what = history.states.get(id).map(state => describe(state.change)) else "the empty score"
+      page.add("{mark} {id}: {what}\n")
+    }
+  }
+
+  page
+}
+
+fn describe(change: Edit) -> Text {
+  match change {
+    :insert(at, text) => "insert {at + 1} {json.encode(text)}"
+    :replace(at, was, text) => "replace {at + 1} {json.encode(was)} with {json.encode(text)}"
+    :delete(at, was) => "delete {at + 1} {json.encode(was)}"
+  }
+}
+
+expect describe(:insert(0, "C\nE")) == `insert 1 "C\nE"`
 expect score([]) == ""
 expect score(["C E", "", "G\nA"]) == "1 | C E\n2 | \n3 | G\n  | A\n"
 expect score(List.filled(10, "C")).ends_with(" 9 | C\n10 | C\n")
