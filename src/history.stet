@@ -49,6 +49,7 @@ pub type History {
   pub readonly states: States = Map(),
   pub readonly current: StateId = root,
   pub readonly measures: List<Text> = [],  // the current score
+  pub readonly editions: Map<Text, StateId> = Map(),
   pub readonly next_id: StateId = 1,
   pub readonly clock: Size = 0,  // how many moves there have been, counting each edit as one
 }
@@ -58,19 +59,27 @@ pub type History {
   // The current score always matches the place in the history.
   claim is_state(@states, @current) and @measures == score_of(@states, @current)
 
+  // Every edition has its state, and only `unname` takes a name away.
+  claim every _, id in @editions { is_state(@states, id) }
+  claim every method except [unname, apply] {
+    every name, id in old @editions { @editions.get(name) == id }
+  }
+
   // No state is lost or altered.
   claim every method { is_part_of(old @states, @states) }
 
 // What a command does to a history. The log saves these, and recovery applies them again.
-pub type Change = make(Edit) | go_to(StateId)
+pub type Change = make(Edit) | go_to(StateId) | name(Text) | unname(Text)
 
-pub type Refusal = misfit | no_state(Int)
+pub type Refusal = misfit | no_state(Int) | no_edition(Text) | name_taken(Text)
 
 pub Refusal is Shown {
   fn text(self) -> LogLine {
     match self {
       :misfit => "the edit doesn't fit the score"
       :no_state(id) => "there's no state {id}"
+      :no_edition(name) => "there's no edition named {name}"
+      :name_taken(name) => "there's already an edition named {name}"
     }
   }
 }
@@ -84,9 +93,13 @@ pub fn History.has(self, id: StateId) -> Bool {
 }
 
 pub fn History.apply(edit self, change: Change) {
+  claim every name, id in old @editions { change == :unname(name) or @editions.get(name) == id }
+
   match change {
     :make(made) => @make(made)
     :go_to(target) => @go_to(target)
+    :name(name) => @name(name)
+    :unname(name) => @unname(name)
   }
 }
 
@@ -128,6 +141,32 @@ pub fn History.go_to(edit self, target: StateId) {
   @current = target
   @clock += 1
   if edit @states.get(target) is some(state) { state.visited = @clock }
+}
+
+// Names the current state as an edition.
+pub fn History.name(edit self, name: Str) {
+  claim succeeds == not (old @editions).has(name)
+  claim if succeeds { @editions.get(name) == old @current }
+  claim identical(self, History { ..old self, editions: @editions })
+
+  if @editions.has(name) { fail Refusal.name_taken(name) }
+  @editions[name] = @current
+}
+
+// Removes an edition's name. Its state stays in the history.
+pub fn History.unname(edit self, name: Str) {
+  claim succeeds == (old @editions).has(name) and not @editions.has(name)
+  claim every other, id in old @editions { other == name or @editions.get(other) == id }
+  claim identical(self, History { ..old self, editions: @editions })
+
+  _ = @editions.swap_remove(name) else fail Refusal.no_edition(name)
+}
+
+pub fn History.edition(self, name: Str) -> StateId {
+  claim succeeds == @editions.has(name)
+  claim if succeeds { @editions.get(name) == result and is_state(@states, result) }
+
+  @editions.get(name) else fail Refusal.no_edition(name)
 }
 
 // Returns a state's score, without moving there.

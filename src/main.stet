@@ -22,15 +22,25 @@ type Command =
   | undo  // take back the last edit
   | redo(toward: StateId?)  // redo an edit, along the latest branch or the one with this state
   | goto(state: StateId)  // move to any state
-  | print  // print the score
+  | name(edition: EditionName)  // name the current state as an edition
+  | unname(edition: EditionName)  // remove an edition's name
+  | open(edition: EditionName)  // move to an edition's state
+  | print(edition: EditionName?)  // print the current score, or an edition
+  | peek(state: StateId)  // print any state's score, without moving
+  | editions  // list the editions
   | status  // print the place in the history
   | history  // list the branches and their states
 
 type Measure = Text where is_utf8(it), "has to be UTF-8 text"
 type Measures = List<Measure> where it.size > 0
+type EditionName = Text where is_name(it), "has to be one line of text that isn't blank"
 
 // An argument's stray bytes arrive as escapes, which wouldn't print as what was typed.
 fn is_utf8(argument: Str) -> Bool { system.raw_name_bytes(argument) == argument.bytes }
+
+fn is_name(argument: Str) -> Bool {
+  is_utf8(argument) and not argument.is_blank() and not argument.bytes.any(byte => byte < ' ')
+}
 
 // Carries out the command, and returns what to print.
 fn run(folder: Path, command: Command) -> Text {
@@ -47,9 +57,18 @@ fn run(folder: Path, command: Command) -> Text {
     :redo(none) => commit(folder, now => [commands.redo(now)])
     :redo(some(goal)) => commit(folder, now => [commands.redo_toward(now, goal)])
     :goto(state) => commit(folder, _ => [:go_to(state)])
-    :history => views.tree(store.load(folder))
-    :print => views.score(store.load(folder).measures)
+    :name(name) => commit(folder, _ => [:name(name)])
+    :unname(name) => commit(folder, _ => [:unname(name)])
+    :open(name) => commit(folder, now => [:go_to(now.edition(name))])
+    :print(none) => views.score(store.load(folder).measures)
+    :print(some(name)) => {
+      now = store.load(folder)
+      views.score(now.score_at(now.edition(name)))
+    }
+    :peek(state) => views.score(store.load(folder).score_at(state))
+    :editions => views.editions(store.load(folder))
     :status => views.status(store.load(folder))
+    :history => views.tree(store.load(folder))
   }
 }
 

@@ -27,7 +27,7 @@ fn failure(exit_code: Int, message: Str) -> CommandResult {
 fn file(path: Str) -> List<u8> { read_file_bytes(path) else panic("the file should exist") }
 
 // Together, these show all that a score holds.
-const reads: List<Text> = ["s print", "s history"]
+const reads: List<Text> = ["s print", "s history", "s print draft"]
 
 test "measures are inserted, replaced and deleted" with scenarios {
   with_score([], () => {
@@ -85,6 +85,31 @@ test "a move that leads nowhere is refused" with scenarios {
   })
 }
 
+test "an edition keeps its score while the work goes on" with scenarios {
+  with_score(["name blank", "append C", "name 'first draft'", "name 1887", "replace 1 D"], () => {
+    expect score("editions") == "1887: state 1\nblank: state 0\nfirst draft: state 1\n"
+    expect score("history").contains(`  1: insert 1 "C" [1887, first draft]`)
+    expect score("print 'first draft'") == "1 | C\n"
+    expect score("print blank") == ""
+    expect score("peek 1") == "1 | C\n"
+    expect score("print") == "1 | D\n"
+    expect score("open 1887") == "state 1, 1 measure\n"
+
+    _ = score("unname 1887")
+    expect score("editions") == "blank: state 0\nfirst draft: state 1\n"
+  })
+}
+
+test "a name has to exist to be used, and be free to be given" with scenarios {
+  with_score(["name blank", "append C"], () => {
+    expect run_command("s name blank") == failure(1, "there's already an edition named blank")
+    expect run_command("s {each("print", "open", "unname")} final")
+      == failure(1, "there's no edition named final")
+    expect run_command("s name ' '").exit_code == 2
+    expect run_command("s name 'a\nb'").exit_code == 2
+  })
+}
+
 test "only init starts a score, and never over another" with scenarios {
   with_score(["append C"], () => {
     expect run_command("typo append C") == failure(1, "there's no score in typo")
@@ -129,15 +154,15 @@ test "whatever fails, init and the first edit are all or nothing" with scenarios
   })
 }
 
-const prepared: List<Str> = ["append C D", "undo", "append G", "undo"]
+const prepared: List<Str> = ["append C D", "name draft", "undo", "append G", "undo"]
 
 test "whatever fails, a command is all or nothing" with scenarios {
-  command = each("append E F", "delete 1", "undo", "redo 2")
+  command = each("append E F", "delete 1", "undo", "redo 2", "name final", "unname draft")
   with_score(prepared, () => check_all_or_nothing("s {command}", reads: reads))
 }
 
 test "two commands at once act as if one ran after the other" with scenarios {
-  first = each("append E", "print")
+  first = each("append E", "name final", "print")
   second = each("delete 1", "undo", "print")
   with_score(prepared, () => check_concurrent("s {first}", "s {second}", reads: reads))
 }

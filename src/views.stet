@@ -23,8 +23,14 @@ pub fn status(history: History) -> Text {
   "state {history.current}, {history.measures.size.with_noun("measure", "measures")}\n"
 }
 
+// In order of name.
+pub fn editions(history: History) -> Text {
+  history.editions.keys().sorted().map(name => "{name}: state {history.editions[name]}\n").join("")
+}
+
 // Lists each branch, and below it the states that are on it.
 pub fn tree(history: History) -> Text {
+  names_by_state = history.editions.keys().sorted().group_by(name => history.editions[name])
   var page = ""
   for branch in branches.list(history) {
     origin = if branch.fork is some(fork) { ", from state {fork}" } else { "" }
@@ -32,7 +38,9 @@ pub fn tree(history: History) -> Text {
     for id in branch.states {
       mark = if id == history.current { "*" } else { " " }
       what = history.states.get(id).map(state => describe(state.change)) else "the empty score"
-      page.add("{mark} {id}: {what}\n")
+      page.add("{mark} {id}: {what}")
+      if names_by_state.get(id) is some(names) { page.add(" [{names.join(", ")}]") }
+      page.add("\n")
     }
   }
 
