@@ -65,8 +65,9 @@ pub type History {
     every name, id in old @editions { @editions.get(name) == id }
   }
 
-  // No state is lost or altered.
-  claim every method { is_part_of(old @states, @states) }
+  // Only pruning loses a state, and no number is ever given to a second one.
+  claim every method except [keep_only] { is_part_of(old @states, @states) }
+  claim every method { @next_id >= old @next_id }
 
 // What a command does to a history. The log saves these, and recovery applies them again.
 pub type Change = make(Edit) | go_to(StateId) | name(Text) | unname(Text)
@@ -109,7 +110,8 @@ pub fn History.make(edit self, change: Edit) {
   claim if fails { identical(self, old self) }
   claim if succeeds { @measures == edited(change, old @measures) }
   claim if succeeds {
-    not (old @states).has(@current)
+    @current == old @next_id
+      and not (old @states).has(@current)
       and @states.has(@current)
       and @states[@current].parent == old @current
   }
@@ -178,6 +180,91 @@ pub fn History.score_at(self, id: StateId) -> List<Text> {
   var score = copy @measures
   walk(@states, edit score, @current, id)
   score
+}
+
+// Removes every state but the current one, the editions', the wanted ones and their ancestors.
+pub fn History.keep_only(edit self, wanted: [StateId]) {
+  require every id in wanted { @has(id) }
+  claim identical(self, History { ..old self, states: @states })
+  claim is_part_of(@states, old @states)
+  claim every id in wanted {
+    if (old @states).has(id) { @states.has(id) }
+  }
+
+  // Nothing stays without a reason.
+  claim every id, _ in @states {
+    id == @current or is_edition(@editions, id) or wanted.has(id) or has_child(@states, id)
+  }
+
+  starts = [@current] + @editions.values() + wanted
+  needed = with_ancestors(@states, starts)
+  @states.retain((id, _) => needed.has(id))
+  prove every id in starts {
+    id == @current or is_edition(@editions, id) or wanted.has(id)
+  }
+
+  prove every id in needed {
+    @states.has(id) and has_child(@states, (old @states)[id].parent)
+  }
+
+  prove every id in needed {
+    if is_parent_in(old @states, needed, id) { has_child(@states, id) }
+  }
+}
+
+pub spec fn is_edition(editions: Map<Text, StateId>, id: Int) -> Bool {
+  any _, named in editions { named == id }
+}
+
+pub spec fn has_child(states: States, id: Int) -> Bool {
+  any _, state in states { state.parent == id }
+}
+
+// These states and their ancestors, leaving out the root.
+fn with_ancestors(states: States, starts: [StateId]) -> Set<StateId> {
+  proved require is_tree(states) and every id in starts { is_state(states, id) }
+  claim every id in starts { id == root or result.has(id) }
+  claim every id in result {
+    states.has(id) and (states[id].parent == root or result.has(states[id].parent))
+  }
+
+  claim every id in result { starts.has(id) or is_parent_in(states, result, id) }
+
+  var found = Set<StateId>()
+  for at, start in starts {
+    invariant every id in starts[..at] { id == root or found.has(id) }
+    invariant every id in found {
+      states.has(id) and (states[id].parent == root or found.has(states[id].parent))
+    }
+
+    invariant every id in found { starts.has(id) or is_parent_in(states, found, id) }
+
+    // A state that's been found has its ancestors already, so each is climbed only once.
+    var next = start
+    while next != root and not found.has(next) {
+      invariant is_state(states, next)
+      invariant next == start or found.has(start)
+      invariant next == start or is_parent_in(states, found, next)
+      invariant every id in starts[..at] { id == root or found.has(id) }
+      invariant every id in found {
+        states.has(id)
+          and (states[id].parent == root
+            or states[id].parent == next
+            or found.has(states[id].parent))
+      }
+
+      invariant every id in found { starts.has(id) or is_parent_in(states, found, id) }
+
+      found.add(next)
+      next = states[next].parent
+    }
+  }
+
+  found
+}
+
+spec fn is_parent_in(states: States, children: Set<StateId>, id: Int) -> Bool {
+  any child in children { states.has(child) and states[child].parent == id }
 }
 
 // Turns one state's score into another's, by reverting edits back to the state where their lines
