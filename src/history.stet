@@ -1,4 +1,6 @@
 // The undo tree: every state that the score has been in, and the composer's place among them.
+part snapshots
+
 import ./edits { Edit, edited, fits }
 
 // States are numbered as they're made, so a state's number is above its parent's.
@@ -87,10 +89,12 @@ pub Refusal is Shown {
 
 pub fn History.new() -> History { History {} }
 
-pub fn History.has(self, id: StateId) -> Bool {
-  claim result == is_state(@states, id)
+pub fn History.has(self, id: StateId) -> Bool { has_state(@states, id) }
 
-  id == root or @states.has(id)
+fn has_state(states: States, id: StateId) -> Bool {
+  claim result == is_state(states, id)
+
+  id == root or states.has(id)
 }
 
 pub fn History.apply(edit self, change: Change) {

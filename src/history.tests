@@ -22,3 +22,44 @@ test "a state that was never made and an edit that doesn't fit are refused" {
   expect history.score_at(1) fails :no_state(1)
   expect history.make(:delete(0, "C")) fails :misfit
 }
+
+// States 2 and 4 follow 1, and 3 follows 2.
+fn forked() -> History {
+  var history = History.new()
+  history.make(:insert(0, "C"))
+  history.make(:insert(1, "D"))
+  history.make(:delete(0, "C"))
+  history.name("draft")
+  history.go_to(1)
+  history.make(:replace(0, "C", "E"))
+  history
+}
+
+test "a snapshot restores the same history, and pruned numbers stay used" {
+  var history = forked()
+  history.go_to(2)
+  history.keep_only([])
+  var restored = restore(history.snapshot())
+  expect restored.is_same_as(history) and not restored.is_same_as(forked())
+  expect restored.measures == ["C", "D"] and restored.score_at(restored.edition("draft")) == ["D"]
+
+  restored.make(:insert(0, "F"))
+  expect restored.current == 5
+}
+
+type Flaw = orphan | repeat | misfit | lost_current | lost_edition | reused_number | future_visit
+
+test "a snapshot that contradicts itself is refused" {
+  var snapshot = forked().snapshot()
+  match each(Flaw.all) {
+    :orphan => _ = snapshot.states.remove(0)
+    :repeat => snapshot.states.push(snapshot.states[0])
+    :misfit => snapshot.states[1].change = :delete(0, "B")
+    :lost_current => snapshot.current = 9
+    :lost_edition => snapshot.editions["draft"] = 9
+    :reused_number => snapshot.next_id = 4
+    :future_visit => snapshot.clock = 1
+  }
+
+  expect restore(snapshot) fails Inconsistent {}
+}

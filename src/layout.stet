@@ -5,13 +5,13 @@
 // short, which lies past that point, is never confused with damage, which lies before it.
 import bytes { Bytes }
 import crc
-import ./history { Change, History }
+import ./history { Change, History, Snapshot }
 
 // The default is the head of a new score, whose log is empty and needn't exist.
 pub data Head { log_size: Size = 0, log_checksum: u32 = 0 }
 pub Head is Bytes { is_saved = true }
 
-type Record = change(Change)
+type Record = snapshot(Snapshot) | change(Change)
 Record is Bytes { is_saved = true }
 
 pub table Damage | message: LogLine {
@@ -48,6 +48,10 @@ pub fn encode_changes(changes: [Change]) -> List<u8> {
   records
 }
 
+pub fn encode_snapshot(whole: History) -> List<u8> {
+  bytes.encode(Record.snapshot(whole.snapshot()))
+}
+
 // Rebuilds the committed history, and ignores whatever follows it in the log.
 pub fn replay(head: Head, log: [u8]) -> History {
   claim if succeeds {
@@ -60,7 +64,8 @@ pub fn replay(head: Head, log: [u8]) -> History {
   var replayed = History.new(), at = 0
   while at < committed.size {
     record = bytes.try_decode_at<Record>(committed, edit at) else fail Damage.bad_record
-    match record {
+    match take record {
+      :snapshot(saved) => replayed = history.restore(saved) catch _ { fail Damage.bad_record }
       :change(change) => replayed.apply(change) catch _ { fail Damage.bad_record }
     }
   }

@@ -38,3 +38,9 @@ test "a record that makes no sense is refused, even with a good checksum" {
   log = each(encode_changes([:go_to(1)]), encode_changes([:make(:delete(0, "C"))]), [0xff])
   expect replay(Head {}.extended(log), log) fails :bad_record
 }
+
+test "a log can start from a snapshot" {
+  before = replay(Head {}.extended(sample_log()), sample_log())
+  log = encode_snapshot(before) + encode_changes([:go_to(2)])
+  expect replay(Head {}.extended(log), log).measures == ["D"]
+}

@@ -1,0 +1,73 @@
+// A whole history as plain data. After pruning, the changes that built a history are gone, so the
+// new log starts from one of these.
+part of history
+
+pub data SavedState { id: StateId, parent: StateId, change: Edit, visited: Size }
+
+// It has no score, which could disagree with the edits. Restoring works that out from them.
+pub data Snapshot {
+  states: List<SavedState>,
+  current: StateId,
+  editions: Map<Text, StateId>,
+  next_id: StateId,
+  clock: Size,
+}
+
+// A snapshot that no history could have given.
+pub type Inconsistent {}
+
+// The states are in depth-first order, so `restore` applies and reverts each edit only once.
+pub fn History.snapshot(self) -> Snapshot {
+  children = @states.keys().group_by(id => @states[id].parent)
+  var states = List<SavedState>(), pending: List<StateId> = [root]
+  while pending.pop() is some(id) {
+    if @states.get(id) is some(state) {
+      states.push(SavedState {
+        id,
+        parent: state.parent,
+        change: state.change,
+        visited: state.visited,
+      })
+    }
+
+    if children.get(id) is some(below) { pending.extend(below) }
+  }
+
+  Snapshot { states, current: @current, editions: @editions, next_id: @next_id, clock: @clock }
+}
+
+// Tries each edit on its parent's score, so that any state can be reached later.
+pub fn restore(take snapshot: Snapshot) -> History {
+  Snapshot { states: saved_states, current, editions, next_id, clock } = take snapshot
+  var states: States = Map(), measures = List<Text>(), here: StateId = root
+  for saved in take saved_states {
+    invariant is_tree(states) and every id, _ in states { id < next_id }
+    invariant is_state(states, here) and measures == score_of(states, here)
+
+    SavedState { id, parent, change, visited } = take saved
+    if not parent < id < next_id or states.has(id) or visited > clock { fail Inconsistent {} }
+    if not has_state(states, parent) { fail Inconsistent {} }
+    walk(states, edit measures, here, parent)
+    if not change.can_apply(measures) { fail Inconsistent {} }
+    change.apply(edit measures)
+    states[id] = State { parent, change, visited, score: proof_only(measures) }
+    here = id
+  }
+
+  if next_id == root or not has_state(states, current) { fail Inconsistent {} }
+  if not editions.all((_, id) => has_state(states, id)) { fail Inconsistent {} }
+  walk(states, edit measures, here, current)
+  History { states, current, measures, editions, next_id, clock }
+}
+
+// Whether no command could tell the two apart.
+pub fn History.is_same_as(self, other: History) -> Bool {
+  (@current, @next_id, @clock) == (other.current, other.next_id, other.clock)
+    and @measures == other.measures
+    and @editions == other.editions
+    and @states.size == other.states.size
+    and @states.all((id, state) => {
+      same = other.states.get(id) else return false
+      same.parent == state.parent and same.change == state.change and same.visited == state.visited
+    })
+}
