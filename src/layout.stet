@@ -7,8 +7,9 @@ import bytes { Bytes }
 import crc
 import ./history { Change, History, Snapshot }
 
-// The default is the head of a new score, whose log is empty and needn't exist.
-pub data Head { log_size: Size = 0, log_checksum: u32 = 0 }
+// Each rewrite starts the next generation of log, in a file of its own. The default is the head of
+// a new score, whose log is empty and needn't exist.
+pub data Head { generation: Size = 0, log_size: Size = 0, log_checksum: u32 = 0 }
 pub Head is Bytes { is_saved = true }
 
 type Record = snapshot(Snapshot) | change(Change)
@@ -19,6 +20,17 @@ pub table Damage | message: LogLine {
   short_log      | "part of its log is missing"
   bad_checksum   | "its log doesn't match its checksum"
   bad_record     | "its log has a record that this version can't replay"
+}
+
+const log_prefix = "history-"
+const log_suffix = ".log"
+
+pub fn Head.log_name(self) -> Text { "{log_prefix}{@generation}{log_suffix}" }
+
+// Whether a file's name is that of some generation's log.
+pub fn is_log_name(name: Str) -> Bool {
+  digits = name.trim_prefix(log_prefix).trim_suffix(log_suffix)
+  digits.to_u64() is some(generation) and name == "{log_prefix}{generation}{log_suffix}"
 }
 
 const signature = "score undo tree\n"
@@ -39,7 +51,11 @@ pub fn Head.decode(file: [u8]) -> Head {
 
 // The head that commits these records, once they've been added to the log.
 pub fn Head.extended(self, records: [u8]) -> Head {
-  Head { log_size: @log_size + records.size, log_checksum: crc.crc32c(@log_checksum, records) }
+  Head {
+    generation: @generation,
+    log_size: @log_size + records.size,
+    log_checksum: crc.crc32c(@log_checksum, records),
+  }
 }
 
 pub fn encode_changes(changes: [Change]) -> List<u8> {

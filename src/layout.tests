@@ -44,3 +44,8 @@ test "a log can start from a snapshot" {
   log = encode_snapshot(before) + encode_changes([:go_to(2)])
   expect replay(Head {}.extended(log), log).measures == ["D"]
 }
+
+test "only a name that a log could have is taken for one" {
+  expect is_log_name(Head { generation: each(0, 12) }.log_name())
+  expect not is_log_name(each("head", "1", "history-.log", "history-01.log", "history-1.log.bak"))
+}

@@ -5,6 +5,7 @@ import system
 import ./commands { MeasureNumber }
 import ./history { Change, History, StateId }
 import ./layout
+import ./pruning
 import ./store
 import ./views
 
@@ -30,6 +31,13 @@ type Command =
   | editions  // list the editions
   | status  // print the place in the history
   | history  // list the branches and their states
+  | prune(Prune)  // remove old branches
+
+data Prune {
+  older_than: Size,  // remove branches whose age, as `history` shows it, is above this
+}
+
+Prune is cli.Cli { older_than as "--older-than MOVES" }
 
 type Measure = Text where is_utf8(it), "has to be UTF-8 text"
 type Measures = List<Measure> where it.size > 0
@@ -69,11 +77,23 @@ fn run(folder: Path, command: Command) -> Text {
     :editions => views.editions(store.load(folder))
     :status => views.status(store.load(folder))
     :history => views.tree(store.load(folder))
+    :prune(options) => prune(folder, options.older_than)
   }
 }
 
 fn commit<E>(folder: Path, plan: fn(History) -> List<Change> fails E) -> Text {
   views.status(store.commit(folder, plan))
+}
+
+fn prune(folder: Path, max_age: Size) -> Text {
+  var removed = 0
+  store.rewrite(folder, (edit now) => {
+    before = now.states.size
+    pruning.prune(edit now, max_age)
+    removed = before - now.states.size
+  })
+
+  "removed {removed.with_noun("state", "states")}\n"
 }
 
 const refused: u8 = 1

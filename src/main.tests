@@ -110,6 +110,33 @@ test "a name has to exist to be used, and be free to be given" with scenarios {
   })
 }
 
+test "pruning frees an old branch's space, and keeps editions and the current score"
+    with scenarios {
+  setup: List<Str> = ["append C D", "name draft", "append abandoned", "goto 1", "append G"]
+  with_score(setup, () => {
+    write_file("s/notes.log", "mine")
+    expect score("prune --older-than 2") == "removed 0 states\n"
+    expect score("prune --older-than 1") == "removed 1 state\n"
+    expect score("print") == "1 | C\n2 | G\n"
+    expect score("print draft") == "1 | C\n2 | D\n"
+    expect run_command("s goto 3") == failure(1, "there's no state 3")
+
+    expect read_file_bytes("s/history-{each(0, 1)}.log") is none
+    expect not file("s/history-2.log").contains("abandoned")
+    expect file("s/notes.log") == "mine".bytes
+    expect score("undo") == "state 1, 1 measure\n"
+  })
+}
+
+test "the next commit removes a log that a killed prune left behind" with scenarios {
+  with_score(["append C", "prune --older-than 0"], () => {
+    left = "s/history-{each(0, 2)}.log"
+    write_file(left, "not committed")
+    expect score("append D") == "state 2, 2 measures\n"
+    expect read_file_bytes(left) is none
+  })
+}
+
 test "only init starts a score, and never over another" with scenarios {
   with_score(["append C"], () => {
     expect run_command("typo append C") == failure(1, "there's no score in typo")
@@ -121,13 +148,13 @@ test "only init starts a score, and never over another" with scenarios {
 
 test "damage is reported, and left as it is" with scenarios {
   with_score(["append C D"], () => {
-    damaged = file("s/history.log").replace("D", "E")
-    write_file("s/history.log", damaged)
+    damaged = file("s/history-0.log").replace("D", "E")
+    write_file("s/history-0.log", damaged)
     expect run_command(each("s print", "s append F"))
       == failure(3, "can't open s: its log doesn't match its checksum")
-    expect file("s/history.log") == damaged
+    expect file("s/history-0.log") == damaged
 
-    remove_file("s/history.log")
+    remove_file("s/history-0.log")
     expect run_command("s print") == failure(3, "can't open s: part of its log is missing")
   })
 }
@@ -139,7 +166,7 @@ test "records that were never committed are ignored, and then written over" with
     write_file("s/head", head)
     expect score("append D") == "state 2, 2 measures\n"
     expect score("print") == "1 | C\n2 | D\n"
-    expect not file("s/history.log").contains("lost")
+    expect not file("s/history-0.log").contains("lost")
   })
 }
 
@@ -154,15 +181,22 @@ test "whatever fails, init and the first edit are all or nothing" with scenarios
   })
 }
 
-const prepared: List<Str> = ["append C D", "name draft", "undo", "append G", "undo"]
+const prepared: List<Str> = ["append C D", "name draft", "append E", "goto 1", "append G", "undo"]
 
 test "whatever fails, a command is all or nothing" with scenarios {
   command = each("append E F", "delete 1", "undo", "redo 2", "name final", "unname draft")
   with_score(prepared, () => check_all_or_nothing("s {command}", reads: reads))
 }
 
+test "whatever fails, pruning is all or nothing" with scenarios {
+  with_score(prepared, () => {
+    if each(false, true) { _ = score("prune --older-than 100") }
+    check_all_or_nothing("s prune --older-than 0", reads: reads)
+  })
+}
+
 test "two commands at once act as if one ran after the other" with scenarios {
-  first = each("append E", "name final", "print")
-  second = each("delete 1", "undo", "print")
+  first = each("append E", "name final", "prune --older-than 0", "print")
+  second = each("delete 1", "goto 3", "prune --older-than 0", "print")
   with_score(prepared, () => check_concurrent("s {first}", "s {second}", reads: reads))
 }

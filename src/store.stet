@@ -3,6 +3,8 @@
 // A commit first makes its records durable in the log, where nothing refers to them yet, and then
 // replaces the head by a rename. That rename is the commit. Recovery has nothing to repair: it
 // replays what the head covers, and the next commit writes over the rest.
+//
+// Pruning commits in the same way, with a head that names a new log. The old one is removed last.
 import io
 import ./history { Change, History }
 import ./layout { Head }
@@ -11,14 +13,18 @@ pub type FolderError = no_score | occupied
 
 fn head_path(folder: Path) -> Path { "{folder}/head" }
 
-fn log_path(folder: Path) -> Path { "{folder}/history.log" }
+fn log_path(folder: Path, head: Head) -> Path { "{folder}/{head.log_name()}" }
+
+fn log_names(folder: Path) -> List<Text> {
+  io.list_names(folder).filter(name => layout.is_log_name(name))
+}
 
 // Starts an empty score. A log without a head may be all that's left of one, so it's refused too.
 pub fn create(folder: Path) {
   io.make_folders(folder)
   _lock = lock(folder, shared: false)
-  if io.exists(head_path(folder)) or io.exists(log_path(folder)) { fail FolderError.occupied }
-  save_head(folder, Head {})
+  if io.exists(head_path(folder)) or not log_names(folder).is_empty() { fail FolderError.occupied }
+  publish(folder, Head {})
 }
 
 // Returns the history as it was last committed.
@@ -38,6 +44,15 @@ pub fn commit<E>(folder: Path, plan: fn(History) -> List<Change> fails E) -> His
   changed
 }
 
+// Commits any change to the history, even one that removes some, and frees the space that it saves.
+pub fn rewrite(folder: Path, change: fn(edit History)) {
+  _lock = lock(folder, shared: false)
+  head = read_head(folder)
+  var changed = read_log(folder, head)
+  change(edit changed)
+  start_log(folder, head, changed)
+}
+
 fn lock(folder: Path, shared: Bool) -> io.Lock {
   io.lock("{folder}/", shared: shared) catch io.Error { reason: :missing, .. } {
     fail FolderError.no_score
@@ -54,7 +69,7 @@ fn read_head(folder: Path) -> Head {
 
 fn read_log(folder: Path, head: Head) -> History {
   if head.log_size == 0 { return History.new() }
-  log = io.read(log_path(folder)) catch io.Error { reason: :missing, .. } {
+  log = io.read(log_path(folder, head)) catch io.Error { reason: :missing, .. } {
     fail layout.Damage.short_log
   }
 
@@ -68,14 +83,44 @@ fn append(folder: Path, head: Head, records: [u8]) {
 
   // Records are on the disk before a head refers to them, and success means that one does.
   claim before io.File.sync(_) { io.File.write_at returned _ }
-  claim before save_head(_, _) { io.File.sync returned _ }
-  claim if succeeds { save_head returned _ }
+  claim before publish(_, _) { io.File.sync returned _ }
+  claim if succeeds { publish returned _ }
 
-  log = io.open_to_write(log_path(folder))
+  log = io.open_to_write(log_path(folder, head))
   log.resize(head.log_size)
   log.write_at(head.log_size, records)
   log.sync()
-  save_head(folder, head.extended(records))
+  publish(folder, head.extended(records))
 }
 
-fn save_head(folder: Path, head: Head) { io.save(head_path(folder), head.encode()) }
+// Replaces the log with a snapshot of `whole`.
+fn start_log(folder: Path, head: Head, whole: History) {
+  // The old log is given up only for one that's on the disk, and that has been replayed.
+  claim before publish(_, _) { io.save returned _ and History.is_same_as returned true }
+  claim if succeeds { publish returned _ }
+
+  log = layout.encode_snapshot(whole)
+  next = Head { generation: head.generation + 1 }.extended(log)
+  replayed = layout.replay(next, log) catch _ { panic("a new snapshot can be replayed") }
+  if not replayed.is_same_as(whole) { panic("a new snapshot has the whole history") }
+  io.save(log_path(folder, next), log)
+  publish(folder, next)
+}
+
+// Commits by replacing the head. Any other log is then out of date, or was left by a crash.
+fn publish(folder: Path, head: Head) {
+  // A log is removed only once a power cut can't bring back a head that names it.
+  claim before io.remove(_, _) { io.save returned _ }
+  claim if succeeds { io.save returned _ }
+
+  io.save(head_path(folder), head.encode())
+
+  // The commit stands whatever happens here, and the next one tries again.
+  remove_other_logs(folder, head) catch e { Log.line("score: an old log wasn't removed: {e}") }
+}
+
+fn remove_other_logs(folder: Path, head: Head) {
+  for name in log_names(folder) {
+    if name != head.log_name() { io.remove("{folder}/{name}") }
+  }
+}
