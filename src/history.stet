@@ -108,6 +108,18 @@ pub fn History.apply(edit self, change: Change) {
   }
 }
 
+// How many edits lie between the current state and another, or none if there's no such state.
+pub fn History.distance_to(self, target: StateId) -> Int? {
+  var here = @current, there = target, edits = 0
+  while here != there {
+    edit later = if here > there { here } else { there }
+    later = (try @states.get(later)).parent
+    edits += 1
+  }
+
+  edits
+}
+
 // Makes an edit, as a new child of the current state. Its other children stay as branches.
 pub fn History.make(edit self, change: Edit) {
   claim succeeds == fits(change, old @measures)

@@ -68,8 +68,28 @@ pub fn encode_snapshot(whole: History) -> List<u8> {
   bytes.encode(Record.snapshot(whole.snapshot()))
 }
 
+// `overhead` is the work of replaying that a snapshot would save, in records read and edits walked.
+pub data Replayed { history: History, overhead: Int = 0 }
+
+// Moves and names can pile up without the history growing. Starting a new log once they outweigh it
+// keeps the time to open a score, and the size of its log, in proportion to the history.
+pub fn Replayed.is_snapshot_due(self) -> Bool { @overhead > @history.states.size + spare_overhead }
+
+// So that a small score isn't rewritten every few commands.
+const spare_overhead = 100
+
+fn Replayed.apply(edit self, change: Change) {
+  @overhead += match change {
+    :make(_) => 0
+    :go_to(target) => 1 + (@history.distance_to(target) else fail Damage.bad_record)
+    :name(_) | :unname(_) => 1
+  }
+
+  @history.apply(change) catch _ { fail Damage.bad_record }
+}
+
 // Rebuilds the committed history, and ignores whatever follows it in the log.
-pub fn replay(head: Head, log: [u8]) -> History {
+pub fn replay(head: Head, log: [u8]) -> Replayed {
   claim if succeeds {
     head.log_size <= log.size and crc.crc32c(0, log[..head.log_size]) == head.log_checksum
   }
@@ -77,12 +97,14 @@ pub fn replay(head: Head, log: [u8]) -> History {
   committed = log.slice(0, head.log_size) else fail Damage.short_log
   if crc.crc32c(0, committed) != head.log_checksum { fail Damage.bad_checksum }
 
-  var replayed = History.new(), at = 0
+  var replayed = Replayed { history: History.new() }, at = 0
   while at < committed.size {
     record = bytes.try_decode_at<Record>(committed, edit at) else fail Damage.bad_record
     match take record {
-      :snapshot(saved) => replayed = history.restore(saved) catch _ { fail Damage.bad_record }
-      :change(change) => replayed.apply(change) catch _ { fail Damage.bad_record }
+      :snapshot(saved) => replayed.history = history.restore(saved) catch _ {
+        fail Damage.bad_record
+      }
+      :change(change) => replayed.apply(change)
     }
   }
 

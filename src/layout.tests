@@ -5,7 +5,7 @@ fn sample_log() -> List<u8> {
 test "a head reads back" (head: Head) { expect Head.decode(head.encode()) == head }
 
 test "a log replays to its score and place, whatever follows the commit" (torn: List<u8>) {
-  replayed = replay(Head {}.extended(sample_log()), sample_log() + torn)
+  replayed = replay(Head {}.extended(sample_log()), sample_log() + torn).history
   expect replayed.current == 1 and replayed.measures == ["C"] and replayed.score_at(2) == ["D"]
 }
 
@@ -41,11 +41,20 @@ test "a record that makes no sense is refused, even with a good checksum" {
 
 test "a log can start from a snapshot" {
   before = replay(Head {}.extended(sample_log()), sample_log())
-  log = encode_snapshot(before) + encode_changes([:go_to(2)])
-  expect replay(Head {}.extended(log), log).measures == ["D"]
+  log = encode_snapshot(before.history) + encode_changes([:go_to(2)])
+  expect replay(Head {}.extended(log), log).history.measures == ["D"]
 }
 
 test "only a name that a log could have is taken for one" {
   expect is_log_name(Head { generation: each(0, 12) }.log_name())
   expect not is_log_name(each("head", "1", "history-.log", "history-01.log", "history-1.log.bak"))
+}
+
+test "long moves make a snapshot due, and edits don't" {
+  edits = encode_changes(List.filled(500, Change.make(:insert(0, "C"))))
+  expect not replay(Head {}.extended(edits), edits).is_snapshot_due()
+
+  log = edits + encode_changes([:go_to(0), :go_to(499)])
+  replayed = replay(Head {}.extended(log), log)
+  expect replayed.overhead == 501 + 500 and replayed.is_snapshot_due()
 }

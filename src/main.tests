@@ -195,6 +195,27 @@ test "whatever fails, pruning is all or nothing" with scenarios {
   })
 }
 
+// After these, the next commit starts a new log.
+fn with_slow_log(scene: fn()) {
+  with_score(
+    ["append {"C ".repeat(40)}", "name draft", "goto 0", "goto 40", "goto 0", "goto 39"],
+    scene,
+  )
+}
+
+test "a log that's slow to replay is replaced, and no history is lost" with scenarios {
+  with_slow_log(() => {
+    before = score("history")
+    _ = score("name final")
+    expect read_file_bytes("s/history-0.log") is none
+    expect score("history").replace(" [final]", "") == before
+  })
+}
+
+test "whatever fails, a command that replaces the log is all or nothing" with scenarios {
+  with_slow_log(() => check_all_or_nothing("s delete 1", reads: reads))
+}
+
 test "two commands at once act as if one ran after the other" with scenarios {
   first = each("append E", "name final", "prune --older-than 0", "print")
   second = each("delete 1", "goto 3", "prune --older-than 0", "print")

@@ -4,10 +4,11 @@
 // replaces the head by a rename. That rename is the commit. Recovery has nothing to repair: it
 // replays what the head covers, and the next commit writes over the rest.
 //
-// Pruning commits in the same way, with a head that names a new log. The old one is removed last.
+// Pruning commits in the same way, with a head that names a new log, and so does a commit that
+// finds the log slow to replay. The old log is removed last.
 import io
 import ./history { Change, History }
-import ./layout { Head }
+import ./layout { Head, Replayed }
 
 pub type FolderError = no_score | occupied
 
@@ -30,17 +31,24 @@ pub fn create(folder: Path) {
 // Returns the history as it was last committed.
 pub fn load(folder: Path) -> History {
   _lock = lock(folder, shared: true)
-  read_log(folder, read_head(folder))
+  read_log(folder, read_head(folder)).history
 }
 
 // Commits all of the changes that `plan` asks for, or none, and returns the history after them.
 pub fn commit<E>(folder: Path, plan: fn(History) -> List<Change> fails E) -> History {
   _lock = lock(folder, shared: false)
   head = read_head(folder)
-  var changed = read_log(folder, head)
+  opened = read_log(folder, head)
+  is_snapshot_due = opened.is_snapshot_due()
+  var changed = opened.history
   changes = plan(changed)
   for change in changes { changed.apply(change) }
-  append(folder, head, layout.encode_changes(changes))
+  if is_snapshot_due {
+    start_log(folder, head, changed)
+  } else {
+    append(folder, head, layout.encode_changes(changes))
+  }
+
   changed
 }
 
@@ -48,7 +56,7 @@ pub fn commit<E>(folder: Path, plan: fn(History) -> List<Change> fails E) -> His
 pub fn rewrite(folder: Path, change: fn(edit History)) {
   _lock = lock(folder, shared: false)
   head = read_head(folder)
-  var changed = read_log(folder, head)
+  var changed = read_log(folder, head).history
   change(edit changed)
   start_log(folder, head, changed)
 }
@@ -67,8 +75,8 @@ fn read_head(folder: Path) -> Head {
   Head.decode(file)
 }
 
-fn read_log(folder: Path, head: Head) -> History {
-  if head.log_size == 0 { return History.new() }
+fn read_log(folder: Path, head: Head) -> Replayed {
+  if head.log_size == 0 { return layout.replay(head, []) }
   log = io.read(log_path(folder, head)) catch io.Error { reason: :missing, .. } {
     fail layout.Damage.short_log
   }
@@ -102,7 +110,7 @@ fn start_log(folder: Path, head: Head, whole: History) {
   log = layout.encode_snapshot(whole)
   next = Head { generation: head.generation + 1 }.extended(log)
   replayed = layout.replay(next, log) catch _ { panic("a new snapshot can be replayed") }
-  if not replayed.is_same_as(whole) { panic("a new snapshot has the whole history") }
+  if not replayed.history.is_same_as(whole) { panic("a new snapshot has the whole history") }
   io.save(log_path(folder, next), log)
   publish(folder, next)
 }
