@@ -47,18 +47,32 @@ test "a snapshot restores the same history, and pruned numbers stay used" {
   expect restored.current == 5
 }
 
-type Flaw = orphan | repeat | misfit | lost_current | lost_edition | reused_number | future_visit
+type Flaw =
+  | orphan
+  | repeat
+  | misfit
+  | lost_current
+  | lost_edition
+  | reused_number
+  | future_visit
+  | overflow
 
 test "a snapshot that contradicts itself is refused" {
   var snapshot = forked().snapshot()
   match each(Flaw.all) {
-    :orphan => _ = snapshot.states.remove(0)
-    :repeat => snapshot.states.push(snapshot.states[0])
+    :orphan => snapshot.states[1].parent_step += 1
+    :repeat => snapshot.states.push(SavedState {
+      id_step: 0,
+      parent_step: 0,
+      visited_step: 0,
+      change: :insert(0, "C"),
+    })
     :misfit => snapshot.states[1].change = :delete(0, "B")
     :lost_current => snapshot.current = 9
     :lost_edition => snapshot.editions["draft"] = 9
     :reused_number => snapshot.next_id = 4
     :future_visit => snapshot.clock = 1
+    :overflow => snapshot.states[1].id_step = Int.max_value()
   }
 
   expect restore(snapshot) fails Inconsistent {}

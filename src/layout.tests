@@ -58,3 +58,8 @@ test "long moves make a snapshot due, and edits don't" {
   replayed = replay(Head {}.extended(log), log)
   expect replayed.overhead == 501 + 500 and replayed.is_snapshot_due()
 }
+
+test "a snapshot of a long line of edits is smaller than their records" {
+  log = encode_changes(List.filled(1000, Change.make(:insert(0, "C"))))
+  expect encode_snapshot(replay(Head {}.extended(log), log).history).size < log.size
+}

@@ -2,7 +2,11 @@
 // new log starts from one of these.
 part of history
 
-pub data SavedState { id: StateId, parent: StateId, change: Edit, visited: Size }
+// Each number is saved as its difference from the one in the state before. Along a branch that
+// takes a byte, so a snapshot is smaller than the records that it replaces.
+pub data SavedState { id_step: Int, parent_step: Int, visited_step: Int, change: Edit }
+
+data Numbers { id: StateId = 0, parent: StateId = 0, visited: Size = 0 }
 
 // It has no score, which could disagree with the edits. Restoring works that out from them.
 pub data Snapshot {
@@ -19,15 +23,17 @@ pub type Inconsistent {}
 // The states are in depth-first order, so `restore` applies and reverts each edit only once.
 pub fn History.snapshot(self) -> Snapshot {
   children = @states.keys().group_by(id => @states[id].parent)
-  var states = List<SavedState>(), pending: List<StateId> = [root]
+  var states = List<SavedState>(), pending: List<StateId> = [root], last = Numbers {}
   while pending.pop() is some(id) {
     if @states.get(id) is some(state) {
       states.push(SavedState {
-        id,
-        parent: state.parent,
+        id_step: id - last.id,
+        parent_step: state.parent - last.parent,
+        visited_step: state.visited - last.visited,
         change: state.change,
-        visited: state.visited,
       })
+
+      last = Numbers { id, parent: state.parent, visited: state.visited }
     }
 
     if children.get(id) is some(below) { pending.extend(below) }
@@ -39,12 +45,14 @@ pub fn History.snapshot(self) -> Snapshot {
 // Tries each edit on its parent's score, so that any state can be reached later.
 pub fn restore(take snapshot: Snapshot) -> History {
   Snapshot { states: saved_states, current, editions, next_id, clock } = take snapshot
-  var states: States = Map(), measures = List<Text>(), here: StateId = root
+  var states: States = Map(), measures = List<Text>(), here: StateId = root, last = Numbers {}
   for saved in take saved_states {
     invariant is_tree(states) and every id, _ in states { id < next_id }
     invariant is_state(states, here) and measures == score_of(states, here)
 
-    SavedState { id, parent, change, visited } = take saved
+    last = last.advanced(saved) else fail Inconsistent {}
+    Numbers { id, parent, visited } = last
+    change = take saved.change
     if not parent < id < next_id or states.has(id) or visited > clock { fail Inconsistent {} }
     if not has_state(states, parent) { fail Inconsistent {} }
     walk(states, edit measures, here, parent)
@@ -58,6 +66,14 @@ pub fn restore(take snapshot: Snapshot) -> History {
   if not editions.all((_, id) => has_state(states, id)) { fail Inconsistent {} }
   walk(states, edit measures, here, current)
   History { states, current, measures, editions, next_id, clock }
+}
+
+fn Numbers.advanced(self, saved: SavedState) -> Numbers? {
+  Numbers {
+    id: try Size.of(try @id.checked_add(saved.id_step)),
+    parent: try Size.of(try @parent.checked_add(saved.parent_step)),
+    visited: try Size.of(try @visited.checked_add(saved.visited_step)),
+  }
 }
 
 // Whether no command could tell the two apart.
