@@ -16,6 +16,7 @@ type Record = snapshot(Snapshot) | change(Change)
 Record is Bytes { is_saved = true }
 
 pub table Damage | message: LogLine {
+  no_head        | "its head file is missing"
   bad_head       | "its head file is damaged, or is from another program"
   short_log      | "part of its log is missing"
   bad_checksum   | "its log doesn't match its checksum"

@@ -156,6 +156,10 @@ test "damage is reported, and left as it is" with scenarios {
 
     remove_file("s/history-0.log")
     expect run_command("s print") == failure(3, "can't open s: part of its log is missing")
+
+    write_file("s/history-0.log", damaged)
+    remove_file("s/head")
+    expect run_command("s print") == failure(3, "can't open s: its head file is missing")
   })
 }
 

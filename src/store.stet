@@ -69,7 +69,8 @@ fn lock(folder: Path, shared: Bool) -> io.Lock {
 
 fn read_head(folder: Path) -> Head {
   file = io.read(head_path(folder)) catch io.Error { reason: :missing, .. } {
-    fail FolderError.no_score
+    if log_names(folder).is_empty() { fail FolderError.no_score }
+    fail layout.Damage.no_head
   }
 
   Head.decode(file)
