@@ -16,3 +16,16 @@
    its own place in the history. A command that reported success is never lost.
 6. Damaged files are reported. They're never shown to me as my score, or written over.
 7. Two commands that run at once act as if one ran after the other.
+
+## Other rules
+- Several measures in one `append` or `insert` are committed together, but each is its own edit, to
+  undo and to count toward age.
+- A replacement by the same text is still an edit, and a `goto` to the current state is still a move.
+- A measure may be empty or have several lines. Text that isn't UTF-8 is refused.
+- An edition's name is one line that isn't blank. It's compared exactly, and may be a number, as
+  in 1887. A state may have several names, and a name that's in use is refused.
+- A state keeps its number through pruning, and no number is used again.
+- Printing or naming a state isn't a move, so it doesn't make its branch younger.
+- `init` refuses a folder that has a head or a log. Other files in the folder are left alone.
+- If an old log can't be removed after a commit, the command warns and still succeeds. The next
+  commit tries again.
