@@ -48,6 +48,8 @@ pub fn restore(take snapshot: Snapshot) -> History {
   var states: States = Map(), measures = List<Text>(), here: StateId = root, last = Numbers {}
   for saved in take saved_states {
     invariant is_tree(states) and every id, _ in states { id < next_id }
+
+    // One score is carried from state to state, and is always that of the last one restored.
     invariant is_state(states, here) and measures == score_of(states, here)
 
     last = last.advanced(saved) else fail Inconsistent {}
