@@ -72,8 +72,11 @@ place in the history come from the same records.
 
 Pruning writes a snapshot as the next log, commits a head that names it, and then removes the old
 log. It needs room for both meanwhile. An ordinary command does the same once many moves have made
-the log slow to replay. Every command reads the whole history, which takes about 0.2 s for a million
-edits, or a second or so to prune them. Commands take turns, by a lock on the folder.
+the log slow to replay. Commands take turns, by a lock on the folder.
+
+Every command replays the whole history. A million appended measures take about 0.2 s to open, and a
+second or so to prune. Insertions near the start of a very long score cost more: 50,000 of them in a
+score of 100,000 measures take 0.75 s to open.
 
 ## What's checked
 **Proved,** of the history in memory:
@@ -83,7 +86,7 @@ edits, or a second or so to prune them. Commands take turns, by a lock on the fo
 - Pruning leaves the current score and every edition as they were. It keeps each young branch whole,
   and keeps nothing else that they don't need. Finding the branches and their ages is only tested.
 
-**Proved,** of the files: a log that's cut short, or doesn't match its checksum, is never replayed.
+**Proved,** of the files: a log that's cut short, or doesn't match its checksum, is never accepted.
 An append writes only past the committed length, and is synced before the head is replaced. A commit
 removes logs only after it has saved the head. That these steps add up to crash safety is only tested.
 
