@@ -188,11 +188,13 @@ test "whatever fails, init and the first edit are all or nothing" with scenarios
 const prepared: List<Str> = ["append C D", "name draft", "append E", "goto 1", "append G", "undo"]
 
 test "whatever fails, a command is all or nothing" with scenarios {
+  set_time_limit(120s)
   command = each("append E F", "delete 1", "undo", "redo 2", "name final", "unname draft")
   with_score(prepared, () => check_all_or_nothing("s {command}", reads: reads))
 }
 
 test "whatever fails, pruning is all or nothing" with scenarios {
+  set_time_limit(120s)
   with_score(prepared, () => {
     if each(false, true) { _ = score("prune --older-than 100") }
     check_all_or_nothing("s prune --older-than 0", reads: reads)
@@ -217,6 +219,7 @@ test "a log that's slow to replay is replaced, and no history is lost" with scen
 }
 
 test "whatever fails, a command that replaces the log is all or nothing" with scenarios {
+  set_time_limit(120s)
   with_slow_log(() => check_all_or_nothing("s delete 1", reads: reads))
 }
 

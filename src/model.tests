@@ -21,6 +21,9 @@ type Step =
   | open(Name)
   | prune(Small)
 
+// The model is far too slow for hundreds of steps. test/large.sh has a long history.
+type Steps = List<Step> where it.size <= 60
+
 // `line` is the state's ancestors, starting from state 0, and then the state itself.
 type Version { line: List<Int>, score: List<Text> }
 
@@ -138,7 +141,7 @@ fn printed_ages() -> Map<Int, Int> {
   ages
 }
 
-test "any run of commands matches the model" (steps: List<Step>) with scenarios {
+test "any run of commands matches the model" (steps: Steps) with scenarios {
   set_time_limit(120s)
 
   // Every run starts with forks, which random steps take a while to make.
