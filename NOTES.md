@@ -29,3 +29,5 @@
 - `init` refuses a folder that has a head or a log. Other files in the folder are left alone.
 - If an old log can't be removed after a commit, the command warns and still succeeds. The next
   commit tries again.
+- Once a command has shown a change, a power cut can't take it back, even if the command that made
+  it was killed. A disk that can't sync can still be read, but without that promise.

@@ -1,7 +1,7 @@
 // These tests run the real main on a simulated machine.
 import server/scenarios {
-  CommandResult, check_all_or_nothing, check_concurrent, read_file_bytes, remove_file, run_command,
-  write_file,
+  CommandResult, check_all_or_nothing, check_concurrent, main_host, read_file_bytes, remove_file,
+  run_command, write_file,
 }
 
 // Runs a command on the score in the folder s. It has to succeed, and this returns what it printed.
@@ -134,6 +134,14 @@ test "the next commit removes a log that a killed prune left behind" with scenar
     write_file(left, "not committed")
     expect score("append D") == "state 2, 2 measures\n"
     expect read_file_bytes(left) is none
+  })
+}
+
+test "a score can be read from a disk that can't sync, but not changed" with scenarios {
+  with_score(["append C"], () => {
+    main_host().edit_disk(disk => { disk.syncs_before_failure = 0 })
+    expect run_command("s append D").exit_code == 3
+    expect score("print") == "1 | C\n"
   })
 }
 

@@ -31,12 +31,14 @@ pub fn create(folder: Path) {
 // Returns the history as it was last committed.
 pub fn load(folder: Path) -> History {
   _lock = lock(folder, shared: true)
+  settle(folder) catch _ {}  // A score can still be read from a disk that takes no writes.
   read_log(folder, read_head(folder)).history
 }
 
 // Commits all of the changes that `plan` asks for, or none, and returns the history after them.
 pub fn commit<E>(folder: Path, plan: fn(History) -> List<Change> fails E) -> History {
   _lock = lock(folder, shared: false)
+  settle(folder)
   head = read_head(folder)
   opened = read_log(folder, head)
   is_snapshot_due = opened.is_snapshot_due()
@@ -55,6 +57,7 @@ pub fn commit<E>(folder: Path, plan: fn(History) -> List<Change> fails E) -> His
 // Commits any change to the history, even one that removes some, and frees the space that it saves.
 pub fn rewrite(folder: Path, change: fn(edit History)) {
   _lock = lock(folder, shared: false)
+  settle(folder)
   head = read_head(folder)
   var changed = read_log(folder, head).history
   change(edit changed)
@@ -66,6 +69,10 @@ fn lock(folder: Path, shared: Bool) -> io.Lock {
     fail FolderError.no_score
   }
 }
+
+// A killed command may have replaced the head and not yet synced the folder. Without this, a power
+// cut could take back a commit that had since been shown or built on.
+fn settle(folder: Path) { io.sync(folder) }
 
 fn read_head(folder: Path) -> Head {
   file = io.read(head_path(folder)) catch io.Error { reason: :missing, .. } {

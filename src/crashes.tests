@@ -1,0 +1,108 @@
+// Crashes one command, and then a different one on top of whatever the first left behind.
+import server/scenarios { main_host, read_file_bytes, run_command }
+import ./main
+
+// A kill leaves what wasn't synced in memory. A power cut loses all of that, or a seed's share.
+type Crash = kill | power_cut(seed: Int)
+
+// No command makes more writes, syncs, renames and removals than this.
+const max_changes = 16
+
+fn score(folder: Str, command: Str) -> Text {
+  result = run_command("{folder} {command}")
+  expect (result.exit_code, result.stderr) == (0, "")
+  result.stdout
+}
+
+fn prepare(folder: Str, commands: [Text]) {
+  _ = score(folder, "init")
+  for command in commands { _ = score(folder, command) }
+}
+
+// The history has every edit and name, and marks the current state.
+fn contents(folder: Str) -> Text { score(folder, "history") + score(folder, "print") }
+
+// What a score holds after these commands, when nothing goes wrong.
+fn contents_after(folder: Str, commands: [Text]) -> Text {
+  prepare(folder, commands)
+  contents(folder)
+}
+
+// Runs a command on s, and takes the disk back to how a crash after `changes` changes would leave
+// it. Returns true if the command had finished by then.
+fn crash_during(command: Str, changes: Int, crash: Crash) -> Bool {
+  main_host().edit_disk(disk => { disk.snapshot_at = changes })
+  _ = score("s", command)
+  has_finished = main_host().edit_disk(disk => {
+    was_reached = disk.has_snapshot()
+    if was_reached { disk = disk.at_snapshot() }
+    disk.snapshot_at = -1
+    match crash {
+      :kill => disk.kill_process()
+      :power_cut(seed) => disk.restart(seed)
+    }
+
+    not was_reached
+  })
+
+  if changes == max_changes { expect has_finished }
+  has_finished
+}
+
+fn check_two_crashes(setup: List<Text>, first: Str, second: Str) {
+  scenarios.run(main.main, autostart: false, () => {
+    neither = contents_after("neither", setup)
+    only_first = contents_after("first", setup + [first])
+    only_second = contents_after("second", setup + [second])
+    both = contents_after("both", setup + [first, second])
+
+    prepare("s", setup)
+    has_first_finished = crash_during(first, each(0..=max_changes), each(:kill, :power_cut(1)))
+    left = main_host().edit_disk(disk => copy disk)
+    between = contents("s")
+    expect between == only_first or (between == neither and not has_first_finished)
+
+    // What has been shown stays, even if the command that wrote it was killed before it synced.
+    main_host().edit_disk(disk => disk.restart(0))
+    expect contents("s") == between
+
+    finished = if between == neither { only_second } else { both }
+    for crash in [Crash.kill, :power_cut(0), :power_cut(2)] {
+      for changes in 0..=max_changes {
+        main_host().edit_disk(disk => { disk = copy left })
+        has_second_finished = crash_during(second, changes, crash)
+        found = contents("s")
+        if has_second_finished {
+          expect found == finished
+          break
+        }
+
+        // Until the second command has synced the folder, nothing has relied on the first.
+        can_lose_first = not has_first_finished and changes == 0 and crash is :power_cut(_)
+        expect found == finished or found == between or (found == neither and can_lose_first)
+      }
+    }
+  })
+}
+
+const forked: List<Text> = ["append C D", "name draft", "append E", "goto 1", "append G"]
+const prune = "prune --older-than 0"
+
+test "a second crash loses nothing that the first one left" with scenarios {
+  set_time_limit(120s)
+  check_two_crashes(each([], forked), each("append A B", prune), each("append F", prune))
+}
+
+const slow: List<Text> = ["append {"C ".repeat(50)}", "goto 0", "goto 50", "goto 0"]
+
+test "a second crash loses nothing while a slow log is being replaced" with scenarios {
+  set_time_limit(120s)
+  check_two_crashes(slow, "append A B", "append F")
+}
+
+test "that log is slow enough to be replaced" with scenarios {
+  scenarios.run(main.main, autostart: false, () => {
+    prepare("s", slow + ["append F"])
+    expect read_file_bytes("s/history-1.log") is not none
+  })
+}
