@@ -5,6 +5,9 @@
   The spec speaks only of old branches, so it doesn't: undo can always go back to the empty score.
 - May an edition be renamed or removed? The spec is silent. A name never moves to another state,
   but `unname` removes one, or its history could never be reclaimed.
+- Does rule 6 have to cover an old copy of `head` that's put back? It's reported if a newer log
+  shows it up, but not if it looks just like a crash (README.md has the cases). Then later work is
+  lost. Catching those would take a new format, with a second record of each commit.
 
 ## Rules that must always hold
 1. Undo gives me back exactly the score that I had, and so does coming back to any state by any

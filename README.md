@@ -74,6 +74,14 @@ Pruning writes a snapshot as the next log, commits a head that names it, and the
 log. It needs room for both meanwhile. An ordinary command does the same once many moves have made
 the log slow to replay. Commands take turns, by a lock on the folder.
 
+Back up and restore the folder as a whole. If an old `head` is put back beside a newer log, commands
+exit with 3 and change nothing, until you supply the right head or move that log away. But in two
+cases the files look just as a crash leaves them. Then you get the old head's score with no warning,
+and the next commit discards what came after it:
+- No new log has been started since that head. All the later commands are lost.
+- Just one has, nothing has been committed since, and the old head's log is there too or was empty.
+  This goes unnoticed only if all that's lost is one command, or changes to editions' names.
+
 Every command replays the whole history. A million appended measures take about 0.2 s to open, and a
 second or so to prune. Insertions near the start of a very long score cost more: 50,000 of them in a
 score of 100,000 measures take 0.75 s to open.

@@ -18,6 +18,7 @@ Record is Bytes { is_saved = true }
 pub table Damage | message: LogLine {
   no_head        | "its head file is missing"
   bad_head       | "its head file is damaged, or is from another program"
+  stale_head     | "its head file is older than one of its logs"
   short_log      | "part of its log is missing"
   bad_checksum   | "its log doesn't match its checksum"
   bad_record     | "its log has a record that this version can't replay"
@@ -28,11 +29,13 @@ const log_suffix = ".log"
 
 pub fn Head.log_name(self) -> Text { "{log_prefix}{@generation}{log_suffix}" }
 
-// Whether a file's name is that of some generation's log.
-pub fn is_log_name(name: Str) -> Bool {
-  digits = name.trim_prefix(log_prefix).trim_suffix(log_suffix)
-  digits.to_u64() is some(generation) and name == "{log_prefix}{generation}{log_suffix}"
+// The generation of the log that has this name, or none if it isn't a log's.
+pub fn log_generation(name: Str) -> u64? {
+  generation = try name.trim_prefix(log_prefix).trim_suffix(log_suffix).to_u64()
+  if name == "{log_prefix}{generation}{log_suffix}" { generation } else { none }
 }
+
+pub fn is_log_name(name: Str) -> Bool { log_generation(name) is not none }
 
 const signature = "score undo tree\n"
 
@@ -78,6 +81,15 @@ pub fn Replayed.is_snapshot_due(self) -> Bool { @overhead > @history.states.size
 
 // So that a small score isn't rewritten every few commands.
 const spare_overhead = 100
+
+// Whether the next generation's log has work that was committed after this history. If an
+// interrupted command left it, it's a lone snapshot. That has no moves of its own, unless it was
+// written because a snapshot was due, when it also has that command's.
+pub fn Replayed.is_behind(self, next_log: [u8]) -> Bool {
+  var at = 0
+  some(:snapshot(saved)) = bytes.try_decode_at<Record>(next_log, edit at) else return false
+  at < next_log.size or (saved.clock > @history.clock and not @is_snapshot_due())
+}
 
 fn Replayed.apply(edit self, change: Change) {
   @overhead += match change {

@@ -171,6 +171,34 @@ test "damage is reported, and left as it is" with scenarios {
   })
 }
 
+// Every command has to report the stale head, and leave the newer log for the right head to open.
+fn check_stale_head_is_reported(later: [Str], log: Str) {
+  old_files = ["s/head", "s/history-0.log"].map(path => (path, read_file_bytes(path)))
+  for command in later { _ = score(command) }
+  (head, work, history) = (file("s/head"), file(log), score("history"))
+  for (path, contents) in old_files {
+    if contents is some(kept) { write_file(path, kept) }
+  }
+
+  for command in ["print", "status", "append Z", "prune --older-than 0"] {
+    expect run_command("s {command}")
+      == failure(3, "can't open s: its head file is older than one of its logs")
+  }
+
+  expect file(log) == work
+  write_file("s/head", head)
+  expect score("history") == history
+}
+
+test "a head that's put back beside a newer log is reported" with scenarios {
+  prune = "prune --older-than 0"
+  with_score(each([], ["append C"]), () => match each(0..3) {
+    0 => check_stale_head_is_reported(["append A B", "name d", prune], "s/history-1.log")
+    1 => check_stale_head_is_reported([prune, "name d"], "s/history-1.log")
+    else => check_stale_head_is_reported(["name d", prune, prune], "s/history-2.log")
+  })
+}
+
 test "records that were never committed are ignored, and then written over" with scenarios {
   with_score(["append C"], () => {
     head = file("s/head")

@@ -32,7 +32,7 @@ pub fn create(folder: Path) {
 pub fn load(folder: Path) -> History {
   _lock = lock(folder, shared: true)
   settle(folder) catch _ {}  // A score can still be read from a disk that takes no writes.
-  read_log(folder, read_head(folder)).history
+  open(folder, read_head(folder)).history
 }
 
 // Commits all of the changes that `plan` asks for, or none, and returns the history after them.
@@ -40,7 +40,7 @@ pub fn commit<E>(folder: Path, plan: fn(History) -> List<Change> fails E) -> His
   _lock = lock(folder, shared: false)
   settle(folder)
   head = read_head(folder)
-  opened = read_log(folder, head)
+  opened = open(folder, head)
   is_snapshot_due = opened.is_snapshot_due()
   var changed = opened.history
   changes = plan(changed)
@@ -59,7 +59,7 @@ pub fn rewrite(folder: Path, change: fn(edit History)) {
   _lock = lock(folder, shared: false)
   settle(folder)
   head = read_head(folder)
-  var changed = read_log(folder, head).history
+  var changed = open(folder, head).history
   change(edit changed)
   start_log(folder, head, changed)
 }
@@ -81,6 +81,21 @@ fn read_head(folder: Path) -> Head {
   }
 
   Head.decode(file)
+}
+
+// Replays the head's log. A commit would remove any other, so none may have newer work, as it would
+// if an old copy of the head had been put back.
+fn open(folder: Path, head: Head) -> Replayed {
+  opened = read_log(folder, head)
+  for name in log_names(folder) {
+    generation = layout.log_generation(name) else panic("only logs were listed")
+    if generation <= head.generation { continue }
+    if generation > head.generation + 1 or opened.is_behind(io.read("{folder}/{name}")) {
+      fail layout.Damage.stale_head
+    }
+  }
+
+  opened
 }
 
 fn read_log(folder: Path, head: Head) -> Replayed {
