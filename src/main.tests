@@ -137,6 +137,40 @@ test "the next commit removes a log that a killed prune left behind" with scenar
   })
 }
 
+test "a log that can't be removed gets a warning, and the next commit tries again" with scenarios {
+  with_score(["append C"], () => {
+    _ = score("prune --older-than 0")
+    old_log = "s/history-0.log"
+    write_file(old_log, "out of date")
+    main_host().edit_disk(disk => { disk.denied = [old_log] })
+    warning = "score: an old log wasn't removed: \"{old_log}\": access is denied\n"
+    expect run_command("s append D")
+      == CommandResult { stdout: "state 2, 2 measures\n", stderr: warning }
+    expect score("print") == "1 | C\n2 | D\n"
+
+    main_host().edit_disk(disk => { disk.denied = [] })
+    expect read_file_bytes(old_log) is not none
+    _ = score("name draft")
+    expect read_file_bytes(old_log) is none
+  })
+}
+
+test "a killed prune's log isn't taken for newer work, even after more edits" with scenarios {
+  with_score(["append C", "name draft"], () => {
+    (head, log) = (file("s/head"), file("s/history-0.log"))
+    _ = score("prune --older-than 0")
+    left = file("s/history-1.log")
+    write_file("s/head", head)
+    write_file("s/history-0.log", log)
+    for command in ["unname draft", "append D", "undo"] {
+      _ = score(command)
+      write_file("s/history-1.log", left)  // as if it couldn't be removed
+    }
+
+    expect score("print") == "1 | C\n"
+  })
+}
+
 test "a score can be read from a disk that can't sync, but not changed" with scenarios {
   with_score(["append C"], () => {
     main_host().edit_disk(disk => { disk.syncs_before_failure = 0 })

@@ -26,6 +26,13 @@ printf '1 | C E G\n2 | D F A\n' | diff - out
 expect_exit 2 "$PROGRAM" song append "$(printf 'C\377')"
 expect_text err UTF-8
 
+# A command whose output is lost has still been done.
+expect_exit 4 sh -c '"$PROGRAM" song append G > /dev/full'
+expect_text err "the command was done, but its output was lost"
+expect_exit 0 "$PROGRAM" song status
+expect_text out "state 3, 3 measures"
+expect_exit 4 sh -c '"$PROGRAM" song print > /dev/full'
+
 expect_exit 1 "$PROGRAM" missing print
 expect_text err "there's no score"
 
