@@ -19,28 +19,67 @@ show() {
 } > /dev/null
 show start > before
 
+# Runs a command line on a fresh copy of the score, and checks what it leaves. Sets `code` to its
+# exit code, and counts the kills that came between its first write and its exit.
+run_and_check() {
+  rm -rf song && cp -r start song
+  code=0
+  "$@" > /dev/null 2>&1 || code=$?
+  show song > found
+  case $code in
+    0) cmp after found ;;
+    137)
+      if ! cmp -s before found; then
+        cmp after found
+        kills_after_commit=$((kills_after_commit + 1))
+      elif ! diff -r start song > /dev/null; then
+        kills_while_writing=$((kills_while_writing + 1))
+      fi
+      ;;
+    *) echo "$*: exit code $code"; exit 1 ;;
+  esac
+
+  # The score still takes commits, and a prune leaves just the head and one log.
+  "$PROGRAM" song prune --older-than 0 > /dev/null
+  [ "$(ls -A song | wc -l)" = 2 ] || { echo "$*: left $(ls -A song)"; exit 1; }
+}
+
+# A timed kill can land inside a system call, but may as well miss the writing altogether.
 kill_at_many_moments() {
+  for delay in $(seq 0.001 0.001 0.040); do
+    run_and_check timeout -s KILL "$delay" "$PROGRAM" song "$@"
+  done
+}
+
+# So strace also kills the command as it begins each call that changes the disk.
+kill_at_each_change() {
+  for call in ftruncate pwrite64 fsync renameat unlinkat; do
+    count=0 code=137
+    while [ "$code" = 137 ]; do
+      count=$((count + 1))
+      run_and_check strace -f -e "inject=$call:signal=KILL:when=$count" "$PROGRAM" song "$@"
+    done
+  done
+
+  [ "$kills_while_writing" -gt 0 ] || { echo "$*: was never killed while writing"; exit 1; }
+  [ "$kills_after_commit" -gt 0 ] || { echo "$*: was never killed after its commit"; exit 1; }
+}
+
+check_kills() {
   rm -rf song && cp -r start song
   "$PROGRAM" song "$@" > /dev/null
   show song > after
   if cmp -s before after; then echo "$*: changed nothing"; exit 1; fi
 
-  for delay in $(seq 0.001 0.001 0.040); do
-    rm -rf song && cp -r start song
-    code=0
-    timeout -s KILL "$delay" "$PROGRAM" song "$@" > /dev/null 2>&1 || code=$?
-    show song > found
-    case $code in
-      0) cmp after found ;;
-      137) cmp -s before found || cmp after found ;;
-      *) echo "$*: exit code $code"; exit 1 ;;
-    esac
+  kills_while_writing=0 kills_after_commit=0
+  if strace true 2> /dev/null; then
+    kill_at_each_change "$@"
+  else
+    echo "strace can't run here, so no kill was sure to land during a write" > "$SKIP_FILE"
+  fi
 
-    # The score still takes commits, and a prune leaves just the head and one log.
-    "$PROGRAM" song prune --older-than 0 > /dev/null
-    [ "$(ls -A song | wc -l)" = 2 ] || { echo "$*: left $(ls -A song)"; exit 1; }
-  done
+  kill_at_many_moments "$@"
 }
 
-kill_at_many_moments prune --older-than 0
-kill_at_many_moments replace 1 changed
+check_kills prune --older-than 0
+check_kills replace 1 changed
