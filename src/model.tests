@@ -1,27 +1,47 @@
 // Compares the real commands with a slow model, which keeps a whole copy of every score and has no
 // reversible edits or files. It calls none of the program's code.
-import server/scenarios { run_command }
+import random
+import shlex
+import server/scenarios { read_file_bytes, run_command }
 import ./main
 
 type Small = Int where 0 <= it <= 7
-type Name = draft | final
 
-// A Small chooses a measure or a state, and sometimes one that isn't there.
+table Name | spelling: Str {
+  draft    | "draft"
+  final    | "1887 Fassung für Chor"
+}
+
+// A measure's text. A numbered one differs from all before it, and the others may repeat.
+table Style | spelling: Str {
+  numbered  | "m"
+  empty     | ""
+  lines     | "C\n2 | E\r\n"
+  option    | "--older-than"
+  symbols   | " 𝄞 G♯\t'\"\\ "
+}
+
+type Styles = List<Style> where 1 <= it.size <= 3
+
+// A state, counting from the first that was made or from the last.
+type Target = early(Small) | recent(Small)
+
+// A step sometimes chooses a measure or a state that isn't there.
 type Step =
-  | insert(Small)
-  | append
-  | replace(Small)
+  | insert(Small, Styles)
+  | append(Styles)
+  | replace(Small, Style)
   | delete(Small)
   | undo
   | redo
-  | redo_toward(Small)
-  | goto(Small)
+  | redo_toward(Target)
+  | goto(Target)
   | name(Name)
   | unname(Name)
   | open(Name)
   | prune(Small)
 
-// The model is far too slow for hundreds of steps. test/large.sh has a long history.
+// Comparing every age after every step is too slow for more. The long run below does it less often.
 type Steps = List<Step> where it.size <= 60
 
 // `line` is the state's ancestors, starting from state 0, and then the state itself.
@@ -40,7 +60,10 @@ fn Model.leads_to(self, id: Int, later: Int) -> Bool {
   @versions.get(later) is some(version) and version.line.has(id)
 }
 
-fn Model.parent(self, id: Int) -> Int? { @versions[id].line.reversed().get(1) }
+fn Model.parent(self, id: Int) -> Int? {
+  line = @versions[id].line
+  line.get(line.size - 2)
+}
 
 // The moves since the last visit to this state or to one that follows from it.
 fn Model.idle(self, id: Int) -> Int {
@@ -68,6 +91,28 @@ fn Model.splice(edit self, at: Int, removed: Int, added: List<Text>) -> Bool {
   @visit(@made)
 }
 
+// Each measure is an edit of its own.
+fn Model.insert(edit self, at: Int, texts: [Text]) -> Bool {
+  for offset, text in texts {
+    if not @splice(at + offset, 0, [text]) { return false }
+  }
+
+  true
+}
+
+fn Model.texts(self, styles: [Style]) -> List<Text> {
+  List.filled_by(styles.size, at => {
+    if styles[at] == :numbered { "m{@made + at}" } else { copy styles[at].spelling }
+  })
+}
+
+fn Model.state(self, target: Target) -> Int {
+  match target {
+    :early(id) => id
+    :recent(back) => max(@made + 1 - back, 0)
+  }
+}
+
 fn Model.visit(edit self, target: Int?) -> Bool {
   id = target else return false
   if not @versions.has(id) { return false }
@@ -85,27 +130,36 @@ fn Model.prune(edit self, max_age: Int) {
 
 // Takes the step, and returns its command line and whether it's allowed.
 fn Model.step(edit self, step: Step) -> (Text, Bool) {
-  text = "m{@made}"
   here = @current()
   match step {
-    :insert(at) => ("insert {at % 3 + 1} {text}", @splice(at % 3, 0, [text]))
-    :append => ("append {text}", @splice(@versions[here].score.size, 0, [text]))
-    :replace(at) => ("replace {at % 3 + 1} {text}", @splice(at % 3, 1, [text]))
+    :insert(at, styles) => {
+      texts = @texts(styles)
+      ("insert {at % 3 + 1} -- {shlex.join(texts)}", @insert(at % 3, texts))
+    }
+    :append(styles) => {
+      texts = @texts(styles)
+      ("append -- {shlex.join(texts)}", @insert(@versions[here].score.size, texts))
+    }
+    :replace(at, style) => {
+      texts = @texts([style])
+      ("replace {at % 3 + 1} -- {shlex.join(texts)}", @splice(at % 3, 1, texts))
+    }
     :delete(at) => ("delete {at % 3 + 1}", @splice(at % 3, 1, []))
     :undo => ("undo", @visit(@parent(here)))
     :redo => ("redo", @visit(@redo_from(here)))
-    :redo_toward(goal) => {
+    :redo_toward(target) => {
+      goal = @state(target)
       next = @versions.keys().filter(id => @parent(id) == here and @leads_to(id, goal))
       ("redo {goal}", @visit(next.first()))
     }
-    :goto(id) => ("goto {id}", @visit(id))
+    :goto(target) => ("goto {@state(target)}", @visit(@state(target)))
     :name(name) => {
       is_free = not @editions.has(name)
       if is_free { @editions[name] = here }
-      ("name {name.name}", is_free)
+      ("name '{name.spelling}'", is_free)
     }
-    :unname(name) => ("unname {name.name}", @editions.swap_remove(name) is not none)
-    :open(name) => ("open {name.name}", @visit(@editions.get(name)))
+    :unname(name) => ("unname '{name.spelling}'", @editions.swap_remove(name) is not none)
+    :open(name) => ("open '{name.spelling}'", @visit(@editions.get(name)))
     :prune(max_age) => {
       @prune(max_age)
       ("prune --older-than {max_age}", true)
@@ -117,7 +171,11 @@ fn Model.page(self, id: Int) -> Text {
   score = @versions[id].score
   width = "{score.size}".size
   var page = ""
-  for at, measure in score { page.add("{"{at + 1}".pad_start(width)} | {measure}\n") }
+  for at, measure in score {
+    indented = measure.replace("\n", "\n{" ".repeat(width)} | ")
+    page.add("{"{at + 1}".pad_start(width)} | {indented}\n")
+  }
+
   page
 }
 
@@ -141,23 +199,89 @@ fn printed_ages() -> Map<Int, Int> {
   ages
 }
 
+fn Model.check_step(edit self, step: Step) {
+  (command, is_allowed) = @step(step)
+  expect run_command("s {command}").exit_code == if is_allowed { 0 } else { 1 }
+  expect output("status").starts_with("state {@current()},")
+  expect output("print") == @page(@current())
+}
+
+fn Model.check_ages(self) {
+  expect printed_ages() == Map.of(@versions.keys(), id => (id, @age(id)))
+}
+
+fn Model.check_scores(self) {
+  names = @editions.keys().sorted_by(name => name.spelling)
+  expect output("editions")
+    == names.map(name => "{name.spelling}: state {@editions[name]}\n").join("")
+  for name, id in @editions { expect output("print '{name.spelling}'") == @page(id) }
+  for id, _ in @versions { expect output("peek {id}") == @page(id) }
+}
+
 test "any run of commands matches the model" (steps: Steps) with scenarios {
   set_time_limit(120s)
 
   // Every run starts with forks, which random steps take a while to make.
-  opening: List<Step> = [:append, :append, :append, :goto(1), :append, :append, :undo, :replace(0)]
+  opening: List<Step> = [
+    :append([:numbered, :numbered, :numbered]),
+    :goto(:early(1)),
+    :append([:numbered, :numbered]),
+    :undo,
+    :replace(0, :numbered),
+  ]
+
   scenarios.run(main.main, autostart: false, () => {
     var model = Model {}
     _ = output("init")
     for step in opening + steps {
-      (command, is_allowed) = model.step(step)
-      expect run_command("s {command}").exit_code == if is_allowed { 0 } else { 1 }
-      expect output("status").starts_with("state {model.current()},")
-      expect output("print") == model.page(model.current())
-      expect printed_ages() == Map.of(model.versions.keys(), id => (id, model.age(id)))
+      model.check_step(step)
+      model.check_ages()
     }
 
-    for name, id in model.editions { expect output("print {name.name}") == model.page(id) }
-    for id, _ in model.versions { expect output("peek {id}") == model.page(id) }
+    model.check_scores()
+  })
+}
+
+// Mostly moves, which make a log slow to replay, and seldom a prune, which starts a new one anyway.
+fn wandering_step(edit rng: random.Rng) -> Step {
+  small = Small(rng.below(8))
+  style = Style.all[rng.below(Style.all.size)]
+  name = Name.all[rng.below(Name.all.size)]
+  target: Target = if rng.below(4) == 0 { :early(small) } else { :recent(small) }
+  match rng.below(100) {
+    0..=5 => :insert(small, [style, :numbered])
+    6..=11 => :append([:numbered, style])
+    12..=16 => :replace(small, style)
+    17..=21 => :delete(small)
+    22..=34 => :undo
+    35..=44 => :redo
+    45..=54 => :redo_toward(target)
+    55..=79 => :goto(target)
+    80..=85 => :name(name)
+    86..=90 => :unname(name)
+    91..=98 => :open(name)
+    else => :prune(small)
+  }
+}
+
+test "a long run matches the model, as slow logs are replaced" with scenarios {
+  set_time_limit(120s)
+  var rng = random.new(u64(each(0..6)))
+  scenarios.run(main.main, autostart: false, () => {
+    var model = Model {}, generation = 0, replacements = 0
+    _ = output("init")
+    for _ in 0..500 {
+      step = wandering_step(edit rng)
+      model.check_step(step)
+      if read_file_bytes("s/history-{generation + 1}.log") is none { continue }
+      generation += 1
+      if step is not :prune(_) { replacements += 1 }
+      model.check_ages()
+      model.check_scores()
+    }
+
+    expect replacements >= 2
+    model.check_ages()
+    model.check_scores()
   })
 }
