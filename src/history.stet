@@ -37,13 +37,19 @@ pub spec fn is_tree(states: States) -> Bool {
   }
 }
 
-// Every state of `part` is in `whole`, at the same place and with the same score.
+// Every state of `part` is in `whole`, at the same place, with the same score and last visit.
 pub spec fn is_part_of(part: States, whole: States) -> Bool {
+  every id, state in part { whole.get(id) == state }
+}
+
+// The same, except that the state `moved_to` may have been visited since.
+pub spec fn is_part_after_move(part: States, whole: States, moved_to: Int) -> Bool {
   every id, state in part {
     whole.get(id) is some(same)
       and same.parent == state.parent
       and same.change == state.change
       and same.score == state.score
+      and (same.visited == state.visited or id == moved_to)
   }
 }
 
@@ -61,6 +67,11 @@ pub type History {
   // The current score always matches the place in the history.
   claim is_state(@states, @current) and @measures == score_of(@states, @current)
 
+  // The last move was to the current state, and every other was last visited before that.
+  claim every id, state in @states {
+    if id == @current { state.visited == @clock } else { state.visited < @clock }
+  }
+
   // Every edition has its state, and only `unname` takes a name away.
   claim every _, id in @editions { is_state(@states, id) }
   claim every method except [unname, apply] {
@@ -68,8 +79,13 @@ pub type History {
   }
 
   // Only pruning loses a state, and no number is ever given to a second one.
-  claim every method except [keep_only] { is_part_of(old @states, @states) }
+  claim every method except [keep_only] { is_part_after_move(old @states, @states, @current) }
   claim every method { @next_id >= old @next_id }
+
+  // Nothing ages but by a move, and each move counts once.
+  claim every method except [make, go_to, apply] {
+    @clock == old @clock and @current == old @current
+  }
 
 // What a command does to a history. The log saves these, and recovery applies them again.
 pub type Change = make(Edit) | go_to(StateId) | name(Text) | unname(Text)
@@ -126,6 +142,10 @@ pub fn History.make(edit self, change: Edit) {
   claim if fails { identical(self, old self) }
   claim if succeeds { @measures == edited(change, old @measures) }
   claim if succeeds {
+    @clock == old @clock + 1 and is_part_of(old @states, @states)
+  }
+
+  claim if succeeds {
     @current == old @next_id
       and not (old @states).has(@current)
       and @states.has(@current)
@@ -151,7 +171,7 @@ pub fn History.go_to(edit self, target: StateId) {
   claim succeeds == is_state(old @states, target)
   claim if fails { identical(self, old self) }
   claim if succeeds {
-    @current == target and @measures == score_of(old @states, target)
+    @current == target and @measures == score_of(old @states, target) and @clock == old @clock + 1
   }
 
   if not @has(target) { fail Refusal.no_state(target) }

@@ -55,6 +55,8 @@ type Flaw =
   | lost_edition
   | reused_number
   | future_visit
+  | moved_since
+  | current_not_visited
   | overflow
 
 test "a snapshot that contradicts itself is refused" {
@@ -72,6 +74,8 @@ test "a snapshot that contradicts itself is refused" {
     :lost_edition => snapshot.editions["draft"] = 9
     :reused_number => snapshot.next_id = 4
     :future_visit => snapshot.clock = 1
+    :moved_since => snapshot.clock += 1
+    :current_not_visited => snapshot.current = 2
     :overflow => snapshot.states[1].id_step = Int.max_value()
   }
 

@@ -48,6 +48,9 @@ pub fn restore(take snapshot: Snapshot) -> History {
   var states: States = Map(), measures = List<Text>(), here: StateId = root, last = Numbers {}
   for saved in take saved_states {
     invariant is_tree(states) and every id, _ in states { id < next_id }
+    invariant every id, state in states {
+      if id == current { state.visited == clock } else { state.visited < clock }
+    }
 
     // One score is carried from state to state, and is always that of the last one restored.
     invariant is_state(states, here) and measures == score_of(states, here)
@@ -56,6 +59,7 @@ pub fn restore(take snapshot: Snapshot) -> History {
     Numbers { id, parent, visited } = last
     change = take saved.change
     if not parent < id < next_id or states.has(id) or visited > clock { fail Inconsistent {} }
+    if (visited == clock) != (id == current) { fail Inconsistent {} }
     if not has_state(states, parent) { fail Inconsistent {} }
     walk(states, edit measures, here, parent)
     if not change.can_apply(measures) { fail Inconsistent {} }
