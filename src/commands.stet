@@ -1,6 +1,8 @@
 // Turns what the composer asks for into changes to the history. Here measures count from 1.
 import ./branches
-import ./history { Change, History, Refusal, StateId, root }
+import ./history {
+  Change, History, Refusal, StateId, is_state, leads_to, parent_leads_to, root, score_after,
+}
 
 pub type MeasureNumber = Int where it >= 1, "measures are numbered from 1"
 
@@ -23,23 +25,50 @@ pub Mistake is Shown {
 
 // Each text is an edit of its own, and the first becomes measure `number`.
 pub fn insert(history: History, number: MeasureNumber, texts: [Text]) -> List<Change> {
+  claim succeeds == (number <= history.measures.size + 1)
+  spec score = history.measures
+  claim if succeeds {
+    result.size == texts.size
+      and score_after(result, score) == score[..number - 1] + texts + score[number - 1..]
+  }
+
   count = history.measures.size
   if number > count + 1 { fail Mistake.no_measure(number, count) }
   var changes = List<Change>()
-  for offset, text in texts { changes.push(:make(:insert(number - 1 + offset, text))) }
+  for offset, text in texts {
+    invariant changes.size == offset
+    invariant score_after(changes, score)
+      == score[..number - 1] + texts[..offset] + score[number - 1..]
+
+    changes.push(:make(:insert(number - 1 + offset, text)))
+  }
+
   changes
 }
 
 pub fn append(history: History, texts: [Text]) -> List<Change> {
+  claim succeeds and result.size == texts.size
+  claim succeeds and score_after(result, history.measures) == history.measures + texts
+
   insert(history, history.measures.size + 1, texts)
 }
 
 pub fn replace_measure(history: History, number: MeasureNumber, text: Str) -> Change {
+  claim succeeds == (number <= history.measures.size)
+  claim if succeeds {
+    score_after([result], history.measures) == history.measures.with_item_at(number - 1, text)
+  }
+
   was = measure(history, number)
   :make(:replace(number - 1, was, text))
 }
 
 pub fn delete(history: History, number: MeasureNumber) -> Change {
+  claim succeeds == (number <= history.measures.size)
+  claim if succeeds {
+    score_after([result], history.measures) == history.measures.without(number - 1)
+  }
+
   was = measure(history, number)
   :make(:delete(number - 1, was))
 }
@@ -59,16 +88,23 @@ pub fn redo(history: History) -> Change {
 
 // Redoes one edit, along the branch that leads to `goal`.
 pub fn redo_toward(history: History, goal: StateId) -> Change {
+  claim succeeds == (goal != history.current and leads_to(history.states, history.current, goal))
   claim if succeeds {
     result is :go_to(next)
       and history.states.has(next)
       and history.states[next].parent == history.current
+      and leads_to(history.states, next, goal)
   }
 
   if not history.has(goal) { fail Refusal.no_state(goal) }
   var id = goal
   while history.states.get(id) is some(state) {
+    invariant is_state(history.states, id) and leads_to(history.states, id, goal)
+    invariant (id != history.current and leads_to(history.states, history.current, id))
+      == (goal != history.current and leads_to(history.states, history.current, goal))
+
     if state.parent == history.current { return :go_to(id) }
+    proof parent_leads_to(history.states, id, goal)
     id = state.parent
   }
 

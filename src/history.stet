@@ -37,6 +37,25 @@ pub spec fn is_tree(states: States) -> Bool {
   }
 }
 
+// Whether `later` is this state, or was made from it by some edits.
+pub spec fn leads_to(states: States, id: Int, later: Int) -> Bool {
+  decreases max(later, 0)
+  claim if result { id <= later }
+
+  later == id
+    or (states.get(later) is some(state)
+      and state.parent < later
+      and leads_to(states, id, state.parent))
+}
+
+pub proof fn parent_leads_to(states: States, id: Int, later: Int) {
+  require states.has(id), states[id].parent < id, leads_to(states, id, later)
+  decreases max(later, 0)
+  claim leads_to(states, states[id].parent, later)
+
+  if later != id { parent_leads_to(states, id, states[later].parent) }
+}
+
 // Every state of `part` is in `whole`, at the same place, with the same score and last visit.
 pub spec fn is_part_of(part: States, whole: States) -> Bool {
   every id, state in part { whole.get(id) == state }
@@ -90,6 +109,53 @@ pub type History {
 // What a command does to a history. The log saves these, and recovery applies them again.
 pub type Change = make(Edit) | go_to(StateId) | name(Text) | unname(Text)
 
+pub spec fn allows(history: History, change: Change) -> Bool {
+  match change {
+    :make(made) => fits(made, history.measures)
+    :go_to(target) => is_state(history.states, target)
+    :name(name) => not history.editions.has(name)
+    :unname(name) => history.editions.has(name)
+  }
+}
+
+// All that a change does. The type's claims settle the rest: the current score and its visit.
+pub spec fn is_outcome(before: History, change: Change, after: History) -> Bool {
+  keeps_states = is_part_after_move(before.states, after.states, after.current)
+    and every id, _ in after.states { before.states.has(id) or id == after.current }
+
+  keeps_states and match change {
+    :make(made) => after.current == before.next_id
+      and after.states.get(after.current) is some(state)
+      and state.parent == before.current
+      and state.change == made
+      and after.next_id == before.next_id + 1
+      and after.clock == before.clock + 1
+      and after.editions == before.editions
+    :go_to(target) => after.current == target
+      and after.next_id == before.next_id
+      and after.clock == before.clock + 1
+      and after.editions == before.editions
+    :name(name) => only_renames(before, after, name) and after.editions.get(name) == before.current
+    :unname(name) => only_renames(before, after, name) and not after.editions.has(name)
+  }
+}
+
+spec fn only_renames(before: History, after: History, name: Str) -> Bool {
+  after.current == before.current
+    and after.next_id == before.next_id
+    and after.clock == before.clock
+    and every other: Text {
+      other == name or after.editions.get(other) == before.editions.get(other)
+    }
+}
+
+// The score after these changes, or none unless each is an edit that fits.
+pub spec fn score_after(changes: [Change], score: [Text]) -> [Text]? {
+  last = changes.last() else return score
+  before = try score_after(changes[..changes.size - 1], score)
+  if last is :make(made) and fits(made, before) { edited(made, before) } else { none }
+}
+
 pub type Refusal = misfit | no_state(Int) | no_edition(Text) | name_taken(Text)
 
 pub Refusal is Shown {
@@ -114,6 +180,8 @@ fn has_state(states: States, id: StateId) -> Bool {
 }
 
 pub fn History.apply(edit self, change: Change) {
+  claim succeeds == allows(old self, change)
+  claim if succeeds { is_outcome(old self, change, self) } else { identical(self, old self) }
   claim every name, id in old @editions { change == :unname(name) or @editions.get(name) == id }
 
   match change {

@@ -81,3 +81,30 @@ test "a snapshot that contradicts itself is refused" {
 
   expect restore(snapshot) fails Inconsistent {}
 }
+
+type Difference = clock | next_id | visit | parent | change | extra_state | name | named_state
+
+test "each single difference between two histories is noticed" {
+  var history = History.new()
+  history.make(:insert(0, "C"))
+  history.make(:replace(0, "C", "C"))
+  history.make(:insert(1, "D"))
+  history.go_to(1)
+  history.name("draft")
+  history.go_to(root)
+
+  var snapshot = history.snapshot()
+  match each(Difference.all) {
+    :clock => snapshot.clock += 1
+    :next_id => snapshot.next_id += 1
+    :visit => snapshot.states[2].visited_step -= 1
+    :parent => snapshot.states[2].parent_step -= 1
+    :change => snapshot.states[2].change = :insert(1, "E")
+    :extra_state => _ = snapshot.states.pop()
+    :name => snapshot.editions = Map.of_pairs([("final", 1)])
+    :named_state => snapshot.editions["draft"] = 2
+  }
+
+  other = restore(snapshot)
+  expect not history.is_same_as(other) and not other.is_same_as(history)
+}

@@ -5,7 +5,7 @@
 // short, which lies past that point, is never confused with damage, which lies before it.
 import bytes { Bytes }
 import crc
-import ./history { Change, History, Snapshot }
+import ./history { Change, History, Snapshot, allows, is_outcome, score_after }
 
 // Each rewrite starts the next generation of log, in a file of its own. The default is the head of
 // a new score, whose log is empty and needn't exist.
@@ -62,9 +62,31 @@ pub fn Head.extended(self, records: [u8]) -> Head {
   }
 }
 
-pub fn encode_changes(changes: [Change]) -> List<u8> {
+// Applies a command's changes in order, and returns the records that save them.
+pub fn apply_and_encode(edit whole: History, changes: [Change]) -> List<u8> {
+  claim if score_after(changes, old whole.measures) is some(score) {
+    succeeds and whole.measures == score
+  }
+
+  claim if changes is [only] {
+    succeeds == allows(old whole, only) and (fails or is_outcome(old whole, only, whole))
+  }
+
   var records = List<u8>()
-  for change in changes { bytes.encode_to(Record.change(change), edit records) }
+  for at, change in changes {
+    invariant if score_after(changes, old whole.measures) is not none {
+      score_after(changes[..at], old whole.measures) == whole.measures
+    }
+
+    invariant if at == 0 { identical(whole, old whole) }
+    invariant if at == 1 {
+      allows(old whole, changes[0]) and is_outcome(old whole, changes[0], whole)
+    }
+
+    whole.apply(change)
+    bytes.encode_to(Record.change(change), edit records)
+  }
+
   records
 }
 

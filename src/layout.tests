@@ -1,3 +1,10 @@
+// Unlike `apply_and_encode`, this takes changes that no history would allow.
+fn encode_changes(changes: [Change]) -> List<u8> {
+  var records = List<u8>()
+  for change in changes { bytes.encode_to(Record.change(change), edit records) }
+  records
+}
+
 fn sample_log() -> List<u8> {
   encode_changes([:make(:insert(0, "C")), :make(:replace(0, "C", "D")), :go_to(1)])
 }

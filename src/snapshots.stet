@@ -84,6 +84,11 @@ fn Numbers.advanced(self, saved: SavedState) -> Numbers? {
 
 // Whether no command could tell the two apart.
 pub fn History.is_same_as(self, other: History) -> Bool {
+  claim result == (self == other)
+
+  proof if has_edits_of(other.states, @states) { edits_settle_scores(@states, other.states) }
+  proof if is_part_of(@states, other.states) { part_of_same_size_is_whole(@states, other.states) }
+
   (@current, @next_id, @clock) == (other.current, other.next_id, other.clock)
     and @measures == other.measures
     and @editions == other.editions
@@ -92,4 +97,33 @@ pub fn History.is_same_as(self, other: History) -> Bool {
       same = other.states.get(id) else return false
       same.parent == state.parent and same.change == state.change and same.visited == state.visited
     })
+}
+
+spec fn has_edits_of(whole: States, part: States) -> Bool {
+  every id, state in part {
+    whole.get(id) is some(same) and same.parent == state.parent and same.change == state.change
+  }
+}
+
+// The scores needn't be compared, since they follow from the edits.
+proof fn edits_settle_scores(part: States, whole: States) {
+  require is_tree(part), is_tree(whole), has_edits_of(whole, part)
+  claim every id, state in part { state.score == score_of(whole, id) } by {
+    edits_settle_score(part, whole, id)
+  }
+}
+
+proof fn edits_settle_score(part: States, whole: States, id: Int) {
+  require is_tree(part), is_tree(whole), has_edits_of(whole, part), is_state(part, id)
+  decreases id
+  claim score_of(part, id) == score_of(whole, id)
+
+  if part.get(id) is some(state) { edits_settle_score(part, whole, state.parent) }
+}
+
+proof fn part_of_same_size_is_whole(part: States, whole: States) {
+  require is_part_of(part, whole)
+  claim if part.size == whole.size { part == whole }
+
+  pigeonhole(part.keys(), id => id, whole.keys())
 }

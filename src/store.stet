@@ -44,12 +44,8 @@ pub fn commit<E>(folder: Path, plan: fn(History) -> List<Change> fails E) -> His
   is_snapshot_due = opened.is_snapshot_due()
   var changed = opened.history
   changes = plan(changed)
-  for change in changes { changed.apply(change) }
-  if is_snapshot_due {
-    start_log(folder, head, changed)
-  } else {
-    append(folder, head, layout.encode_changes(changes))
-  }
+  records = layout.apply_and_encode(edit changed, changes)
+  if is_snapshot_due { start_log(folder, head, changed) } else { append(folder, head, records) }
 
   changed
 }
