@@ -1,7 +1,8 @@
 // Turns what the composer asks for into changes to the history. Here measures count from 1.
 import ./branches
 import ./history {
-  Change, History, Refusal, StateId, is_state, leads_to, parent_leads_to, root, score_after,
+  Change, History, Refusal, StateId, has_child, is_state, leads_to, parent_leads_to, root,
+  score_after,
 }
 
 pub type MeasureNumber = Int where it >= 1, "measures are numbered from 1"
@@ -83,6 +84,13 @@ pub fn undo(history: History) -> Change {
 
 // Redoes one edit, along the branch that was used last.
 pub fn redo(history: History) -> Change {
+  claim succeeds == has_child(history.states, history.current)
+  claim if succeeds {
+    result is :go_to(next)
+      and branches.is_successor(history.states, next)
+      and history.states[next].parent == history.current
+  }
+
   :go_to(branches.next_state(history) else fail Mistake.nothing_to_redo)
 }
 
