@@ -5,7 +5,8 @@
 part proofs/branches
 
 import ./history {
-  History, StateId, States, has_child, is_state, is_tree, leads_to, parent_leads_to, root,
+  History, StateId, States, has_child, is_part_of, is_state, is_tree, leads_to, parent_leads_to,
+  root,
 }
 
 // The clock at the latest visit to this state, or to any that follows from it.
@@ -50,6 +51,16 @@ pub spec fn branch_start(states: States, id: Int) -> Int {
 pub spec fn age(history: History, id: Int) -> Int {
   start = branch_start(history.states, id)
   if start == root { 0 } else { history.clock - last_use(history.states, start) }
+}
+
+// Whether plain redos, starting from one state, pass through another.
+pub spec fn redo_reaches(states: States, from: Int, id: Int) -> Bool {
+  decreases max(id, 0)
+
+  id == from
+    or (is_successor(states, id)
+      and states[id].parent < id
+      and redo_reaches(states, from, states[id].parent))
 }
 
 pub data Branch {

@@ -1,6 +1,11 @@
 // Decides which history is still needed.
-import ./branches { Branch }
-import ./history { History, StateId, has_child, is_edition, is_part_of, is_state, score_of }
+part proofs/pruning
+
+import ./branches { Branch, age, redo_reaches }
+import ./history {
+  History, StateId, States, has_child, is_edition, is_part_of, is_state, is_tree, leads_to,
+  score_of,
+}
 
 // Removes the branches that are older than `max_age`, apart from the states that lead to an
 // edition.
@@ -13,23 +18,76 @@ pub fn prune(edit history: History, max_age: Size) {
       and score_of(history.states, id) == score_of(old history.states, id)
   }
 
-  // What stays is unaltered, and a young branch stays whole.
+  // What stays is unaltered, and pruning is no move.
   claim is_part_of(history.states, old history.states)
-  spec found = branches.list(old history)
+  claim history.clock == old history.clock and history.next_id == old history.next_id
+
+  // A state stays if its branch is young or it leads to an edition, and otherwise it goes.
   claim every id, _ in old history.states {
-    if is_on_young_branch(found, max_age, id) { history.states.has(id) }
+    history.states.has(id) == is_needed(old history, max_age, id)
   }
 
-  // Nothing else stays, unless a state that stays is built on it.
-  claim every id, _ in history.states {
-    id == history.current
-      or is_edition(history.editions, id)
-      or is_on_young_branch(found, max_age, id)
-      or has_child(history.states, id)
+  // However ages are judged, I never lose where I've just been, or what a plain redo brings back.
+  claim every id, state in old history.states {
+    if history.clock - state.visited <= max_age
+        or redo_reaches(old history.states, history.current, id) {
+      history.states.has(id)
+    }
   }
+
+  // Plain redos go the same way as before.
+  claim every id, _ in old history.states {
+    if redo_reaches(old history.states, history.current, id) {
+      redo_reaches(history.states, history.current, id)
+    }
+  }
+
+  spec before = history
+  all = branches.list(history)
+  prove every branch in all {
+    every id in branch.states { age(history, id) == branch.age }
+  }
+
+  young = young_states(all, max_age)
+  prove every id, _ in history.states { young.has(id) == (age(history, id) <= max_age) }
 
   // allow(slow-guard): it's one more pass over states that pruning visits anyway.
-  history.keep_only(young_states(branches.list(history), max_age))
+  history.keep_only(young)
+  prove every id, _ in history.states { is_needed(before, max_age, id) } by {
+    kept_is_needed(before, history.states, max_age, id)
+  }
+
+  prove every _, named in history.editions {
+    every id, _ in before.states {
+      if leads_to(before.states, id, named) { history.states.has(id) }
+    }
+  } by {
+    ancestor_is_kept(before.states, history.states, id, named)
+  }
+
+  prove every id, state in before.states {
+    if before.clock - state.visited <= max_age or redo_reaches(before.states, before.current, id) {
+      age(before, id) <= max_age
+    }
+  } by {
+    branches.age_is_bounded(before, id)
+    if redo_reaches(before.states, before.current, id) {
+      branches.undo_and_redo_reach_age_zero(before, id)
+    }
+  }
+
+  prove every id, _ in before.states {
+    if redo_reaches(before.states, before.current, id) {
+      redo_reaches(history.states, before.current, id)
+    }
+  } by {
+    branches.redo_survives(before, history.states, id)
+  }
+}
+
+spec fn is_needed(history: History, max_age: Int, id: Int) -> Bool {
+  age(history, id) <= max_age
+    or any _, named in history.editions { leads_to(history.states, id, named) }
 }
 
 spec fn is_on_young_branch(all: [Branch], max_age: Int, id: Int) -> Bool {

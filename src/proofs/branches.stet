@@ -81,3 +81,147 @@ proof fn line_has_branch(
     if line.find(states[id].parent) is some(at) { prove line[at + 1] == id }
   }
 }
+
+// A branch is no older than the last visit to any of its states, or than a branch that leaves it.
+pub proof fn age_is_bounded(history: History, id: Int) {
+  require history.states.has(id)
+  claim age(history, id) <= history.clock - history.states[id].visited
+  claim age(history, history.states[id].parent) <= age(history, id)
+
+  spec parent = history.states[id].parent
+  start_leads_to(history.states, id)
+  start_leads_to(history.states, parent)
+  parent_is_used_with_child(history.states, id)
+  ancestor_is_used_with(history.states, branch_start(history.states, parent), parent)
+}
+
+proof fn ancestor_is_used_with(states: States, id: Int, later: Int) {
+  require is_tree(states), leads_to(states, id, later)
+  decreases max(later, 0)
+  claim last_use(states, later) <= last_use(states, id)
+
+  if later != id {
+    parent_is_used_with_child(states, later)
+    ancestor_is_used_with(states, id, states[later].parent)
+  }
+}
+
+// No state leads to the current one by way of a sibling, so the current branch runs through it.
+proof fn undo_stays_on_current_branch(history: History, id: Int) {
+  require is_state(history.states, id), leads_to(history.states, id, history.current)
+  decreases id
+  claim branch_start(history.states, id) == root
+
+  if history.states.get(id) is some(state) {
+    prove last_use(history.states, id) >= history.clock
+    prove every other, sibling in history.states {
+      if sibling.parent == state.parent and other != id {
+        last_use(history.states, other) < history.clock
+      }
+    } by {
+      siblings_lead_apart(history.states, id, other, history.current)
+    }
+
+    parent_leads_to(history.states, id, history.current)
+    undo_stays_on_current_branch(history, state.parent)
+  }
+}
+
+proof fn siblings_lead_apart(states: States, id: Int, other: Int, later: Int) {
+  require is_tree(states), states.has(id), states.has(other), id != other
+  require states[id].parent == states[other].parent
+  decreases max(later, 0)
+  claim not (leads_to(states, id, later) and leads_to(states, other, later))
+
+  if states.get(later) is some(state) { siblings_lead_apart(states, id, other, state.parent) }
+}
+
+// All that plain undos or redos can reach is on the current branch, whose age is 0.
+pub proof fn undo_and_redo_reach_age_zero(history: History, id: Int) {
+  require is_state(history.states, id)
+  require leads_to(history.states, id, history.current)
+    or redo_reaches(history.states, history.current, id)
+  decreases id
+  claim branch_start(history.states, id) == root and age(history, id) == 0
+
+  if leads_to(history.states, id, history.current) {
+    undo_stays_on_current_branch(history, id)
+  } else {
+    undo_and_redo_reach_age_zero(history, history.states[id].parent)
+  }
+}
+
+pub spec fn keeps_redos(before: History, kept: States) -> Bool {
+  is_tree(kept) and is_part_of(kept, before.states) and every id, _ in before.states {
+    if redo_reaches(before.states, before.current, id) { kept.has(id) }
+  }
+}
+
+// Removing states can only make their ancestors' last uses earlier, so it promotes no sibling.
+pub proof fn redo_survives(before: History, kept: States, id: Int) {
+  require keeps_redos(before, kept), redo_reaches(before.states, before.current, id)
+  decreases max(id, 0)
+  claim redo_reaches(kept, before.current, id)
+
+  if id != before.current {
+    redo_survives(before, kept, before.states[id].parent)
+    redo_keeps_last_use(before, kept, id)
+    prove every other, _ in kept { last_use(kept, other) <= last_use(before.states, other) } by {
+      part_is_used_no_later(kept, before.states, other)
+    }
+  }
+}
+
+proof fn redo_keeps_last_use(before: History, kept: States, id: Int) {
+  require keeps_redos(before, kept),
+    before.states.has(id),
+    redo_reaches(before.states, before.current, id)
+  decreases before.next_id - id
+  claim last_use(kept, id) >= last_use(before.states, id)
+
+  parent_is_used_with_child(kept, id)
+  last_use_is_own_or_childs(before.states, id)
+  prove every child, state in before.states {
+    if state.parent == id { last_use(before.states, child) <= last_use(kept, id) }
+  } by {
+    spec next = best_child(before.states, child, before.states.entry_list())
+    prove is_successor(before.states, next) and redo_reaches(before.states, before.current, next)
+    redo_keeps_last_use(before, kept, next)
+    parent_is_used_with_child(kept, next)
+  }
+}
+
+// The most preferred of this state and its siblings among the entries.
+spec fn best_child(states: States, id: Int, entries: [MapEntry<StateId, history.State>]) -> Int {
+  require states.has(id)
+  claim states.has(result) and states[result].parent == states[id].parent
+  claim every entry in entries {
+    if states.has(entry.key) and states[entry.key].parent == states[id].parent {
+      not is_preferred(states, entry.key, result)
+    }
+  }
+
+  last = entries.last() else return id
+  best = best_child(states, id, entries[..entries.size - 1])
+  is_sibling = states.has(last.key) and states[last.key].parent == states[id].parent
+  if is_sibling and is_preferred(states, last.key, best) { last.key } else { best }
+}
+
+proof fn part_is_used_no_later(part: States, whole: States, id: Int) {
+  require is_part_of(part, whole)
+  claim last_use(part, id) <= last_use(whole, id)
+
+  prove every later, _ in part {
+    if leads_to(part, id, later) { leads_to(whole, id, later) }
+  } by {
+    whole_leads_to(part, whole, id, later)
+  }
+}
+
+proof fn whole_leads_to(part: States, whole: States, id: Int, later: Int) {
+  require is_part_of(part, whole), leads_to(part, id, later)
+  decreases max(later, 0)
+  claim leads_to(whole, id, later)
+
+  if later != id { whole_leads_to(part, whole, id, part[later].parent) }
+}
