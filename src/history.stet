@@ -1,5 +1,5 @@
 // The undo tree: every state that the score has been in, and the composer's place among them.
-part snapshots
+part snapshots, proofs/snapshots
 
 import ./edits { Edit, edited, fits }
 

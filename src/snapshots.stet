@@ -17,14 +17,73 @@ pub data Snapshot {
   clock: Size,
 }
 
+// Whether this is a snapshot of that history.
+pub spec fn describes(snapshot: Snapshot, whole: History) -> Bool {
+  snapshot.current == whole.current
+    and snapshot.editions == whole.editions
+    and snapshot.next_id == whole.next_id
+    and snapshot.clock == whole.clock
+    and is_listing(snapshot.states, whole.states)
+    and every id, _ in whole.states { listed_ids(snapshot.states).has(id) }
+}
+
+// Each entry is one of the states, and comes once, after its parent.
+spec fn is_listing(saved: [SavedState], states: States) -> Bool {
+  last = saved.last() else return true
+  earlier = saved[..saved.size - 1]
+  id = saved.sum(entry => entry.id_step)
+  is_listing(earlier, states)
+    and states.get(id) is some(state)
+    and state.parent == saved.sum(entry => entry.parent_step)
+    and state.visited == saved.sum(entry => entry.visited_step)
+    and state.change == last.change
+    and not listed_ids(earlier).has(id)
+    and (state.parent == root or listed_ids(earlier).has(state.parent))
+}
+
+spec fn listed_ids(saved: [SavedState]) -> [Int] {
+  if saved.is_empty() { return [] }
+  listed_ids(saved[..saved.size - 1]) + [saved.sum(entry => entry.id_step)]
+}
+
+spec fn Numbers.add_up(self, saved: [SavedState]) -> Bool {
+  @id == saved.sum(entry => entry.id_step)
+    and @parent == saved.sum(entry => entry.parent_step)
+    and @visited == saved.sum(entry => entry.visited_step)
+}
+
 // A snapshot that no history could have given.
 pub type Inconsistent {}
 
 // The states are in depth-first order, so `restore` applies and reverts each edit only once.
 pub fn History.snapshot(self) -> Snapshot {
+  claim describes(result, self)
+
   children = @states.keys().group_by(id => @states[id].parent)
+  prove every id, state in @states { children.get(state.parent) is some(group) and group.has(id) }
+  prove every parent, group in children {
+    every id in group { @states.has(id) and @states[id].parent == parent }
+  }
+
+  prove every _, group in children { group.all_distinct(id => id) }
+  spec var done = SpecSet<Int>()
   var states = List<SavedState>(), pending: List<StateId> = [root], last = Numbers {}
   while pending.pop() is some(id) {
+    invariant is_listing(states, @states) and last.add_up(states)
+    invariant every other: Int {
+      listed_ids(states).has(other) == (done.has(other) and other != root)
+    }
+
+    invariant pending.all_distinct(other => other)
+    invariant every other in pending { is_state(@states, other) and not done.has(other) }
+
+    // A state is waiting or done just when its parent is done.
+    invariant done.has(root) or pending.has(root)
+    invariant every other, state in @states {
+      done.has(state.parent) == (done.has(other) or pending.has(other))
+    }
+
+    spec done = done.with_key(id)
     if @states.get(id) is some(state) {
       states.push(SavedState {
         id_step: id - last.id,
@@ -39,14 +98,21 @@ pub fn History.snapshot(self) -> Snapshot {
     if children.get(id) is some(below) { pending.extend(below) }
   }
 
+  prove every id, _ in @states { done.has(id) } by { all_are_reached(@states, done, id) }
   Snapshot { states, current: @current, editions: @editions, next_id: @next_id, clock: @clock }
 }
 
 // Tries each edit on its parent's score, so that any state can be reached later.
 pub fn restore(take snapshot: Snapshot) -> History {
+  // A history's snapshot is always accepted, and gives that history back.
+  claim every whole: History {
+    if describes(old snapshot, whole) { succeeds and result == whole }
+  }
+
+  spec given = snapshot
   Snapshot { states: saved_states, current, editions, next_id, clock } = take snapshot
   var states: States = Map(), measures = List<Text>(), here: StateId = root, last = Numbers {}
-  for saved in take saved_states {
+  for at, saved in take saved_states {
     invariant is_tree(states) and every id, _ in states { id < next_id }
     invariant every id, state in states {
       if id == current { state.visited == clock } else { state.visited < clock }
@@ -54,6 +120,17 @@ pub fn restore(take snapshot: Snapshot) -> History {
 
     // One score is carried from state to state, and is always that of the last one restored.
     invariant is_state(states, here) and measures == score_of(states, here)
+    invariant last.add_up(given.states[..at])
+    invariant every id: Int { states.has(id) == listed_ids(given.states[..at]).has(id) }
+    invariant every whole: History {
+      if describes(given, whole) { is_part_of(states, whole.states) }
+    }
+
+    prove every whole: History {
+      if describes(given, whole) { is_listing(given.states[..at + 1], whole.states) }
+    } by {
+      start_is_listing(given.states, whole.states, at + 1)
+    }
 
     last = last.advanced(saved) else fail Inconsistent {}
     Numbers { id, parent, visited } = last
@@ -66,6 +143,12 @@ pub fn restore(take snapshot: Snapshot) -> History {
     change.apply(edit measures)
     states[id] = State { parent, change, visited, score: proof_only(measures) }
     here = id
+  }
+
+  prove every whole: History {
+    if describes(given, whole) { states == whole.states }
+  } by {
+    parts_of_each_other(states, whole.states)
   }
 
   if next_id == root or not has_state(states, current) { fail Inconsistent {} }
@@ -97,33 +180,4 @@ pub fn History.is_same_as(self, other: History) -> Bool {
       same = other.states.get(id) else return false
       same.parent == state.parent and same.change == state.change and same.visited == state.visited
     })
-}
-
-spec fn has_edits_of(whole: States, part: States) -> Bool {
-  every id, state in part {
-    whole.get(id) is some(same) and same.parent == state.parent and same.change == state.change
-  }
-}
-
-// The scores needn't be compared, since they follow from the edits.
-proof fn edits_settle_scores(part: States, whole: States) {
-  require is_tree(part), is_tree(whole), has_edits_of(whole, part)
-  claim every id, state in part { state.score == score_of(whole, id) } by {
-    edits_settle_score(part, whole, id)
-  }
-}
-
-proof fn edits_settle_score(part: States, whole: States, id: Int) {
-  require is_tree(part), is_tree(whole), has_edits_of(whole, part), is_state(part, id)
-  decreases id
-  claim score_of(part, id) == score_of(whole, id)
-
-  if part.get(id) is some(state) { edits_settle_score(part, whole, state.parent) }
-}
-
-proof fn part_of_same_size_is_whole(part: States, whole: States) {
-  require is_part_of(part, whole)
-  claim if part.size == whole.size { part == whole }
-
-  pigeonhole(part.keys(), id => id, whole.keys())
 }
