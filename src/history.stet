@@ -169,7 +169,18 @@ pub Refusal is Shown {
   }
 }
 
-pub fn History.new() -> History { History {} }
+pub spec fn is_new(history: History) -> Bool {
+  history.states.is_empty()
+    and history.editions.is_empty()
+    and history.next_id == 1
+    and history.clock == 0
+}
+
+pub fn History.new() -> History {
+  claim is_new(result)
+
+  History {}
+}
 
 pub fn History.has(self, id: StateId) -> Bool { has_state(@states, id) }
 
@@ -194,8 +205,12 @@ pub fn History.apply(edit self, change: Change) {
 
 // How many edits lie between the current state and another, or none if there's no such state.
 pub fn History.distance_to(self, target: StateId) -> Int? {
+  claim (result is not none) == is_state(@states, target)
+
   var here = @current, there = target, edits = 0
   while here != there {
+    invariant is_state(@states, here) and is_state(@states, there) == is_state(@states, target)
+
     edit later = if here > there { here } else { there }
     later = (try @states.get(later)).parent
     edits += 1

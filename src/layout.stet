@@ -3,9 +3,11 @@
 // The log is a run of records, which rebuild the history when they're replayed in order. The head
 // says how much of the log is committed, and has a checksum of that part. So a write that was cut
 // short, which lies past that point, is never confused with damage, which lies before it.
+part proofs/layout
+
 import bytes { Bytes }
 import crc
-import ./history { Change, History, Snapshot, allows, is_outcome, score_after }
+import ./history { Change, History, Snapshot, allows, describes, is_outcome, score_after }
 
 // Each rewrite starts the next generation of log, in a file of its own. The default is the head of
 // a new score, whose log is empty and needn't exist.
@@ -14,6 +16,36 @@ pub Head is Bytes { is_saved = true }
 
 type Record = snapshot(Snapshot) | change(Change)
 Record is Bytes { is_saved = true }
+
+// Some records, and the history before the first and after each.
+spec data Story { records: List<Record>, histories: List<History> }
+
+spec fn Story.is_sound(self) -> Bool {
+  @histories.size == @records.size + 1
+    and history.is_new(@histories[0])
+    and every i in 0..@records.size {
+      bytes.fits(@records[i]) and tells(@records[i], @histories[i], @histories[i + 1])
+    }
+}
+
+spec fn tells(record: Record, before: History, after: History) -> Bool {
+  match record {
+    :snapshot(saved) => describes(saved, after)
+    :change(change) => allows(before, change) and is_outcome(before, change, after)
+  }
+}
+
+spec fn written(records: [Record]) -> [u8] { records.flat_map(record => bytes.written(record)) }
+
+spec fn Story.saves(self, log: [u8], whole: History) -> Bool {
+  @is_sound() and log == written(@records) and @histories[@records.size] == whole
+}
+
+// Whether these bytes are records that lead from a new history to this one.
+pub spec fn holds(log: [u8], whole: History) -> Bool {
+  opaque
+  any story: Story { story.saves(log, whole) }
+}
 
 pub table Damage | message: LogLine {
   no_head        | "its head file is missing"
@@ -68,6 +100,10 @@ pub fn apply_and_encode(edit whole: History, changes: [Change]) -> List<u8> {
     succeeds and whole.measures == score
   }
 
+  claim every log: List<u8> {
+    if succeeds and holds(log, old whole) { holds(log + result, whole) }
+  }
+
   claim if changes is [only] {
     succeeds == allows(old whole, only) and (fails or is_outcome(old whole, only, whole))
   }
@@ -78,20 +114,37 @@ pub fn apply_and_encode(edit whole: History, changes: [Change]) -> List<u8> {
       score_after(changes[..at], old whole.measures) == whole.measures
     }
 
+    invariant every log: List<u8> {
+      if holds(log, old whole) { holds(log + records, whole) }
+    }
+
     invariant if at == 0 { identical(whole, old whole) }
     invariant if at == 1 {
       allows(old whole, changes[0]) and is_outcome(old whole, changes[0], whole)
     }
 
+    spec before = whole
+    spec earlier = records
     whole.apply(change)
     bytes.encode_to(Record.change(change), edit records)
+    prove every log: List<u8> {
+      if holds(log, old whole) { holds(log + records, whole) }
+    } by {
+      record_extends_log(log + earlier, before, :change(change), whole)
+    }
   }
 
   records
 }
 
 pub fn encode_snapshot(whole: History) -> List<u8> {
-  bytes.encode(Record.snapshot(whole.snapshot()))
+  claim holds(result, whole)
+
+  record = Record.snapshot(whole.snapshot())
+  log = bytes.encode(record)
+  proof empty_log_holds_new_history(History.new())
+  proof record_extends_log([], History.new(), record, whole)
+  log
 }
 
 // `overhead` is the work of replaying that a snapshot would save, in records read and edits walked.
@@ -114,6 +167,9 @@ pub fn Replayed.is_behind(self, next_log: [u8]) -> Bool {
 }
 
 fn Replayed.apply(edit self, change: Change) {
+  claim succeeds == allows(old @history, change)
+  claim if succeeds { is_outcome(old @history, change, @history) }
+
   @overhead += match change {
     :make(_) => 0
     :go_to(target) => 1 + (@history.distance_to(target) else fail Damage.bad_record)
@@ -129,18 +185,91 @@ pub fn replay(head: Head, log: [u8]) -> Replayed {
     head.log_size <= log.size and crc.crc32c(0, log[..head.log_size]) == head.log_checksum
   }
 
+  // A sound log is always accepted, and gives back the history that was saved in it.
+  claim every whole: History {
+    if head.log_size <= log.size
+        and crc.crc32c(0, log[..head.log_size]) == head.log_checksum
+        and holds(log[..head.log_size], whole) {
+      succeeds and result.history == whole
+    }
+  }
+
   committed = log.slice(0, head.log_size) else fail Damage.short_log
   if crc.crc32c(0, committed) != head.log_checksum { fail Damage.bad_checksum }
+  replay_records(committed)
+}
+
+fn replay_records(committed: [u8]) -> Replayed {
+  claim every story: Story {
+    if story.is_sound() and committed == written(story.records) {
+      succeeds and result.history == story.histories[story.records.size]
+    }
+  }
 
   var replayed = Replayed { history: History.new() }, at = 0
+  spec var count = 0
   while at < committed.size {
+    invariant count >= 0
+    invariant every story: Story {
+      if story.is_sound() and committed == written(story.records) {
+        count <= story.records.size
+          and at == written(story.records[..count]).size
+          and replayed.history == story.histories[count]
+      }
+    }
+
+    prove every story: Story {
+      if story.is_sound() and committed == written(story.records) {
+        count < story.records.size
+          and is_next(committed, at, story.records[count])
+          and written(story.records[..count + 1]).size
+            == at + bytes.written(story.records[count]).size
+      }
+    } by {
+      record_is_next(story.records, count)
+    }
+
+    spec before = replayed.history
     record = bytes.try_decode_at<Record>(committed, edit at) else fail Damage.bad_record
+    spec decoded = record
+    prove every story: Story {
+      if story.is_sound() and committed == written(story.records) {
+        tells(decoded, before, story.histories[count + 1])
+      }
+    } by {
+      prove bytes.is_copy(some(decoded), story.records[count])
+      copy_tells_the_same(
+        decoded,
+        story.records[count],
+        story.histories[count],
+        story.histories[count + 1],
+      )
+      equal_history_is_told_the_same(
+        decoded,
+        story.histories[count],
+        before,
+        story.histories[count + 1],
+      )
+    }
+
     match take record {
       :snapshot(saved) => replayed.history = history.restore(saved) catch _ {
         fail Damage.bad_record
       }
       :change(change) => replayed.apply(change)
     }
+
+    prove every story: Story {
+      if story.is_sound() and committed == written(story.records) {
+        replayed.history == story.histories[count + 1]
+      }
+    } by {
+      if decoded is :change(change) {
+        history.outcome_is_unique(before, change, replayed.history, story.histories[count + 1])
+      }
+    }
+
+    spec count += 1
   }
 
   replayed

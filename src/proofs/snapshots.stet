@@ -56,3 +56,16 @@ proof fn start_is_listing(saved: [SavedState], states: States, count: Int) {
 
   if count < saved.size { start_is_listing(saved[..saved.size - 1], states, count) }
 }
+
+// `is_outcome` leaves nothing open, so replaying a change can only give what it gave before.
+pub proof fn outcome_is_unique(before: History, change: Change, a: History, b: History) {
+  require allows(before, change), is_outcome(before, change, a), is_outcome(before, change, b)
+  claim a == b
+
+  prove has_edits_of(b.states, a.states)
+
+  edits_settle_scores(a.states, b.states)
+  parts_of_each_other(a.states, b.states)
+  prove every name: Text { a.editions.get(name) == b.editions.get(name) }
+  prove a.editions == b.editions
+}
