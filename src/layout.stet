@@ -85,8 +85,42 @@ pub fn Head.decode(file: [u8]) -> Head {
   bytes.try_decode<Head>(body) else fail Damage.bad_head
 }
 
+pub proof fn head_reads_back(head: Head) { claim Head.decode(head.encode()) == head }
+
+// Whether the log has the part that this head commits, with the right checksum.
+pub spec fn Head.matches(self, log: [u8]) -> Bool {
+  @log_size <= log.size and crc.crc32c_of(0, log[..@log_size]) == @log_checksum
+}
+
+// Whether a folder with this head and this log holds that history.
+pub spec fn Head.commits(self, log: [u8], whole: History) -> Bool {
+  @matches(log) and holds(log[..@log_size], whole)
+}
+
+// No change to a single committed byte goes unnoticed.
+pub proof fn changed_byte_is_noticed(head: Head, log: [u8], at: Size, byte: u8) {
+  require head.matches(log), at < head.log_size, byte != log[at]
+  claim not head.matches(log.with_item_at(at, byte))
+
+  crc.crc32c_shows_change(0, log[..head.log_size], at, byte)
+  prove log.with_item_at(at, byte)[..head.log_size] == log[..head.log_size].with_item_at(at, byte)
+}
+
 // The head that commits these records, once they've been added to the log.
 pub fn Head.extended(self, records: [u8]) -> Head {
+  claim result.generation == @generation and result.log_size == @log_size + records.size
+  claim every log: List<u8> {
+    if @matches(log) { result.matches(log[..@log_size] + records) }
+  }
+
+  prove every log: List<u8> {
+    if @matches(log) {
+      crc.crc32c_of(0, log[..@log_size] + records) == crc.crc32c_of(@log_checksum, records)
+    }
+  } by {
+    checksum_continues(log[..@log_size], records)
+  }
+
   Head {
     generation: @generation,
     log_size: @log_size + records.size,
@@ -181,17 +215,11 @@ fn Replayed.apply(edit self, change: Change) {
 
 // Rebuilds the committed history, and ignores whatever follows it in the log.
 pub fn replay(head: Head, log: [u8]) -> Replayed {
-  claim if succeeds {
-    head.log_size <= log.size and crc.crc32c(0, log[..head.log_size]) == head.log_checksum
-  }
+  claim if succeeds { head.matches(log) }
 
   // A sound log is always accepted, and gives back the history that was saved in it.
   claim every whole: History {
-    if head.log_size <= log.size
-        and crc.crc32c(0, log[..head.log_size]) == head.log_checksum
-        and holds(log[..head.log_size], whole) {
-      succeeds and result.history == whole
-    }
+    if head.commits(log, whole) { succeeds and result.history == whole }
   }
 
   committed = log.slice(0, head.log_size) else fail Damage.short_log

@@ -52,6 +52,20 @@ fn is_name(argument: Str) -> Bool {
 
 // Carries out the command, and returns what to print.
 fn run(folder: Path, command: Command) -> Text {
+  // Only pruning removes history.
+  claim if command is not :prune(_) {
+    History.keep_only never called and store.rewrite never called
+  }
+
+  claim before pruning.prune(_, max_age) {
+    command is :prune(options) and max_age == options.older_than
+  }
+
+  // Looking changes nothing.
+  claim if command is :print(_) | :peek(_) | :editions | :status | :history {
+    store.publish never called
+  }
+
   match command {
     :init => {
       store.create(folder)

@@ -22,6 +22,10 @@ fn log_names(folder: Path) -> List<Text> {
 
 // Starts an empty score. A log without a head may be all that's left of one, so it's refused too.
 pub fn create(folder: Path) {
+  claim before publish(_, _) {
+    io.exists returned false and any log_names(_) returned names { names.is_empty() }
+  }
+
   io.make_folders(folder)
   _lock = lock(folder, shared: false)
   if io.exists(head_path(folder)) or not log_names(folder).is_empty() { fail FolderError.occupied }
@@ -30,6 +34,9 @@ pub fn create(folder: Path) {
 
 // Returns the history as it was last committed.
 pub fn load(folder: Path) -> History {
+  claim publish never called
+  claim before read_head(_) { lock returned _ }
+
   _lock = lock(folder, shared: true)
   settle(folder) catch _ {}  // A score can still be read from a disk that takes no writes.
   open(folder, read_head(folder)).history
@@ -37,6 +44,42 @@ pub fn load(folder: Path) -> History {
 
 // Commits all of the changes that `plan` asks for, or none, and returns the history after them.
 pub fn commit<E>(folder: Path, plan: fn(History) -> List<Change> fails E) -> History {
+  claim before read_head(_) { lock(shared: false) returned _ }
+
+  // Damaged files aren't written over, and a refused command writes nothing.
+  claim before append(_, head, _) {
+    open(head: head) returned _ and layout.apply_and_encode returned _
+  }
+
+  claim before start_log(_, head, _) {
+    open(head: head) returned _ and layout.apply_and_encode returned _
+  }
+
+  // The result is what the plan asked for.
+  claim if succeeds {
+    any open(_, _) returned opened {
+      plan(opened.history) returns changes
+        and (if history.score_after(changes, opened.history.measures) is some(score) {
+          result.measures == score
+        })
+        and (if changes is [only] { history.is_outcome(opened.history, only, result) })
+    }
+  }
+
+  // It's also what was saved, as a new log or as records that extend the old one.
+  claim if succeeds {
+    (any start_log(_, _, saved) returned _ { saved == result })
+      or any open(_, head) returned opened {
+        any append(_, _, records) returned _ {
+          every log: List<u8> {
+            if head.commits(log, opened.history) {
+              layout.holds(log[..head.log_size] + records, result)
+            }
+          }
+        }
+      }
+  }
+
   _lock = lock(folder, shared: false)
   settle(folder)
   head = read_head(folder)
@@ -52,6 +95,10 @@ pub fn commit<E>(folder: Path, plan: fn(History) -> List<Change> fails E) -> His
 
 // Commits any change to the history, even one that removes some, and frees the space that it saves.
 pub fn rewrite(folder: Path, change: fn(edit History)) {
+  claim before read_head(_) { lock(shared: false) returned _ }
+  claim before start_log(_, head, _) { open(head: head) returned _ }
+  claim if succeeds { start_log returned _ }
+
   _lock = lock(folder, shared: false)
   settle(folder)
   head = read_head(folder)
@@ -106,11 +153,11 @@ fn read_log(folder: Path, head: Head) -> Replayed {
 fn append(folder: Path, head: Head, records: [u8]) {
   // Committed bytes are never cut off or written over.
   claim before io.File.resize(_, size) { size == head.log_size }
-  claim before io.File.write_at(_, at, _) { at == head.log_size }
+  claim before io.File.write_at(_, at, written) { at == head.log_size and written == records }
 
   // Records are on the disk before a head refers to them, and success means that one does.
   claim before io.File.sync(_) { io.File.write_at returned _ }
-  claim before publish(_, _) { io.File.sync returned _ }
+  claim before publish(_, next) { io.File.sync returned _ and next == head.extended(records) }
   claim if succeeds { publish returned _ }
 
   log = io.open_to_write(log_path(folder, head))
@@ -124,6 +171,11 @@ fn append(folder: Path, head: Head, records: [u8]) {
 fn start_log(folder: Path, head: Head, whole: History) {
   // The old log is given up only for one that's on the disk, and that has been replayed.
   claim before publish(_, _) { io.save returned _ and History.is_same_as returned true }
+  claim before publish(_, next) {
+    next.generation > head.generation
+      and any io.save(_, log, _) returned _ { next.commits(log, whole) }
+  }
+
   claim if succeeds { publish returned _ }
 
   log = layout.encode_snapshot(whole)
@@ -138,7 +190,9 @@ fn start_log(folder: Path, head: Head, whole: History) {
 fn publish(folder: Path, head: Head) {
   // A log is removed only once a power cut can't bring back a head that names it.
   claim before io.remove(_, _) { io.save returned _ }
-  claim if succeeds { io.save returned _ }
+  claim if succeeds {
+    any io.save(_, saved, _) returned _ { saved == head.encode() }
+  }
 
   io.save(head_path(folder), head.encode())
 

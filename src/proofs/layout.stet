@@ -57,3 +57,12 @@ proof fn record_is_next(records: [Record], count: Int) {
       == written(records[..count]) + bytes.written(records[count]) + written(records[count + 1..])
   }
 }
+
+proof fn checksum_continues(first: [u8], second: [u8]) {
+  claim crc.crc32c_of(crc.crc32c_of(0, first), second) == crc.crc32c_of(0, first + second)
+
+  spec polynomial: u32 = 0x82f6_3b78
+  spec start: u32 = 0xffff_ffff
+  crc.register_after_prefix(start, polynomial, first + second, first.size, first.size)
+  crc.register_after_split(start, polynomial, first + second, first.size, second.size)
+}
