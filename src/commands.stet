@@ -37,7 +37,6 @@ pub fn insert(history: History, number: MeasureNumber, texts: [Text]) -> List<Ch
   if number > count + 1 { fail Mistake.no_measure(number, count) }
   var changes = List<Change>()
   for offset, text in texts {
-    invariant changes.size == offset
     invariant score_after(changes, score)
       == score[..number - 1] + texts[..offset] + score[number - 1..]
 
@@ -107,7 +106,8 @@ pub fn redo_toward(history: History, goal: StateId) -> Change {
   if not history.has(goal) { fail Refusal.no_state(goal) }
   var id = goal
   while history.states.get(id) is some(state) {
-    invariant is_state(history.states, id) and leads_to(history.states, id, goal)
+    // The climb stays on the line to the goal.
+    invariant leads_to(history.states, id, goal)
     invariant (id != history.current and leads_to(history.states, history.current, id))
       == (goal != history.current and leads_to(history.states, history.current, goal))
 

@@ -351,7 +351,10 @@ fn with_ancestors(states: States, starts: [StateId]) -> Set<StateId> {
 
   var found = Set<StateId>()
   for at, start in starts {
+    // The starts so far have been found,
     invariant every id in starts[..at] { id == root or found.has(id) }
+
+    // and so has the parent of each state that's been found.
     invariant every id in found {
       states.has(id) and (states[id].parent == root or found.has(states[id].parent))
     }

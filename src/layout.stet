@@ -103,7 +103,6 @@ pub proof fn changed_byte_is_noticed(head: Head, log: [u8], at: Size, byte: u8) 
   claim not head.matches(log.with_item_at(at, byte))
 
   crc.crc32c_shows_change(0, log[..head.log_size], at, byte)
-  prove log.with_item_at(at, byte)[..head.log_size] == log[..head.log_size].with_item_at(at, byte)
 }
 
 // The head that commits these records, once they've been added to the log.
@@ -111,14 +110,6 @@ pub fn Head.extended(self, records: [u8]) -> Head {
   claim result.generation == @generation and result.log_size == @log_size + records.size
   claim every log: List<u8> {
     if @matches(log) { result.matches(log[..@log_size] + records) }
-  }
-
-  prove every log: List<u8> {
-    if @matches(log) {
-      crc.crc32c_of(0, log[..@log_size] + records) == crc.crc32c_of(@log_checksum, records)
-    }
-  } by {
-    checksum_continues(log[..@log_size], records)
   }
 
   Head {
@@ -265,7 +256,6 @@ fn replay_records(committed: [u8]) -> Replayed {
         tells(decoded, before, story.histories[count + 1])
       }
     } by {
-      prove bytes.is_copy(some(decoded), story.records[count])
       copy_tells_the_same(
         decoded,
         story.records[count],

@@ -20,7 +20,6 @@ proof fn parent_is_used_with_child(states: States, id: Int) {
   require is_tree(states), states.has(id)
   claim states[id].visited <= last_use(states, id) <= last_use(states, states[id].parent)
 
-  prove leads_to(states, id, id)
   prove every later, _ in states {
     if leads_to(states, id, later) { leads_to(states, states[id].parent, later) }
   } by {
@@ -76,10 +75,7 @@ proof fn line_has_branch(
   decreases id
   claim line.has(id)
 
-  if is_successor(states, id) {
-    line_has_branch(states, successors, line, states[id].parent)
-    if line.find(states[id].parent) is some(at) { prove line[at + 1] == id }
-  }
+  if is_successor(states, id) { line_has_branch(states, successors, line, states[id].parent) }
 }
 
 // A branch is no older than the last visit to any of its states, or than a branch that leaves it.
@@ -90,7 +86,6 @@ pub proof fn age_is_bounded(history: History, id: Int) {
 
   spec parent = history.states[id].parent
   start_leads_to(history.states, id)
-  start_leads_to(history.states, parent)
   parent_is_used_with_child(history.states, id)
   ancestor_is_used_with(history.states, branch_start(history.states, parent), parent)
 }
@@ -113,7 +108,6 @@ proof fn undo_stays_on_current_branch(history: History, id: Int) {
   claim branch_start(history.states, id) == root
 
   if history.states.get(id) is some(state) {
-    prove last_use(history.states, id) >= history.clock
     prove every other, sibling in history.states {
       if sibling.parent == state.parent and other != id {
         last_use(history.states, other) < history.clock
@@ -185,7 +179,6 @@ proof fn redo_keeps_last_use(before: History, kept: States, id: Int) {
     if state.parent == id { last_use(before.states, child) <= last_use(kept, id) }
   } by {
     spec next = best_child(before.states, child, before.states.entry_list())
-    prove is_successor(before.states, next) and redo_reaches(before.states, before.current, next)
     redo_keeps_last_use(before, kept, next)
     parent_is_used_with_child(kept, next)
   }

@@ -50,19 +50,4 @@ proof fn record_is_next(records: [Record], count: Int) {
     is_next(written(records), at, records[count])
       and written(records[..count + 1]).size == at + bytes.written(records[count]).size
   }
-
-  if count < records.size {
-    prove records == records[..count] + [records[count]] + records[count + 1..]
-    prove written(records)
-      == written(records[..count]) + bytes.written(records[count]) + written(records[count + 1..])
-  }
-}
-
-proof fn checksum_continues(first: [u8], second: [u8]) {
-  claim crc.crc32c_of(crc.crc32c_of(0, first), second) == crc.crc32c_of(0, first + second)
-
-  spec polynomial: u32 = 0x82f6_3b78
-  spec start: u32 = 0xffff_ffff
-  crc.register_after_prefix(start, polynomial, first + second, first.size, first.size)
-  crc.register_after_split(start, polynomial, first + second, first.size, second.size)
 }
