@@ -37,8 +37,10 @@ spec fn tells(record: Record, before: History, after: History) -> Bool {
 
 spec fn written(records: [Record]) -> [u8] { records.flat_map(record => bytes.written(record)) }
 
+spec fn Story.is_in(self, log: [u8]) -> Bool { @is_sound() and log == written(@records) }
+
 spec fn Story.saves(self, log: [u8], whole: History) -> Bool {
-  @is_sound() and log == written(@records) and @histories[@records.size] == whole
+  @is_in(log) and @histories[@records.size] == whole
 }
 
 // Whether these bytes are records that lead from a new history to this one.
@@ -220,7 +222,7 @@ pub fn replay(head: Head, log: [u8]) -> Replayed {
 
 fn replay_records(committed: [u8]) -> Replayed {
   claim every story: Story {
-    if story.is_sound() and committed == written(story.records) {
+    if story.is_in(committed) {
       succeeds and result.history == story.histories[story.records.size]
     }
   }
@@ -230,7 +232,7 @@ fn replay_records(committed: [u8]) -> Replayed {
   while at < committed.size {
     invariant count >= 0
     invariant every story: Story {
-      if story.is_sound() and committed == written(story.records) {
+      if story.is_in(committed) {
         count <= story.records.size
           and at == written(story.records[..count]).size
           and replayed.history == story.histories[count]
@@ -238,57 +240,39 @@ fn replay_records(committed: [u8]) -> Replayed {
     }
 
     prove every story: Story {
-      if story.is_sound() and committed == written(story.records) {
-        count < story.records.size
-          and is_next(committed, at, story.records[count])
-          and written(story.records[..count + 1]).size
-            == at + bytes.written(story.records[count]).size
-      }
+      if story.is_in(committed) { has_next(story.records, count) }
     } by {
       record_is_next(story.records, count)
     }
 
-    spec before = replayed.history
     record = bytes.try_decode_at<Record>(committed, edit at) else fail Damage.bad_record
-    spec decoded = record
     prove every story: Story {
-      if story.is_sound() and committed == written(story.records) {
-        tells(decoded, before, story.histories[count + 1])
-      }
+      if story.is_in(committed) { tells(record, replayed.history, story.histories[count + 1]) }
     } by {
-      copy_tells_the_same(
-        decoded,
-        story.records[count],
-        story.histories[count],
-        story.histories[count + 1],
-      )
-      equal_history_is_told_the_same(
-        decoded,
-        story.histories[count],
-        before,
-        story.histories[count + 1],
-      )
+      copy_tells_the_same(story, count, record, replayed.history)
     }
 
-    match take record {
-      :snapshot(saved) => replayed.history = history.restore(saved) catch _ {
-        fail Damage.bad_record
-      }
-      :change(change) => replayed.apply(change)
-    }
-
-    prove every story: Story {
-      if story.is_sound() and committed == written(story.records) {
-        replayed.history == story.histories[count + 1]
-      }
-    } by {
-      if decoded is :change(change) {
-        history.outcome_is_unique(before, change, replayed.history, story.histories[count + 1])
-      }
-    }
-
+    replayed.apply_record(record)
     spec count += 1
   }
 
   replayed
+}
+
+fn Replayed.apply_record(edit self, take record: Record) {
+  claim every after: History {
+    if tells(old record, old @history, after) { succeeds and @history == after }
+  }
+
+  match take record {
+    :snapshot(saved) => @history = history.restore(saved) catch _ { fail Damage.bad_record }
+    :change(change) => {
+      @apply(change)
+      prove every after: History {
+        if is_outcome(old @history, change, after) { @history == after }
+      } by {
+        history.outcome_is_unique(old @history, change, @history, after)
+      }
+    }
+  }
 }

@@ -31,23 +31,30 @@ proof fn equal_history_is_told_the_same(
   claim tells(record, same, after)
 }
 
-proof fn copy_tells_the_same(decoded: Record, record: Record, before: History, after: History) {
-  require bytes.is_copy(some(decoded), record), tells(record, before, after)
-  claim tells(decoded, before, after)
+proof fn copy_tells_the_same(story: Story, count: Int, decoded: Record, before: History) {
+  require story.is_sound(), 0 <= count < story.records.size
+  require bytes.is_copy(some(decoded), story.records[count]), before == story.histories[count]
+  claim tells(decoded, before, story.histories[count + 1])
+
+  equal_history_is_told_the_same(
+    decoded,
+    story.histories[count],
+    before,
+    story.histories[count + 1],
+  )
 }
 
-spec fn is_next(log: [u8], at: Int, record: Record) -> Bool {
-  end = at + bytes.written(record).size
-  0 <= at < end <= log.size and log[at..end] == bytes.written(record)
+// Whether there's another record after `count` of them, whose bytes follow theirs.
+spec fn has_next(records: [Record], count: Int) -> Bool {
+  if not 0 <= count < records.size { return false }
+  start = written(records[..count]).size
+  end = start + bytes.written(records[count]).size
+  end <= written(records).size
+    and written(records)[start..end] == bytes.written(records[count])
+    and written(records[..count + 1]).size == end
 }
 
 proof fn record_is_next(records: [Record], count: Int) {
-  require 0 <= count <= records.size
-
-  spec at = written(records[..count]).size
-  claim (count < records.size) == (at < written(records).size)
-  claim if count < records.size {
-    is_next(written(records), at, records[count])
-      and written(records[..count + 1]).size == at + bytes.written(records[count]).size
-  }
+  require 0 <= count <= records.size, written(records[..count]).size < written(records).size
+  claim has_next(records, count)
 }
