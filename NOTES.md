@@ -29,6 +29,7 @@
   in 1887. A state may have several names, and a name that's in use is refused.
 - A state keeps its number through pruning, and no number is used again.
 - Printing or naming a state isn't a move, so it doesn't make its branch younger.
+- Visits to a state are forgotten when it's pruned, so what's left of an old branch may look older.
 - `init` refuses a folder that has a head or a log. Other files in the folder are left alone.
 - If an old log can't be removed after a commit, the command warns and still succeeds. The next
   commit tries again.

@@ -80,7 +80,7 @@ cases the files look just as a crash leaves them. Then you get the old head's sc
 and the next commit discards what came after it:
 - No new log has been started since that head. All the later commands are lost.
 - Just one has, nothing has been committed since, and the old head's log is there too or was empty.
-  This goes unnoticed only if all that's lost is one command, or changes to editions' names.
+  This goes unnoticed only if all that's lost is one command, or a prune and changes of names.
 
 Every command replays the whole history. A million appended measures take about 0.2 s to open, and a
 second or so to prune. Insertions near the start of a very long score cost more: 50,000 of them in a
@@ -90,19 +90,50 @@ score of 100,000 measures take 0.75 s to open.
 **Proved,** of the history in memory:
 - Moving to a state by any route, or looking at it, gives exactly the score that it had when it was
   made. The current score always matches the current state.
-- Edits, moves and names never lose or alter a state. Only `unname` takes away an edition.
-- Pruning leaves the current score and every edition as they were. It keeps each young branch whole,
-  and keeps nothing else that they don't need. Finding the branches and their ages is only tested.
+- `insert`, `append`, `replace` and `delete` change just the measures that they name, and are refused
+  only if there's no such place. Undo goes to the parent, a plain redo to the child that was used
+  last, and `redo STATE` to the child that leads there. Each is refused only if there's none.
+- Only `prune` removes a state, and only `unname` an edition. An edit or a move counts as one move,
+  and marks only the state that it arrives at as visited. Naming and pruning do neither.
+- The list of branches has every state, and each branch is whole, in order and has the age that's
+  described above. All that plain undos or redos can reach has age 0.
+- Pruning leaves the current score and every edition as they were. A state stays, unaltered, just if
+  its branch is young or it leads to an edition. Every state that was visited within the limit stays,
+  and plain redos go the same way as before.
 
-**Proved,** of the files: a log that's cut short, or doesn't match its checksum, is never accepted.
-An append writes only past the committed length, and is synced before the head is replaced. A commit
-removes logs only after it has saved the head. That these steps add up to crash safety is only tested.
+The proofs start from the function that each command calls. Reading the command line, passing its
+words to that function, and printing the answer are only tested.
 
-**Checked on every rewrite:** the new log replays to the same history, before the old one is given up.
+**Proved,** of the bytes:
+- A head reads back as it was written. A snapshot, and the records of any commands after it or from
+  an empty score, replay to the same history: its states, scores, visits, editions and place. Bytes
+  past the committed length make no difference.
+- A log that's shorter than its head says, or doesn't match its checksum, is never accepted. A change
+  to any one committed byte breaks that checksum. Wider damage could match it by chance.
+
+**Proved,** of the order of a command's steps:
+- It takes the lock before it reads the head, and commits only after the files have opened without
+  complaint and its changes have been accepted. A command that only prints commits nothing.
+- An edit, a move or a change of names saves the history that it reports. An append writes only past
+  the committed length, and is synced before the head is replaced. A new log is saved before the head
+  that names it, and logs are removed only after the head has been saved.
+
+These proofs stop at the calls to the disk. That the right files are read, written and removed, that
+`prune` saves what it has pruned, that the lock is held to the end, and that the steps add up to crash
+safety are only tested.
+
+**Checked on every rewrite,** as well as proved: the new log replays to the same history, before the
+old one is given up. The comparison is proved to notice any difference.
 
 **Tested:**
 - Commands, including pruning, are all or nothing under a simulated kill, power cut or disk failure
-  at each file operation, and under real kills. Two at once act as if they ran in turn.
-- Generated runs of commands match a model that keeps whole scores. That covers the command line,
-  saving and reopening, the branch that redo chooses, ages and what's printed.
-- Every flipped bit and every cut in a sample head and log is reported as damage.
+  at each file operation. So are an append and a prune on top of what a first crash left.
+- The built program is killed as it begins each write, sync, rename and removal of an edit and of a
+  prune, and at timed moments. The first needs strace, and the script says so if it can't run it.
+- Two commands at once act as if they ran in turn, and six real ones at once lose no edit.
+- Generated runs of commands, with odd texts, match a model that keeps whole scores. Some have 500
+  steps, and have to see a slow log replaced. That covers the command line, saving and reopening, and
+  the scores, editions and ages that are printed.
+- Every flipped bit and every cut in a sample head and log is reported as damage, and so is an old
+  head beside a newer log, within the limits above.
+- Lost output gives exit code 4, and a log that can't be removed gives a warning.
