@@ -44,7 +44,7 @@ pub fn load(folder: Path) -> History {
 
 // Commits all of the changes that `plan` asks for, or none, and returns the history after them.
 pub fn commit<E>(folder: Path, plan: fn(History) -> List<Change> fails E) -> History {
-  claim before read_head(_) { lock(shared: false) returned _ }
+  claim before read_head(_) { lock(shared: false) returned _ and io.sync returned _ }
 
   // Damaged files aren't written over, and a refused command writes nothing.
   claim before append(_, head, _) {
@@ -95,7 +95,7 @@ pub fn commit<E>(folder: Path, plan: fn(History) -> List<Change> fails E) -> His
 
 // Commits any change to the history, even one that removes some, and frees the space that it saves.
 pub fn rewrite(folder: Path, change: fn(edit History)) {
-  claim before read_head(_) { lock(shared: false) returned _ }
+  claim before read_head(_) { lock(shared: false) returned _ and io.sync returned _ }
   claim before start_log(_, head, _) { open(head: head) returned _ }
   claim if succeeds { start_log returned _ }
 
