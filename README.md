@@ -72,7 +72,8 @@ place in the history come from the same records.
 
 Pruning writes a snapshot as the next log, commits a head that names it, and then removes the old
 log. It needs room for both meanwhile. An ordinary command does the same once many moves have made
-the log slow to replay. Commands take turns, by a lock on the folder.
+the log slow to replay. A new log gets the owner and permissions of the one before it, and the first
+gets the head's. Commands take turns, by a lock on the folder.
 
 Back up and restore the folder as a whole. If an old `head` is put back beside a newer log, commands
 exit with 3 and change nothing, until you supply the right head or move that log away. But in two
@@ -116,7 +117,7 @@ words to that function, and printing the answer are only tested.
   complaint and its changes have been accepted. A command that only prints commits nothing.
 - An edit, a move or a change of names saves the history that it reports. An append writes only past
   the committed length, and is synced before the head is replaced. A new log is saved before the head
-  that names it, and logs are removed only after the head has been saved.
+  that names it, and the old log is removed only after that head has been saved.
 
 These proofs stop at the calls to the disk. That the right files are read, written and removed, that
 `prune` saves what it has pruned, that the lock is held to the end, and that the steps add up to crash
@@ -136,4 +137,5 @@ old one is given up. The comparison is proved to notice any difference.
   the scores, editions and ages that are printed.
 - Every flipped bit and every cut in a sample head and log is reported as damage, and so is an old
   head beside a newer log, within the limits above.
+- Generated runs of commands leave every file with the mode, owner and group that the score had.
 - Lost output gives exit code 4, and a log that can't be removed gives a warning.

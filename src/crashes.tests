@@ -6,7 +6,7 @@ import ./main
 type Crash = kill | power_cut(seed: Int)
 
 // No command makes more writes, syncs, renames and removals than this.
-const max_changes = 16
+const max_changes = 20
 
 fn score(folder: Str, command: Str) -> Text {
   result = run_command("{folder} {command}")

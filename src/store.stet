@@ -152,6 +152,7 @@ fn read_log(folder: Path, head: Head) -> Replayed {
 
 fn append(folder: Path, head: Head, records: [u8]) {
   // Committed bytes are never cut off or written over.
+  claim before create_log(_, _, _) { head.log_size == 0 }
   claim before io.File.resize(_, size) { size == head.log_size }
   claim before io.File.write_at(_, at, written) { at == head.log_size and written == records }
 
@@ -160,6 +161,7 @@ fn append(folder: Path, head: Head, records: [u8]) {
   claim before publish(_, next) { io.File.sync returned _ and next == head.extended(records) }
   claim if succeeds { publish returned _ }
 
+  if head.log_size == 0 { create_log(folder, head, head) }
   log = io.open_to_write(log_path(folder, head))
   log.resize(head.log_size)
   log.write_at(head.log_size, records)
@@ -170,6 +172,7 @@ fn append(folder: Path, head: Head, records: [u8]) {
 // Replaces the log with a snapshot of `whole`.
 fn start_log(folder: Path, head: Head, whole: History) {
   // The old log is given up only for one that's on the disk, and that has been replayed.
+  claim before create_log(_, _, next) { next.generation > head.generation }
   claim before publish(_, _) { io.save returned _ and History.is_same_as returned true }
   claim before publish(_, next) {
     next.generation > head.generation
@@ -182,8 +185,18 @@ fn start_log(folder: Path, head: Head, whole: History) {
   next = Head { generation: head.generation + 1 }.extended(log)
   replayed = layout.replay(next, log) catch _ { panic("a new snapshot can be replayed") }
   if not replayed.history.is_same_as(whole) { panic("a new snapshot has the whole history") }
+  create_log(folder, head, next)
   io.save(log_path(folder, next), log)
   publish(folder, next)
+}
+
+// Makes an empty file for the log of `next`, in place of any that a crash left. It gets the owner
+// and permissions of the log that `head` commits, or of the head if there's none, and a save or a
+// write keeps them. Either of those also makes the file's name durable.
+fn create_log(folder: Path, head: Head, next: Head) {
+  model = if head.log_size == 0 { head_path(folder) } else { log_path(folder, head) }
+  io.remove(log_path(folder, next), durable: false)
+  _ = io.create_new(log_path(folder, next), replacing: model)
 }
 
 // Commits by replacing the head. Any other log is then out of date, or was left by a crash.
