@@ -26,6 +26,13 @@ printf '1 | C E G\n2 | D F A\n' | diff - out
 expect_exit 2 "$PROGRAM" song append "$(printf 'C\377')"
 expect_text err UTF-8
 
+# U+10FE80 is a character like any other, though Stet also uses it to stand for a stray byte.
+glyph=$(printf '\364\217\272\200')
+expect_exit 0 "$PROGRAM" glyphs init
+expect_exit 0 "$PROGRAM" glyphs append "$glyph"
+expect_exit 0 "$PROGRAM" glyphs print
+expect_text out "1 | $glyph"
+
 # A command whose output is lost has still been done.
 expect_exit 4 sh -c '"$PROGRAM" song append G > /dev/full'
 expect_text err "the command was done, but its output was lost"
