@@ -18,7 +18,7 @@ type Command =
   | init  // start an empty score
   | append(text: Measures)  // add measures at the end
   | insert(measure: MeasureNumber, text: Measures)  // add measures before this one
-  | replace(measure: MeasureNumber, text: Measure)  // change a measure's text
+  | replace(measure: MeasureNumber, text: Typed)  // change a measure's text
   | delete(measure: MeasureNumber)  // remove a measure
   | undo  // take back the last edit
   | redo(toward: StateId?)  // redo an edit, along the latest branch or the one with this state
@@ -39,16 +39,30 @@ data Prune {
 
 Prune is cli.Cli { older_than as "--older-than MOVES" }
 
-type Measure = Text where is_utf8(it), "has to be UTF-8 text"
-type Measures = List<Measure> where it.size > 0
-type EditionName = Text where is_name(it), "has to be one line of text that isn't blank"
+// An argument's text, as it was typed. It arrives with escapes, for stray bytes and for the
+// characters that serve as those escapes.
+type Typed { value: Text }
 
-// An argument's stray bytes arrive as escapes, which wouldn't print as what was typed.
-fn is_utf8(argument: Str) -> Bool { system.raw_name_bytes(argument) == argument.bytes }
-
-fn is_name(argument: Str) -> Bool {
-  is_utf8(argument) and not argument.is_blank() and not argument.bytes.any(byte => byte < ' ')
+Typed is Shown {
+  fn text(self) -> Text { system.decode_file_name(@value) }
 }
+
+Typed is FromText {
+  misfit = "has to be UTF-8 text"
+
+  fn read(argument: Str) -> Typed? {
+    Typed { value: try system.raw_name_bytes(argument).into_text() }
+  }
+}
+
+type Measures = List<Typed> where it.size > 0
+type EditionName = Typed where is_name(it.value), "has to be one line of text that isn't blank"
+
+fn is_name(text: Str) -> Bool {
+  not text.is_blank() and not text.bytes.any(byte => byte < ' ')
+}
+
+fn texts(measures: Measures) -> List<Text> { measures.map(measure => measure.value) }
 
 // Carries out the command, and returns what to print.
 fn run(folder: Path, command: Command) -> Text {
@@ -71,21 +85,23 @@ fn run(folder: Path, command: Command) -> Text {
       store.create(folder)
       views.status(History.new())
     }
-    :append(texts) => commit(folder, now => commands.append(now, texts))
-    :insert(number, texts) => commit(folder, now => commands.insert(now, number, texts))
-    :replace(number, text) => commit(folder, now => [commands.replace_measure(now, number, text)])
+    :append(measures) => commit(folder, now => commands.append(now, texts(measures)))
+    :insert(number, measures) =>
+      commit(folder, now => commands.insert(now, number, texts(measures)))
+    :replace(number, text) =>
+      commit(folder, now => [commands.replace_measure(now, number, text.value)])
     :delete(number) => commit(folder, now => [commands.delete(now, number)])
     :undo => commit(folder, now => [commands.undo(now)])
     :redo(none) => commit(folder, now => [commands.redo(now)])
     :redo(some(goal)) => commit(folder, now => [commands.redo_toward(now, goal)])
     :goto(state) => commit(folder, _ => [:go_to(state)])
-    :name(name) => commit(folder, _ => [:name(name)])
-    :unname(name) => commit(folder, _ => [:unname(name)])
-    :open(name) => commit(folder, now => [:go_to(now.edition(name))])
+    :name(name) => commit(folder, _ => [:name(name.value)])
+    :unname(name) => commit(folder, _ => [:unname(name.value)])
+    :open(name) => commit(folder, now => [:go_to(now.edition(name.value))])
     :print(none) => views.score(store.load(folder).measures)
     :print(some(name)) => {
       now = store.load(folder)
-      views.score(now.score_at(now.edition(name)))
+      views.score(now.score_at(now.edition(name.value)))
     }
     :peek(state) => views.score(store.load(folder).score_at(state))
     :editions => views.editions(store.load(folder))

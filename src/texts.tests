@@ -1,10 +1,12 @@
 // Every character that an argument can hold is kept as it was typed.
 import shlex
+import system
 import server/scenarios { run_command }
 import ./main
 
+// A simulated machine passes arguments as they are, so this escapes them as a real one does.
 fn score(words: [Text]) -> Text {
-  result = run_command("s {shlex.join(words)}")
+  result = run_command("s {system.decode_file_name(shlex.join(words))}")
   expect (result.exit_code, result.stderr) == (0, "")
   result.stdout
 }
