@@ -107,6 +107,7 @@ test "a name has to exist to be used, and be free to be given" with scenarios {
       == failure(1, "there's no edition named final")
     expect run_command("s name ' '").exit_code == 2
     expect run_command("s name 'a\nb'").exit_code == 2
+    expect run_command("s name 'a\u{2028}b'").exit_code == 2
   })
 }
 
