@@ -45,3 +45,16 @@ test "a name may hold any character but a control or a line break" with scenario
     for command in ["print", "open", "unname"] { _ = score([command, name]) }
   })
 }
+
+// These are all that Unicode says must end a line (UAX #14).
+const line_breaks = "\n\u{b}\u{c}\r\u{85}\u{2028}\u{2029}"
+
+test "no kind of line break gets into a name" with scenarios {
+  line_break = each(line_breaks.char_list())
+  name = each("{line_break}a", "a{line_break}b", "a{line_break}")
+  scenarios.run(main.main, autostart: false, () => {
+    _ = score(["init"])
+    expect run_command("s name '{name}'").exit_code == 2
+    expect score(["editions"]) == ""
+  })
+}
