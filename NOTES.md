@@ -25,8 +25,9 @@
   undo and to count toward age.
 - A replacement by the same text is still an edit, and a `goto` to the current state is still a move.
 - A measure may be empty or have several lines. Text that isn't UTF-8 is refused.
-- An edition's name is one line that isn't blank. It's compared exactly, and may be a number, as
-  in 1887. A state may have several names, and a name that's in use is refused.
+- A new edition's name is one line that isn't blank, with no tab or other character below a space.
+  It's compared exactly, and may be a number, as in 1887. A state may have several names, and a name
+  that's in use is refused.
 - A state keeps its number through pruning, and no number is used again.
 - Printing or naming a state isn't a move, so it doesn't make its branch younger.
 - Visits to a state are forgotten when it's pruned, so what's left of an old branch may look older.

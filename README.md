@@ -138,4 +138,5 @@ old one is given up. The comparison is proved to notice any difference.
 - Every flipped bit and every cut in a sample head and log is reported as damage, and so is an old
   head beside a newer log, within the limits above.
 - Generated runs of commands leave every file with the mode, owner and group that the score had.
+- Each character of Unicode is kept as it was typed, and no kind of line break gets into a name.
 - Lost output gives exit code 4, and a log that can't be removed gives a warning.

@@ -23,10 +23,10 @@ type Command =
   | undo  // take back the last edit
   | redo(toward: StateId?)  // redo an edit, along the latest branch or the one with this state
   | goto(state: StateId)  // move to any state
-  | name(edition: EditionName)  // name the current state as an edition
-  | unname(edition: EditionName)  // remove an edition's name
-  | open(edition: EditionName)  // move to an edition's state
-  | print(edition: EditionName?)  // print the current score, or an edition
+  | name(edition: NewName)  // name the current state as an edition
+  | unname(edition: Typed)  // remove an edition's name
+  | open(edition: Typed)  // move to an edition's state
+  | print(edition: Typed?)  // print the current score, or an edition
   | peek(state: StateId)  // print any state's score, without moving
   | editions  // list the editions
   | status  // print the place in the history
@@ -56,10 +56,13 @@ Typed is FromText {
 }
 
 type Measures = List<Typed> where it.size > 0
-type EditionName = Typed where is_name(it.value), "has to be one line of text that isn't blank"
+
+// A saved edition may have a name that this rules out, so any text can be looked up.
+type NewName = Typed where is_name(it.value), "has to be one line of text that isn't blank"
 
 fn is_name(text: Str) -> Bool {
-  not text.is_blank() and not text.bytes.any(byte => byte < ' ')
+  not text.is_blank()
+    and not text.chars.any(char => char < ' ' or char is '\u{85}' | '\u{2028}' | '\u{2029}')
 }
 
 fn texts(measures: Measures) -> List<Text> { measures.map(measure => measure.value) }

@@ -1,7 +1,9 @@
 // Every character that an argument can hold is kept as it was typed.
 import shlex
 import system
-import server/scenarios { run_command }
+import server/scenarios { run_command, write_file }
+import ./history { History }
+import ./layout { Head }
 import ./main
 
 // A simulated machine passes arguments as they are, so this escapes them as a real one does.
@@ -55,6 +57,18 @@ test "no kind of line break gets into a name" with scenarios {
   scenarios.run(main.main, autostart: false, () => {
     _ = score(["init"])
     expect run_command("s name '{name}'").exit_code == 2
+    expect score(["editions"]) == ""
+  })
+}
+
+test "a saved edition can be used, even if its name has a line break" with scenarios {
+  name = "a\u{2028}b"
+  var saved = History.new()
+  log = layout.apply_and_encode(edit saved, [:name(name)])
+  scenarios.run(main.main, autostart: false, () => {
+    write_file("s/history-0.log", log)
+    write_file("s/head", Head {}.extended(log).encode())
+    for command in ["print", "open", "unname"] { _ = score([command, name]) }
     expect score(["editions"]) == ""
   })
 }
