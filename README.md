@@ -113,8 +113,9 @@ words to that function, and printing the answer are only tested.
   to any one committed byte breaks that checksum. Wider damage could match it by chance.
 
 **Proved,** of the order of a command's steps:
-- It takes the lock before it reads the head, and commits only after the files have opened without
-  complaint and its changes have been accepted. A command that only prints commits nothing.
+- It takes the lock before it reads the head, and works on the history that's replayed for that head.
+  It commits only after the files have opened without complaint and its changes have been accepted.
+  A command that only prints commits nothing, and loading a score writes and removes nothing.
 - An edit, a move or a change of names saves the history that it reports. An append writes only past
   the committed length, and is synced before the head is replaced. A new log is saved before the head
   that names it, and the old log is removed only after that head has been saved.

@@ -35,7 +35,12 @@ pub fn create(folder: Path) {
 // Returns the history as it was last committed.
 pub fn load(folder: Path) -> History {
   claim publish never called
+  claim never uses files except [files.read, io.lock, io.sync]
   claim before read_head(_) { lock returned _ }
+  claim before open(_, head) { read_head returned head }
+  claim if succeeds {
+    any open(_, _) returned opened { result == opened.history }
+  }
 
   _lock = lock(folder, shared: true)
   settle(folder) catch _ {}  // A score can still be read from a disk that takes no writes.
@@ -44,7 +49,9 @@ pub fn load(folder: Path) -> History {
 
 // Commits all of the changes that `plan` asks for, or none, and returns the history after them.
 pub fn commit<E>(folder: Path, plan: fn(History) -> List<Change> fails E) -> History {
+  claim never uses files except [files.read, io.lock, io.sync, append, start_log]
   claim before read_head(_) { lock(shared: false) returned _ and io.sync returned _ }
+  claim before open(_, head) { read_head returned head }
 
   // Damaged files aren't written over, and a refused command writes nothing.
   claim before append(_, head, _) {
@@ -95,7 +102,9 @@ pub fn commit<E>(folder: Path, plan: fn(History) -> List<Change> fails E) -> His
 
 // Commits any change to the history, even one that removes some, and frees the space that it saves.
 pub fn rewrite(folder: Path, change: fn(edit History)) {
+  claim never uses files except [files.read, io.lock, io.sync, start_log]
   claim before read_head(_) { lock(shared: false) returned _ and io.sync returned _ }
+  claim before open(_, head) { read_head returned head }
   claim before start_log(_, head, _) { open(head: head) returned _ }
   claim if succeeds { start_log returned _ }
 
@@ -118,6 +127,8 @@ fn lock(folder: Path, shared: Bool) -> io.Lock {
 fn settle(folder: Path) { io.sync(folder) }
 
 fn read_head(folder: Path) -> Head {
+  claim if succeeds { Head.decode returned result }
+
   file = io.read(head_path(folder)) catch io.Error { reason: :missing, .. } {
     if log_names(folder).is_empty() { fail FolderError.no_score }
     fail layout.Damage.no_head
@@ -129,6 +140,10 @@ fn read_head(folder: Path) -> Head {
 // Replays the head's log. A commit would remove any other, so none may have newer work, as it would
 // if an old copy of the head had been put back.
 fn open(folder: Path, head: Head) -> Replayed {
+  claim if succeeds {
+    any layout.replay(used, _) returned replayed { used == head and result == replayed }
+  }
+
   opened = read_log(folder, head)
   for name in log_names(folder) {
     generation = layout.log_generation(name) else panic("only logs were listed")
