@@ -59,3 +59,17 @@ test "every file keeps the score's mode, owner and group" (access: Access, steps
     }
   })
 }
+
+test "a read-only log stops pruning as well as edits" with scenarios {
+  scenarios.run(main.main, autostart: false, () => {
+    for command in ["init", "append C"] { expect run_command("s {command}").exit_code == 0 }
+    var changed = main_host().edit_disk(disk => copy disk)
+    with Fs, Disk, FileInfo, FileControl = edit changed {
+      file_details.chmod("s/history-0.log", 0o444)
+    }
+
+    main_host().edit_disk(disk => { disk = copy changed })
+    expect run_command("s {each("append D", "prune --older-than 0")}").exit_code == 3
+    expect run_command("s print").stdout == "1 | C\n"
+  })
+}
