@@ -5,9 +5,18 @@
   The spec speaks only of old branches, so it doesn't: undo can always go back to the empty score.
 - May an edition be renamed or removed? The spec is silent. A name never moves to another state,
   but `unname` removes one, or its history could never be reclaimed.
-- Does rule 6 have to cover an old copy of `head` that's put back? It's reported if a newer log
-  shows it up, but not if it looks just like a crash (README.md has the cases). Then later work is
-  lost. Catching those would take a new format, with a second record of each commit.
+- Do rules 5 and 6 have to cover an old copy of `head` that's put back? The spec speaks only of
+  kills. Today it's reported only if a newer log shows it up (README.md has the cases), and otherwise
+  the next commit silently discards all later work, editions included. Writing a checksummed mark
+  after each commit, past the log's committed length, would catch it, and older files would still
+  open. But it would also refuse a backup that was copied during a command, so it would need a
+  command to repair the head.
+- Should a disk that can't sync a folder be refused for writing? Today it's used, and a power cut
+  there can break rule 5 and leave a score that won't open. Refusing would rule out such disks.
+- Should pruning work on a full disk? Today it needs room for the history that it keeps, and so does
+  any change while a slow log is due to be replaced. Room could be reserved, at up to twice the size.
+- Should what's left of a pruned branch remember its visits? Today it doesn't, so after an `unname`,
+  a prune can take states whose branch I was on lately, despite rule 4. It would have to be saved.
 
 ## Rules that must always hold
 1. Undo gives me back exactly the score that I had, and so does coming back to any state by any
@@ -31,8 +40,11 @@
 - A state keeps its number through pruning, and no number is used again.
 - Printing or naming a state isn't a move, so it doesn't make its branch younger.
 - Visits to a state are forgotten when it's pruned, so what's left of an old branch may look older.
-- `init` refuses a folder that has a head or a log. Other files in the folder are left alone.
+- `init` refuses a folder that has a head or a log. Any file named like `history-7.log` is taken for
+  a log, so a commit may remove it. Other files in the folder are left alone.
+- The folder may be a symbolic link, but a log that links to somewhere outside it is refused.
+- A log that's read-only stops pruning as well as edits.
 - If an old log can't be removed after a commit, the command warns and still succeeds. The next
   commit tries again.
 - Once a command has shown a change, a power cut can't take it back, even if the command that made
-  it was killed. A disk that can't sync can still be read, but without that promise.
+  it was killed. A disk whose syncs fail can still be read, but without that promise.

@@ -52,9 +52,10 @@ $ score sonata print sketch
 | `status`, `history`, `editions` | Shows where you are, the branches, or the editions. |
 | `prune --older-than MOVES` | Removes the branches whose age is above that. |
 
-It exits with 1 if a command is refused, 2 for a bad command line, 3 if the files are damaged or the
-disk fails, and 4 if the command was done but couldn't print. After a 3 or a kill, the change may
-have been committed, so look at `status` before you repeat it.
+It exits with 1 if a command is refused, 2 for a bad command line, 3 if the files are damaged or
+can't be read or written, and 4 if the command was done but couldn't print. If that's because a pipe
+was closed, as by `| head`, it exits quietly with 141. After a 3 or a kill, the change may have been
+committed, so look at `status` before you repeat it.
 
 ## Age and pruning
 At a fork, a branch carries on into the child that you used last, and each other child starts a
@@ -75,17 +76,21 @@ log. It needs room for both meanwhile. An ordinary command does the same once ma
 the log slow to replay. A new log gets the owner and permissions of the one before it, and the first
 gets the head's. Commands take turns, by a lock on the folder.
 
-Back up and restore the folder as a whole. If an old `head` is put back beside a newer log, commands
-exit with 3 and change nothing, until you supply the right head or move that log away. But in two
-cases the files look just as a crash leaves them. Then you get the old head's score with no warning,
-and the next commit discards what came after it:
-- No new log has been started since that head. All the later commands are lost.
+Surviving a power cut takes a disk that can sync a folder. On one that can't, commands give no
+warning, and a power cut soon after a new log was started can leave a score that won't open.
+
+Back up and restore the folder as a whole, by copying it. Hard links won't do, since an edit in one
+folder would damage the log that both share. If an old `head` is put back beside a newer log,
+commands exit with 3 and change nothing, until you supply the right head or move that log away. But
+in two cases the later work is taken for what a crash left. Then you get the old head's score with no
+warning, and the next commit discards what came after it:
+- No new log has been started since that head. All the later commands are lost, with their editions.
 - Just one has, nothing has been committed since, and the old head's log is there too or was empty.
   This goes unnoticed only if all that's lost is one command, or a prune and changes of names.
 
 Every command replays the whole history. A million appended measures take about 0.2 s to open, and a
-second or so to prune. Insertions near the start of a very long score cost more: 50,000 of them in a
-score of 100,000 measures take 0.75 s to open.
+second or so to prune. Insertions near the start of a very long score cost more, and pruning doesn't
+help: 50,000 of them in a score of 100,000 measures take 0.75 s to open, and 200,000 about 15 s.
 
 ## What's checked
 **Proved,** of the history in memory:
