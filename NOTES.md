@@ -1,20 +1,12 @@
 # Notes
 
 ## Open questions about the spec
-- Should pruning also shorten the line of edits that leads to the current score or to an edition?
-  The spec speaks only of old branches, so it doesn't: undo can always go back to the empty score.
-- May an edition be renamed or removed? The spec is silent. A name never moves to another state,
-  but `unname` removes one, or its history could never be reclaimed.
 - Do rules 5 and 6 have to cover an old copy of `head` that's put back? The spec speaks only of
   kills. Today it's reported only if a newer log shows it up (README.md has the cases), and otherwise
   the next commit silently discards all later work, editions included. Writing a checksummed mark
   after each commit, past the log's committed length, would catch it, and older files would still
   open. But it would also refuse a backup that was copied during a command, so it would need a
   command to repair the head.
-- Should a disk that can't sync a folder be refused for writing? Today it's used, and a power cut
-  there can break rule 5 and leave a score that won't open. Refusing would rule out such disks.
-- Should pruning work on a full disk? Today it needs room for the history that it keeps, and so does
-  any change while a slow log is due to be replaced. Room could be reserved, at up to twice the size.
 - Should what's left of a pruned branch remember its visits? Today it doesn't, so after an `unname`,
   a prune can take states whose branch I was on lately, despite rule 4. It would have to be saved.
 
@@ -37,6 +29,9 @@
 - A new edition's name is one line that isn't blank, with no tab or other character below a space.
   It's compared exactly, and may be a number, as in 1887. A state may have several names, and a name
   that's in use is refused.
+- A name never moves to another state. `unname` removes one.
+- Pruning doesn't shorten the line to the current score or an edition, so undo can always go back to
+  the empty score.
 - A state keeps its number through pruning, and no number is used again.
 - Printing or naming a state isn't a move, so it doesn't make its branch younger.
 - Visits to a state are forgotten when it's pruned, so what's left of an old branch may look older.
