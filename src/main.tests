@@ -129,6 +129,32 @@ test "pruning frees an old branch's space, and keeps editions and the current sc
   })
 }
 
+test "what's left of a pruned branch keeps its age" with scenarios {
+  with_score(["append A", "name sketch", "append B C D", "goto 0", "append X"], () => {
+    expect score("prune --older-than 1") == "removed 3 states\n"
+    expect score("history") == """
+      branch 5, age 0
+        0: the empty score
+      * 5: insert 1 "X"
+      branch 1, from state 0, age 2
+        1: insert 1 "A" [sketch]
+
+      """
+    _ = score("unname sketch")
+    expect score("prune --older-than 3") == "removed 0 states\n"
+  })
+}
+
+test "a pruned visit still decides which child of a fork was used last" with scenarios {
+  fork: List<Str> = ["append A B", "name b", "append C", "goto 1", "append D", "name d"]
+  with_score(fork + ["goto 3", "goto 0", "append X"], () => {
+    expect score("prune --older-than 0") == "removed 1 state\n"
+    expect score("prune --older-than 0") == "removed 0 states\n"
+    expect score("history").lines().filter(line => line.starts_with("branch"))
+      == ["branch 5, age 0", "branch 2, from state 0, age 2", "branch 4, from state 1, age 3"]
+  })
+}
+
 test "the next commit removes a log that a killed prune left behind" with scenarios {
   with_score(["append C", "prune --older-than 0"], () => {
     left = "s/history-{each(0, 2)}.log"
