@@ -49,12 +49,14 @@ type Version { line: List<Int>, score: List<Text> }
 
 type Model {
   versions: Map<Int, Version> = Map.of_pairs([(0, Version { line: [0], score: [] })]),
-  visits: List<Int> = [0],
+  visits: List<List<Int>> = [[0]],  // each visited state's line, which outlasts the state
   editions: Map<Name, Int> = Map(),
   made: Int = 0,
 }
 
-fn Model.current(self) -> Int { @visits[@visits.size - 1] }
+fn Model.current(self) -> Int {
+  @visits.last()?.last() else panic("state 0 was visited first")
+}
 
 fn Model.leads_to(self, id: Int, later: Int) -> Bool {
   @versions.get(later) is some(version) and version.line.has(id)
@@ -65,9 +67,9 @@ fn Model.parent(self, id: Int) -> Int? {
   line.get(line.size - 2)
 }
 
-// The moves since the last visit to this state or to one that follows from it.
+// The moves since the last visit to this state or to one that follows from it, even a pruned one.
 fn Model.idle(self, id: Int) -> Int {
-  @visits.reversed().find_where(visit => @leads_to(id, visit)) else panic("making it was a visit")
+  @visits.reversed().find_where(line => line.has(id)) else panic("making it was a visit")
 }
 
 fn Model.redo_from(self, id: Int) -> Int? {
@@ -116,7 +118,7 @@ fn Model.state(self, target: Target) -> Int {
 fn Model.visit(edit self, target: Int?) -> Bool {
   id = target else return false
   if not @versions.has(id) { return false }
-  @visits.push(id)
+  @visits.push(@versions[id].line)
   true
 }
 
@@ -239,6 +241,31 @@ test "any run of commands matches the model" (steps: Steps) with scenarios {
     }
 
     model.check_scores()
+  })
+}
+
+// Random steps seldom leave part of a branch. Here two editions do, somewhere in a bushy tree.
+test "ages match the model as editions' branches are cut back" (seed: u64) with scenarios {
+  set_time_limit(120s)
+  var rng = random.new(seed), steps = List<Step>()
+  for name in [Name.draft, :final, :draft] {
+    steps += [:unname(name), :append([:numbered]), :name(name), :append([:numbered, :numbered])]
+    for _ in 0..3 {
+      steps.push(:goto(:recent(Small(rng.below(8)))))
+      if rng.below(2) == 0 { steps.push(:append([:numbered])) }
+    }
+
+    steps.push(:prune(Small(rng.below(8))))
+  }
+
+  steps += [:goto(:early(0)), :append([:numbered]), :prune(3), :prune(0), :goto(:early(1)), :redo]
+  scenarios.run(main.main, autostart: false, () => {
+    var model = Model {}
+    _ = output("init")
+    for step in steps {
+      model.check_step(step)
+      if step is :prune(_) { model.check_ages() }
+    }
   })
 }
 

@@ -1,7 +1,7 @@
 // Decides which history is still needed.
 part proofs/pruning
 
-import ./branches { Branch, age, redo_reaches }
+import ./branches { Branch, age, last_use, redo_reaches }
 import ./history {
   History, StateId, States, has_child, is_edition, is_part_of, is_state, is_tree, leads_to,
   score_of,
@@ -21,6 +21,13 @@ pub fn prune(edit history: History, max_age: Size) {
   // What stays is unaltered, and pruning is no move.
   claim is_part_of(history.states, old history.states)
   claim history.clock == old history.clock and history.next_id == old history.next_id
+
+  // Every visit still counts for the states that led to it, so nothing that stays gets older.
+  claim every id, _ in history.states {
+    last_use(history.states, id) == last_use(old history.states, id)
+  }
+
+  claim every id, _ in history.states { age(history, id) <= age(old history, id) }
 
   // A state stays if its branch is young or it leads to an edition, and otherwise it goes.
   claim every id, _ in old history.states {
