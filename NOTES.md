@@ -7,8 +7,6 @@
   after each commit, past the log's committed length, would catch it, and older files would still
   open. But it would also refuse a backup that was copied during a command, so it would need a
   command to repair the head.
-- Should what's left of a pruned branch remember its visits? Today it doesn't, so after an `unname`,
-  a prune can take states whose branch I was on lately, despite rule 4. It would have to be saved.
 
 ## Rules that must always hold
 1. Undo gives me back exactly the score that I had, and so does coming back to any state by any
@@ -20,6 +18,7 @@
    its own place in the history. A command that reported success is never lost.
 6. Damaged files are reported. They're never shown to me as my score, or written over.
 7. Two commands that run at once act as if one ran after the other.
+8. Pruning never makes anything that it keeps older.
 
 ## Other rules
 - Several measures in one `append` or `insert` are committed together, but each is its own edit, to
@@ -34,7 +33,8 @@
   the empty score.
 - A state keeps its number through pruning, and no number is used again.
 - Printing or naming a state isn't a move, so it doesn't make its branch younger.
-- Visits to a state are forgotten when it's pruned, so what's left of an old branch may look older.
+- If pruning takes the child that a branch carried on into, the kept child that was used last joins
+  that branch, and so may get younger.
 - `init` refuses a folder that has a head or a log. Any file named like `history-7.log` is taken for
   a log, so a commit may remove it. Other files in the folder are left alone.
 - The folder may be a symbolic link, but a log that links to somewhere outside it is refused.

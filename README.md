@@ -64,6 +64,8 @@ you were last on it, or on a branch that leaves from it. The clock plays no part
 makes nothing old. The current branch, which has all that a plain undo or redo can reach, has age 0.
 
 Pruning keeps young branches whole. Of an old one, it keeps just the states that lead to an edition.
+A visit to a pruned state still counts for the kept states that led to it, both for their age and for
+which child of a fork was used last. Visits that an earlier version's pruning forgot stay forgotten.
 
 ## Files and recovery
 The folder holds a log, `history-N.log`, and a small `head`, which names the log and gives the length
@@ -103,9 +105,11 @@ help: 50,000 of them in a score of 100,000 measures take 0.75 s to open, and 200
   and marks only the state that it arrives at as visited. Naming and pruning do neither.
 - The list of branches has every state, and each branch is whole, in order and has the age that's
   described above. All that plain undos or redos can reach has age 0.
-- Pruning leaves the current score and every edition as they were. A state stays, unaltered, just if
-  its branch is young or it leads to an edition. Every state that was visited within the limit stays,
-  and plain redos go the same way as before.
+- Pruning leaves the current score and every edition as they were. A state stays, with its place and
+  score, just if its branch is young or it leads to an edition. Every state that was visited within
+  the limit stays, and plain redos go the same way as before.
+- Pruning changes no kept state's last use, which counts visits to all that followed from it, and
+  makes no kept state's branch older.
 
 The proofs start from the function that each command calls. Reading the command line, passing its
 words to that function, and printing the answer are only tested.

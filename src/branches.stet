@@ -5,8 +5,8 @@
 part proofs/branches
 
 import ./history {
-  History, StateId, States, has_child, is_part_of, is_state, is_tree, leads_to, parent_leads_to,
-  root,
+  History, StateId, States, has_child, is_state, is_subtree, is_tree, keeps_visits, leads_to,
+  parent_leads_to, root,
 }
 
 // The clock at the latest visit to this state, or to any that follows from it.

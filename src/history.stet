@@ -11,8 +11,11 @@ pub const root: StateId = 0
 
 pub type State {
   pub readonly parent: StateId,
-  pub readonly change: Edit,   // what turned the parent's score into this one
-  pub readonly visited: Size,  // the clock when this last became the current state
+  pub readonly change: Edit,  // what turned the parent's score into this one
+
+  // The clock when this last became the current state. Pruning passes a removed state's visit on to
+  // its nearest kept ancestor, so it may be the time of one of those.
+  pub readonly visited: Size,
 
   // The whole score as it was when this state was made. It exists only in proofs, where it's what
   // "comes back exactly" is measured against.
@@ -69,6 +72,28 @@ pub spec fn is_part_after_move(part: States, whole: States, moved_to: Int) -> Bo
       and same.change == state.change
       and same.score == state.score
       and (same.visited == state.visited or id == moved_to)
+  }
+}
+
+// Every state of `part` is in `whole`, at the same place and with the same score.
+pub spec fn is_subtree(part: States, whole: States) -> Bool {
+  every id, state in part {
+    whole.get(id) is some(same)
+      and same.parent == state.parent
+      and same.change == state.change
+      and same.score == state.score
+  }
+}
+
+// Each visit still counts for the kept states that led to it, and for no others.
+pub spec fn keeps_visits(kept: States, all: States) -> Bool {
+  every id, state in kept {
+    (any later, visit in all { leads_to(all, id, later) and visit.visited == state.visited })
+      and every later, visit in all {
+        if leads_to(all, id, later) {
+          any heir, held in kept { leads_to(all, id, heir) and held.visited >= visit.visited }
+        }
+      }
   }
 }
 
@@ -305,7 +330,7 @@ pub fn History.score_at(self, id: StateId) -> List<Text> {
 pub fn History.keep_only(edit self, wanted: [StateId]) {
   require every id in wanted { @has(id) }
   claim identical(self, History { ..old self, states: @states })
-  claim is_part_of(@states, old @states)
+  claim is_subtree(@states, old @states) and keeps_visits(@states, old @states)
   claim every id in wanted {
     if (old @states).has(id) { @states.has(id) }
   }
@@ -317,7 +342,7 @@ pub fn History.keep_only(edit self, wanted: [StateId]) {
 
   starts = [@current] + @editions.values() + wanted
   needed = with_ancestors(@states, starts)
-  @states.retain((id, _) => needed.has(id))
+  remove_others(edit @states, needed)
   prove every id in starts {
     id == @current or is_edition(@editions, id) or wanted.has(id)
   }
@@ -387,6 +412,102 @@ fn with_ancestors(states: States, starts: [StateId]) -> Set<StateId> {
 
 spec fn is_parent_in(states: States, children: Set<StateId>, id: Int) -> Bool {
   any child in children { states.has(child) and states[child].parent == id }
+}
+
+// Removes the states that aren't kept, and passes their visits on to those that are.
+fn remove_others(edit states: States, kept: Set<StateId>) {
+  proved require is_tree(states)
+  claim every id: StateId { states.has(id) == ((old states).has(id) and kept.has(id)) }
+  claim is_subtree(states, old states) and keeps_visits(states, old states)
+  claim every id, state in states {
+    state.visited == (old states)[id].visited
+      or (state.visited > (old states)[id].visited
+        and is_inherited(old states, kept, id, state.visited))
+  }
+
+  inherited = inherited_visits(states, kept)
+  states.retain((id, _) => kept.has(id))
+  spec retained = states
+  for heir, visited in inherited {
+    invariant every id: StateId { states.has(id) == retained.has(id) }
+    invariant is_subtree(states, retained)
+    invariant every id, state in states {
+      state.visited
+        == if inherited.has(id) and not _rest.has(id) {
+          max(retained[id].visited, inherited[id])
+        } else {
+          retained[id].visited
+        }
+    }
+
+    if edit states.get(heir) is some(state) { state.visited = max(state.visited, visited) }
+  }
+
+  prove every id, state in old states {
+    not kept.has(nearest_kept(old states, kept, id))
+      or not (old states).has(nearest_kept(old states, kept, id))
+      or (states.get(nearest_kept(old states, kept, id)) is some(held)
+        and held.visited >= state.visited)
+  }
+}
+
+// For each state that's the nearest kept ancestor of some others, the latest visit to those.
+fn inherited_visits(states: States, kept: Set<StateId>) -> Map<StateId, Size> {
+  proved require is_tree(states)
+  claim every heir, visited in result { is_inherited(states, kept, heir, visited) }
+  claim every id, state in states {
+    kept.has(id)
+      or (result.get(nearest_kept(states, kept, id)) is some(visited) and visited >= state.visited)
+  }
+
+  var heirs = Map<StateId, StateId>(), visits = Map<StateId, Size>()
+  removed = states.keys().filter(id => not kept.has(id)).sorted()
+  prove every id: StateId { removed.has(id) == (states.has(id) and not kept.has(id)) }
+
+  // A parent has a lower number, so if it's removed too, its heir is known by now.
+  for at, id in removed {
+    invariant every done, heir in heirs {
+      not kept.has(done) and heir == nearest_kept(states, kept, done)
+    }
+
+    invariant every heir, visited in visits { is_inherited(states, kept, heir, visited) }
+    invariant every done in removed[..at] {
+      heirs.get(done) is some(heir)
+        and visits.get(heir) is some(visited)
+        and visited >= states[done].visited
+    }
+
+    state = states[id]
+    prove if removed.has(state.parent) { removed[..at].has(state.parent) }
+    prove heirs.has(state.parent) or kept.has(state.parent) or not states.has(state.parent)
+    heir = heirs.get(state.parent) else state.parent
+    heirs[id] = heir
+    edit latest = visits.get_or_insert(heir, state.visited)
+    latest = max(latest, state.visited)
+  }
+
+  visits
+}
+
+// This state if it's kept, or else its nearest ancestor that is, which may be the root.
+spec fn nearest_kept(states: States, kept: Set<StateId>, id: Int) -> Int {
+  decreases max(id, 0)
+  claim leads_to(states, result, id)
+  claim every above in kept {
+    if leads_to(states, above, id) { kept.has(result) and leads_to(states, above, result) }
+  }
+
+  if not kept.has(id) and states.get(id) is some(state) and state.parent < id {
+    nearest_kept(states, kept, state.parent)
+  } else {
+    id
+  }
+}
+
+spec fn is_inherited(states: States, kept: Set<StateId>, heir: Int, visited: Int) -> Bool {
+  any id, state in states {
+    not kept.has(id) and nearest_kept(states, kept, id) == heir and state.visited == visited
+  }
 }
 
 // Turns one state's score into another's, by reverting edits back to the state where their lines

@@ -3,7 +3,7 @@ part proofs/pruning
 
 import ./branches { Branch, age, last_use, redo_reaches }
 import ./history {
-  History, StateId, States, has_child, is_edition, is_part_of, is_state, is_tree, leads_to,
+  History, StateId, States, has_child, is_edition, is_state, is_subtree, is_tree, leads_to,
   score_of,
 }
 
@@ -18,8 +18,8 @@ pub fn prune(edit history: History, max_age: Size) {
       and score_of(history.states, id) == score_of(old history.states, id)
   }
 
-  // What stays is unaltered, and pruning is no move.
-  claim is_part_of(history.states, old history.states)
+  // What stays has the same place, edit and score, and pruning is no move.
+  claim is_subtree(history.states, old history.states)
   claim history.clock == old history.clock and history.next_id == old history.next_id
 
   // Every visit still counts for the states that led to it, so nothing that stays gets older.
@@ -60,6 +60,16 @@ pub fn prune(edit history: History, max_age: Size) {
 
   // allow(slow-guard): it's one more pass over states that pruning visits anyway.
   history.keep_only(young)
+  prove every id, _ in history.states {
+    last_use(history.states, id) == last_use(before.states, id)
+  } by {
+    branches.last_use_survives(before.states, history.states, id)
+  }
+
+  prove every id, _ in history.states { age(history, id) <= age(before, id) } by {
+    branches.kept_is_no_older(before, history, id)
+  }
+
   prove every id, _ in history.states { is_needed(before, max_age, id) } by {
     kept_is_needed(before, history.states, max_age, id)
   }

@@ -145,76 +145,56 @@ pub proof fn undo_and_redo_reach_age_zero(history: History, id: Int) {
   }
 }
 
-pub spec fn keeps_redos(before: History, kept: States) -> Bool {
-  is_tree(kept) and is_part_of(kept, before.states) and every id, _ in before.states {
-    if redo_reaches(before.states, before.current, id) { kept.has(id) }
+pub proof fn last_use_survives(all: States, kept: States, id: Int) {
+  require is_tree(all), is_tree(kept), is_subtree(kept, all), keeps_visits(kept, all), kept.has(id)
+  claim last_use(kept, id) == last_use(all, id)
+
+  prove every later, _ in kept { leads_to(kept, id, later) == leads_to(all, id, later) } by {
+    subtree_leads_the_same_way(all, kept, id, later)
+  }
+
+  prove every later, state in kept {
+    if leads_to(all, id, later) { state.visited <= last_use(all, id) }
+  } by {
+    ancestor_is_used_with(all, id, later)
   }
 }
 
-// Removing states can only make their ancestors' last uses earlier, so it promotes no sibling.
+proof fn subtree_leads_the_same_way(all: States, kept: States, id: Int, later: Int) {
+  require is_tree(all), is_tree(kept), is_subtree(kept, all), is_state(kept, later)
+  decreases later
+  claim leads_to(kept, id, later) == leads_to(all, id, later)
+
+  if kept.get(later) is some(state) { subtree_leads_the_same_way(all, kept, id, state.parent) }
+}
+
+pub spec fn keeps_last_uses(kept: States, all: States) -> Bool {
+  is_subtree(kept, all) and every id, _ in kept { last_use(kept, id) == last_use(all, id) }
+}
+
+// A state changes branch only by joining its parent's, which is no older than its own was.
+pub proof fn kept_is_no_older(before: History, after: History, id: Int) {
+  require keeps_last_uses(after.states, before.states), after.clock == before.clock
+  require is_state(after.states, id)
+  decreases id
+  claim age(after, id) <= age(before, id)
+
+  if is_successor(after.states, id) {
+    kept_is_no_older(before, after, after.states[id].parent)
+    age_is_bounded(before, id)
+  } else {
+    prove not is_successor(before.states, id)
+  }
+}
+
 pub proof fn redo_survives(before: History, kept: States, id: Int) {
-  require keeps_redos(before, kept), redo_reaches(before.states, before.current, id)
+  require keeps_last_uses(kept, before.states), redo_reaches(before.states, before.current, id)
+  require every other, _ in before.states {
+    if redo_reaches(before.states, before.current, other) { kept.has(other) }
+  }
+
   decreases max(id, 0)
   claim redo_reaches(kept, before.current, id)
 
-  if id != before.current {
-    redo_survives(before, kept, before.states[id].parent)
-    redo_keeps_last_use(before, kept, id)
-    prove every other, _ in kept { last_use(kept, other) <= last_use(before.states, other) } by {
-      part_is_used_no_later(kept, before.states, other)
-    }
-  }
-}
-
-proof fn redo_keeps_last_use(before: History, kept: States, id: Int) {
-  require keeps_redos(before, kept),
-    before.states.has(id),
-    redo_reaches(before.states, before.current, id)
-  decreases before.next_id - id
-  claim last_use(kept, id) >= last_use(before.states, id)
-
-  parent_is_used_with_child(kept, id)
-  last_use_is_own_or_childs(before.states, id)
-  prove every child, state in before.states {
-    if state.parent == id { last_use(before.states, child) <= last_use(kept, id) }
-  } by {
-    spec next = best_child(before.states, child, before.states.entry_list())
-    redo_keeps_last_use(before, kept, next)
-    parent_is_used_with_child(kept, next)
-  }
-}
-
-// The most preferred of this state and its siblings among the entries.
-spec fn best_child(states: States, id: Int, entries: [MapEntry<StateId, history.State>]) -> Int {
-  require states.has(id)
-  claim states.has(result) and states[result].parent == states[id].parent
-  claim every entry in entries {
-    if states.has(entry.key) and states[entry.key].parent == states[id].parent {
-      not is_preferred(states, entry.key, result)
-    }
-  }
-
-  last = entries.last() else return id
-  best = best_child(states, id, entries[..entries.size - 1])
-  is_sibling = states.has(last.key) and states[last.key].parent == states[id].parent
-  if is_sibling and is_preferred(states, last.key, best) { last.key } else { best }
-}
-
-proof fn part_is_used_no_later(part: States, whole: States, id: Int) {
-  require is_part_of(part, whole)
-  claim last_use(part, id) <= last_use(whole, id)
-
-  prove every later, _ in part {
-    if leads_to(part, id, later) { leads_to(whole, id, later) }
-  } by {
-    whole_leads_to(part, whole, id, later)
-  }
-}
-
-proof fn whole_leads_to(part: States, whole: States, id: Int, later: Int) {
-  require is_part_of(part, whole), leads_to(part, id, later)
-  decreases max(later, 0)
-  claim leads_to(whole, id, later)
-
-  if later != id { whole_leads_to(part, whole, id, part[later].parent) }
+  if id != before.current { redo_survives(before, kept, before.states[id].parent) }
 }

@@ -3,7 +3,7 @@ part of pruning
 
 proof fn ancestor_is_kept(all: States, kept: States, id: Int, later: Int) {
   require is_tree(kept),
-    is_part_of(kept, all),
+    is_subtree(kept, all),
     is_tree(all),
     is_state(kept, later),
     leads_to(all, id, later)
@@ -15,7 +15,7 @@ proof fn ancestor_is_kept(all: States, kept: States, id: Int, later: Int) {
 
 // A state that was kept only for its child's sake is needed for the same reason as that child.
 proof fn kept_is_needed(before: History, kept: States, max_age: Size, id: Int) {
-  require is_part_of(kept, before.states), kept.has(id)
+  require is_subtree(kept, before.states), kept.has(id)
   require every stays, _ in kept {
     stays == before.current
       or is_edition(before.editions, stays)
