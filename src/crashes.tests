@@ -3,10 +3,10 @@ import server/scenarios { main_host, read_file_bytes, run_command }
 import ./main
 
 // A kill leaves what wasn't synced in memory. A power cut loses all of that, or a seed's share.
-type Crash = kill | power_cut(seed: Int)
+pub type Crash = kill | power_cut(seed: Int)
 
 // No command makes more writes, syncs, renames and removals than this.
-const max_changes = 20
+pub const max_changes = 20
 
 fn score(folder: Str, command: Str) -> Text {
   result = run_command("{folder} {command}")
@@ -30,7 +30,7 @@ fn contents_after(folder: Str, commands: [Text]) -> Text {
 
 // Runs a command on s, and takes the disk back to how a crash after `changes` changes would leave
 // it. Returns true if the command had finished by then.
-fn crash_during(command: Str, changes: Int, crash: Crash) -> Bool {
+pub fn crash_during(command: Str, changes: Int, crash: Crash) -> Bool {
   main_host().edit_disk(disk => { disk.snapshot_at = changes })
   _ = score("s", command)
   has_finished = main_host().edit_disk(disk => {

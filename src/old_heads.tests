@@ -1,5 +1,6 @@
 // Puts back an old copy of the head, as a partial restore would.
 import server/scenarios { main_host, run_command, write_file }
+import ./crashes { Crash, crash_during, max_changes }
 import ./main
 
 fn score(command: Str) -> Text {
@@ -70,4 +71,62 @@ test "an old head doesn't hide a name and a prune, with or without its log" with
     put_back(backup, with_log: each(true, false))
     check_stopped(opening_commands)
   })
+}
+
+// # stands for a number that no other step has. `wander` ends by replacing a slow log.
+table Work | commands: Str {
+  append   | "append C D"
+  long     | "append {"C".repeat(400)} {"D".repeat(400)}"
+  undo     | "append C; undo"
+  leave    | "goto 0; append E"
+  name     | "name n#"
+  unname   | "name n#; unname n#"
+  prune    | prune
+  wander   | "append {"C ".repeat(120)}; name n#; goto 0; open n#; unname n#"
+}
+
+type Changes = Int where 0 <= it <= max_changes
+
+// Its last command may crash after some changes to the disk.
+data Step { work: Work, crash: (Changes, Crash)? }
+type Steps = List<Step> where it.size <= 5
+
+// What a score held after the last command that reported success, and after each crash since.
+type Outcomes { histories: List<Text>, has_succeeded: Bool = false }
+
+fn take_steps(steps: [Step], first_number: Int) -> Outcomes {
+  var outcomes = Outcomes { histories: [score("history")] }
+  for number, step in steps {
+    commands = step.work.commands.replace("#", "{first_number + number}").split_text("; ")
+    for at, command in commands {
+      has_finished = if at == commands.size - 1 and step.crash is some((changes, crash)) {
+        crash_during(command, changes, crash)
+      } else {
+        _ = score(command)
+        true
+      }
+
+      if has_finished { outcomes = Outcomes { histories: [], has_succeeded: true } }
+      outcomes.histories.push(score("history"))
+    }
+  }
+
+  outcomes
+}
+
+fn check_old_head(earlier: [Step], later: [Step]) {
+  with_backup([], _ => {
+    _ = take_steps(earlier, 0)
+    backup = all_files()
+    outcomes = take_steps(later, earlier.size)
+    main_host().edit_disk(disk => disk.restart(0))
+    put_back(backup)
+    if outcomes.has_succeeded { check_stopped("print; append D; {prune}") }
+  })
+}
+
+test "no old head hides work that reported success, whatever crashed" (earlier: Steps, later: Steps)
+    with scenarios {
+  set_time_limit(120s)
+  check_old_head(earlier, later)
 }
