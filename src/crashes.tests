@@ -6,7 +6,7 @@ import ./main
 pub type Crash = kill | power_cut(seed: Int)
 
 // No command makes more writes, syncs, renames and removals than this.
-pub const max_changes = 20
+pub const max_changes = 22
 
 fn score(folder: Str, command: Str) -> Text {
   result = run_command("{folder} {command}")
@@ -104,5 +104,26 @@ test "that log is slow enough to be replaced" with scenarios {
   scenarios.run(main.main, autostart: false, () => {
     prepare("s", slow + ["append F"])
     expect read_file_bytes("s/history-1.log") is not none
+  })
+}
+
+// With these lengths, a block of the disk ends before the first mark, within it or after it.
+test "a failed sync doesn't cost the next commit" with scenarios {
+  set_time_limit(120s)
+  measure = "C".repeat(each(4000, 4060, 4080, 4100))
+  scenarios.run(main.main, autostart: false, () => {
+    prepare("s", [])
+    main_host().edit_disk(disk => { disk.syncs_before_failure = each(0..=5) })
+    first = run_command("s append {measure}")
+    has_failed = main_host().edit_disk(disk => {
+      disk.syncs_before_failure = none
+      disk.has_met_fault
+    })
+
+    expect first.exit_code == if has_failed { 3 } else { 0 }
+    _ = score("s", "append D")
+    shown = contents("s")
+    main_host().edit_disk(disk => disk.restart(0))
+    expect contents("s") == shown
   })
 }

@@ -3,7 +3,7 @@
 // The log is a run of records, which rebuild the history when they're replayed in order. The head
 // says how much of the log is committed, and has a checksum of that part. So a write that was cut
 // short, which lies past that point, is never confused with damage, which lies before it.
-part proofs/layout
+part marks, proofs/layout
 
 import bytes { Bytes }
 import crc
@@ -14,7 +14,7 @@ import ./history { Change, History, Snapshot, allows, describes, is_outcome, sco
 pub data Head { generation: Size = 0, log_size: Size = 0, log_checksum: u32 = 0 }
 pub Head is Bytes { is_saved = true }
 
-type Record = snapshot(Snapshot) | change(Change)
+type Record = snapshot(Snapshot) | change(Change) | mark(List<u8>)
 Record is Bytes { is_saved = true }
 
 // Some records, and the history before the first and after each.
@@ -32,6 +32,7 @@ spec fn tells(record: Record, before: History, after: History) -> Bool {
   match record {
     :snapshot(saved) => describes(saved, after)
     :change(change) => allows(before, change) and is_outcome(before, change, after)
+    :mark(_) => after == before
   }
 }
 
@@ -174,8 +175,11 @@ pub fn encode_snapshot(whole: History) -> List<u8> {
   log
 }
 
-// `overhead` is the work of replaying that a snapshot would save, in records read and edits walked.
-pub data Replayed { history: History, overhead: Int = 0 }
+pub data Replayed {
+  history: History,
+  overhead: Int = 0,        // the work that a snapshot would save, in changes read and edits walked
+  is_marked: Bool = false,  // whether the head's mark follows the committed part
+}
 
 // Moves and names can pile up without the history growing. Starting a new log once they outweigh it
 // keeps the time to open a score, and the size of its log, in proportion to the history.
@@ -184,10 +188,15 @@ pub fn Replayed.is_snapshot_due(self) -> Bool { @overhead > @history.states.size
 // So that a small score isn't rewritten every few commands.
 const spare_overhead = 100
 
-// Whether the next generation's log has work that was committed after this history. If an
-// interrupted command left it, it's a lone snapshot. That has no moves of its own, unless it was
-// written because a snapshot was due, when it also has that command's.
-pub fn Replayed.is_behind(self, next_log: [u8]) -> Bool {
+// Whether the next generation's log, which marks no commit of its own, has work that was committed
+// after this history and its head.
+pub fn Replayed.is_behind(self, head: Head, next_log: [u8]) -> Bool {
+  if last_mark(head.generation, next_log) is some(replaced) {
+    return replaced.log_size > head.log_size
+  }
+
+  // It's from a version without marks. If an interrupted command left it, it's a lone snapshot.
+  // That has no moves of its own, unless a snapshot was due, when it also has that command's.
   var at = 0
   some(:snapshot(saved)) = bytes.try_decode_at<Record>(next_log, edit at) else return false
   at < next_log.size or (saved.clock > @history.clock and not @is_snapshot_due())
@@ -217,7 +226,9 @@ pub fn replay(head: Head, log: [u8]) -> Replayed {
 
   committed = log.slice(0, head.log_size) else fail Damage.short_log
   if crc.crc32c(0, committed) != head.log_checksum { fail Damage.bad_checksum }
-  replay_records(committed)
+  var replayed = replay_records(committed)
+  replayed.is_marked = log[head.log_size..].starts_with(head.mark())
+  replayed
 }
 
 fn replay_records(committed: [u8]) -> Replayed {
@@ -274,5 +285,6 @@ fn Replayed.apply_record(edit self, take record: Record) {
         history.outcome_is_unique(old @history, change, @history, after)
       }
     }
+    :mark(_) => {}
   }
 }

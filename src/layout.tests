@@ -70,3 +70,24 @@ test "a snapshot of a long line of edits is smaller than their records" {
   log = encode_changes(List.filled(1000, Change.make(:insert(0, "C"))))
   expect encode_snapshot(replay(Head {}.extended(log), log).history).size < log.size
 }
+
+test "a mark is found among any bytes, but only in its own generation" (
+  head: Head,
+  before: List<u8>,
+  after: List<u8>,
+) {
+  log = before + head.mark() + after
+  expect last_mark(head.generation, log) == head
+  expect last_mark(if head.generation == 0 { 1 } else { head.generation - 1 }, log) is none
+}
+
+test "a mark survives any flipped bit" {
+  head = Head {}.extended(sample_log())
+  for at in 0..head.mark().size {
+    for bit in 0..8 {
+      var damaged = head.mark()
+      damaged[at] ^= u8(1 << bit)
+      expect last_mark(0, damaged) == head
+    }
+  }
+}

@@ -80,7 +80,7 @@ fn run(folder: Path, command: Command) -> Text {
 
   // Looking changes nothing.
   claim if command is :print(_) | :peek(_) | :editions | :status | :history {
-    store.publish never called
+    store.save_head never called
   }
 
   match command {
@@ -143,6 +143,10 @@ fn main() -> u8 {
       store.FolderError(:no_score) => io.report(refused, "score: there's no score in {name}")
       store.FolderError(:occupied) =>
         io.report(refused, "score: {name} already has a score's files")
+      store.OldHead(_) => io.report(
+        storage_failed,
+        "score: can't open {name}: its head is out of date, so run `score {name} repair`",
+      )
       layout.Damage(damage) =>
         io.report(storage_failed, "score: can't open {name}: {damage.message}")
       io.Error(failure) => io.report(storage_failed, "score: {failure}")

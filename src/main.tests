@@ -26,6 +26,13 @@ fn failure(exit_code: Int, message: Str) -> CommandResult {
 
 fn file(path: Str) -> List<u8> { read_file_bytes(path) else panic("the file should exist") }
 
+// The log as it was just before its last commit, with only zeros where the mark is now.
+fn log_before_commit() -> List<u8> {
+  head = layout.Head.decode(file("s/head")) catch _ { panic("the head should be sound") }
+  log = file("s/{head.log_name()}")
+  log[..head.log_size] + List.filled(log.size - head.log_size, u8(0))
+}
+
 // Together, these show all that a score holds.
 const reads: List<Text> = ["s print", "s history", "s print draft"]
 
@@ -186,9 +193,10 @@ test "a killed prune's log isn't taken for newer work, even after more edits" wi
   with_score(["append C", "name draft"], () => {
     (head, log) = (file("s/head"), file("s/history-0.log"))
     _ = score("prune --older-than 0")
-    left = file("s/history-1.log")
+    left = log_before_commit()
     write_file("s/head", head)
     write_file("s/history-0.log", log)
+    write_file("s/history-1.log", left)
     for command in ["unname draft", "append D", "undo"] {
       _ = score(command)
       write_file("s/history-1.log", left)  // as if it couldn't be removed
@@ -243,7 +251,7 @@ fn check_stale_head_is_reported(later: [Str], log: Str) {
 
   for command in ["print", "status", "append Z", "prune --older-than 0"] {
     expect run_command("s {command}")
-      == failure(3, "can't open s: its head file is older than one of its logs")
+      == failure(3, "can't open s: its head is out of date, so run `score s repair`")
   }
 
   expect file(log) == work
@@ -264,6 +272,7 @@ test "records that were never committed are ignored, and then written over" with
   with_score(["append C"], () => {
     head = file("s/head")
     _ = score("append lost lost")
+    write_file("s/history-0.log", log_before_commit())
     write_file("s/head", head)
     expect score("append D") == "state 2, 2 measures\n"
     expect score("print") == "1 | C\n2 | D\n"

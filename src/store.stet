@@ -4,6 +4,8 @@
 // replaces the head by a rename. That rename is the commit. Recovery has nothing to repair: it
 // replays what the head covers, and the next commit writes over the rest.
 //
+// A commit is then marked in the log, which shows up an old head if one is ever put back.
+//
 // Pruning commits in the same way, with a head that names a new log, and so does a commit that
 // finds the log slow to replay. The old log is removed last.
 import io
@@ -11,6 +13,9 @@ import ./history { Change, History }
 import ./layout { Head, Replayed }
 
 pub type FolderError = no_score | occupied
+
+// The folder holds a commit that its head doesn't cover.
+pub type OldHead {}
 
 fn head_path(folder: Path) -> Path { "{folder}/head" }
 
@@ -22,19 +27,19 @@ fn log_names(folder: Path) -> List<Text> {
 
 // Starts an empty score. A log without a head may be all that's left of one, so it's refused too.
 pub fn create(folder: Path) {
-  claim before publish(_, _) {
+  claim before save_head(_, _) {
     io.exists returned false and any log_names(_) returned names { names.is_empty() }
   }
 
   io.make_folders(folder)
   _lock = lock(folder, shared: false)
   if io.exists(head_path(folder)) or not log_names(folder).is_empty() { fail FolderError.occupied }
-  publish(folder, Head {})
+  save_head(folder, Head {})
 }
 
 // Returns the history as it was last committed.
 pub fn load(folder: Path) -> History {
-  claim publish never called
+  claim save_head never called
   claim never uses files except [files.read, io.lock, io.sync]
   claim before read_head(_) { lock returned _ }
   claim before open(_, head) { read_head returned head }
@@ -54,7 +59,7 @@ pub fn commit<E>(folder: Path, plan: fn(History) -> List<Change> fails E) -> His
   claim before open(_, head) { read_head returned head }
 
   // Damaged files aren't written over, and a refused command writes nothing.
-  claim before append(_, head, _) {
+  claim before append(_, head, _, _) {
     open(head: head) returned _ and layout.apply_and_encode returned _
   }
 
@@ -77,7 +82,7 @@ pub fn commit<E>(folder: Path, plan: fn(History) -> List<Change> fails E) -> His
   claim if succeeds {
     (any start_log(_, _, saved) returned _ { saved == result })
       or any open(_, head) returned opened {
-        any append(_, _, records) returned _ {
+        any append(_, _, records, _) returned _ {
           every log: List<u8> {
             if head.commits(log, opened.history) {
               layout.holds(log[..head.log_size] + records, result)
@@ -92,10 +97,15 @@ pub fn commit<E>(folder: Path, plan: fn(History) -> List<Change> fails E) -> His
   head = read_head(folder)
   opened = open(folder, head)
   is_snapshot_due = opened.is_snapshot_due()
+  mark: List<u8> = if opened.is_marked { head.mark() } else { [] }
   var changed = opened.history
   changes = plan(changed)
   records = layout.apply_and_encode(edit changed, changes)
-  if is_snapshot_due { start_log(folder, head, changed) } else { append(folder, head, records) }
+  if is_snapshot_due {
+    start_log(folder, head, changed)
+  } else {
+    append(folder, head, mark + records, mark.size)
+  }
 
   changed
 }
@@ -137,18 +147,23 @@ fn read_head(folder: Path) -> Head {
   Head.decode(file)
 }
 
-// Replays the head's log. A commit would remove any other, so none may have newer work, as it would
-// if an old copy of the head had been put back.
+// Replays the head's log. A commit would write over the rest of it and remove any other, so none
+// may have later work, as it would if an old copy of the head had been put back.
 fn open(folder: Path, head: Head) -> Replayed {
   claim if succeeds {
     any layout.replay(used, _) returned replayed { used == head and result == replayed }
   }
 
-  opened = read_log(folder, head)
-  for name in log_names(folder) {
-    generation = layout.log_generation(name) else panic("only logs were listed")
-    if generation <= head.generation { continue }
-    if generation > head.generation + 1 or opened.is_behind(io.read("{folder}/{name}")) {
+  newer_logs = read_newer_logs(folder, head)
+  for newer in newer_logs {
+    if layout.last_mark(newer.generation, newer.contents) is not none { fail OldHead {} }
+  }
+
+  log = read_log(folder, head)
+  opened = layout.replay(head, log)
+  if head.later_commit(log) is not none { fail OldHead {} }
+  for newer in newer_logs {
+    if newer.generation > head.generation + 1 or opened.is_behind(head, newer.contents) {
       fail layout.Damage.stale_head
     }
   }
@@ -156,35 +171,62 @@ fn open(folder: Path, head: Head) -> Replayed {
   opened
 }
 
-fn read_log(folder: Path, head: Head) -> Replayed {
-  if head.log_size == 0 { return layout.replay(head, []) }
-  log = io.read(log_path(folder, head)) catch io.Error { reason: :missing, .. } {
-    fail layout.Damage.short_log
+fn read_log(folder: Path, head: Head) -> List<u8> {
+  io.read(log_path(folder, head)) catch io.Error { reason: :missing, .. } {
+    if head.log_size > 0 { fail layout.Damage.short_log }
+    []
   }
-
-  layout.replay(head, log)
 }
 
-fn append(folder: Path, head: Head, records: [u8]) {
+data LogFile { generation: Size, contents: List<u8> }
+
+fn read_newer_logs(folder: Path, head: Head) -> List<LogFile> {
+  var logs = List<LogFile>()
+  for name in log_names(folder) {
+    number = layout.log_generation(name) else panic("only logs were listed")
+    generation = Size.of(number) else fail layout.Damage.stale_head
+    if generation > head.generation {
+      logs.push(LogFile { generation, contents: io.read("{folder}/{name}") })
+    }
+  }
+
+  logs
+}
+
+// The first `mark_size` bytes of the records are the head's mark, which is in the log already. It's
+// never cut off, or a crash would leave the last commit unmarked. It's written again all the same,
+// since if its sync failed, it reads back but isn't on the disk.
+fn append(folder: Path, head: Head, records: [u8], mark_size: Size) {
   // Committed bytes are never cut off or written over.
   claim before create_log(_, _, _) { head.log_size == 0 }
-  claim before io.File.resize(_, size) { size == head.log_size }
-  claim before io.File.write_at(_, at, written) { at == head.log_size and written == records }
+  claim before io.File.resize(_, size) { size == head.log_size + mark_size }
+  claim before io.File.write_at(_, at, written) {
+    if publish called {
+      at == head.log_size + records.size
+    } else {
+      at == head.log_size and written.starts_with(records)
+    }
+  }
 
   // Records are on the disk before a head refers to them, and success means that one does.
   claim before io.File.sync(_) { io.File.write_at returned _ }
-  claim before publish(_, next) { io.File.sync returned _ and next == head.extended(records) }
+  claim before publish(_, saved) { io.File.sync returned _ and saved == head.extended(records) }
   claim if succeeds { publish returned _ }
 
+  next = head.extended(records)
   if head.log_size == 0 { create_log(folder, head, head) }
   log = io.open_to_write(log_path(folder, head))
-  log.resize(head.log_size)
-  log.write_at(head.log_size, records)
+  log.resize(head.log_size + mark_size)
+  log.write_at(head.log_size, records + room_for_mark(next))
   log.sync()
-  publish(folder, head.extended(records))
+  publish(folder, next)
 }
 
-// Replaces the log with a snapshot of `whole`.
+// This is synced with the records, so that the mark adds no block to the file. A new block whose
+// sync fails is lost even if it's written again, and the next commit would be lost with it.
+fn room_for_mark(head: Head) -> List<u8> { List.filled(head.mark().size, u8(0)) }
+
+// Replaces the log with a snapshot of `whole`, and a mark that says which commit it followed.
 fn start_log(folder: Path, head: Head, whole: History) {
   // The old log is given up only for one that's on the disk, and that has been replayed.
   claim before create_log(_, _, next) { next.generation > head.generation }
@@ -196,12 +238,12 @@ fn start_log(folder: Path, head: Head, whole: History) {
 
   claim if succeeds { publish returned _ }
 
-  log = layout.encode_snapshot(whole)
+  log = layout.encode_snapshot(whole) + head.mark()
   next = Head { generation: head.generation + 1 }.extended(log)
   replayed = layout.replay(next, log) catch _ { panic("a new snapshot can be replayed") }
   if not replayed.history.is_same_as(whole) { panic("a new snapshot has the whole history") }
   create_log(folder, head, next)
-  io.save(log_path(folder, next), log)
+  io.save(log_path(folder, next), log + room_for_mark(next))
   publish(folder, next)
 }
 
@@ -216,16 +258,38 @@ fn create_log(folder: Path, head: Head, next: Head) {
 
 // Commits by replacing the head. Any other log is then out of date, or was left by a crash.
 fn publish(folder: Path, head: Head) {
+  // A crash can't leave a mark that's later than the head, and success means that there's a mark.
+  claim before write_mark(_, marked) { save_head(head: marked) returned _ }
+  claim if succeeds {
+    save_head(head: head) returned _ and write_mark(head: head) returned _
+  }
+
   // A log is removed only once a power cut can't bring back a head that names it.
-  claim before io.remove(_, _) { io.save returned _ }
+  claim before io.remove(_, _) { save_head returned _ and write_mark returned _ }
+
+  save_head(folder, head)
+  write_mark(folder, head)
+
+  // The commit stands whatever happens here, and the next one tries again.
+  remove_other_logs(folder, head) catch e { Log.line("score: an old log wasn't removed: {e}") }
+}
+
+fn save_head(folder: Path, head: Head) {
   claim if succeeds {
     any io.save(_, saved, _) returned _ { saved == head.encode() }
   }
 
   io.save(head_path(folder), head.encode())
+}
 
-  // The commit stands whatever happens here, and the next one tries again.
-  remove_other_logs(folder, head) catch e { Log.line("score: an old log wasn't removed: {e}") }
+fn write_mark(folder: Path, head: Head) {
+  claim before io.File.write_at(_, at, written) { at == head.log_size and written == head.mark() }
+  claim before io.File.sync(_) { io.File.write_at returned _ }
+  claim if succeeds { io.File.sync returned _ }
+
+  log = io.open_to_write(log_path(folder, head), create: false)
+  log.write_at(head.log_size, head.mark())
+  log.sync()
 }
 
 fn remove_other_logs(folder: Path, head: Head) {
