@@ -32,6 +32,7 @@ type Command =
   | status  // print the place in the history
   | history  // list the branches and their states
   | prune(Prune)  // remove old branches
+  | repair  // bring a head that's out of date up to the last commit
 
 data Prune {
   older_than: Size,  // remove branches whose age, as `history` shows it, is above this
@@ -111,6 +112,7 @@ fn run(folder: Path, command: Command) -> Text {
     :status => views.status(store.load(folder))
     :history => views.tree(store.load(folder))
     :prune(options) => prune(folder, options.older_than)
+    :repair => views.status(store.repair(folder))
   }
 }
 

@@ -1,7 +1,11 @@
 // Puts back an old copy of the head, as a partial restore would.
-import server/scenarios { main_host, run_command, write_file }
+import server/scenarios {
+  CommandResult, check_all_or_nothing, check_concurrent, main_host, remove_file, run_command,
+  write_file,
+}
 import ./crashes { Crash, crash_during, max_changes }
 import ./main
+import ./layout
 
 fn score(command: Str) -> Text {
   result = run_command("s {command}")
@@ -54,6 +58,9 @@ test "an old head doesn't hide later commands" with scenarios {
     run_all(["append B", "name final", "append C"])
     put_back(backup)
     check_stopped(opening_commands)
+    expect score("repair") == "state 3, 3 measures\n"
+    expect score("repair") == "state 3, 3 measures\n"
+    expect score("print final") == "1 | A\n2 | B\n"
   })
 }
 
@@ -62,6 +69,7 @@ test "a new score's head doesn't hide its first edit" with scenarios {
     _ = score("append A")
     put_back(backup)
     check_stopped(opening_commands)
+    expect score("repair") == "state 1, 1 measure\n"
   })
 }
 
@@ -70,6 +78,95 @@ test "an old head doesn't hide a name and a prune, with or without its log" with
     run_all(["name final", prune])
     put_back(backup, with_log: each(true, false))
     check_stopped(opening_commands)
+    expect score("repair") == "state 1, 1 measure\n"
+    expect score("editions") == "final: state 1\n"
+  })
+}
+
+fn check_repair_changes_nothing(expected: CommandResult) {
+  before = all_files()
+  expect run_command("s repair") == expected
+  expect all_files() == before
+}
+
+test "repair leaves a sound score alone, even after a crash" with scenarios {
+  with_backup(each([], ["append A"]), _ => {
+    _ = crash_during(each("append B C", prune), each(0..=max_changes), each(:kill, :power_cut(1)))
+    check_repair_changes_nothing(CommandResult { stdout: score("status") })
+  })
+}
+
+test "repair needs a score" with scenarios {
+  with_backup([], _ => {
+    expect run_command("typo repair").exit_code == 1
+    remove_file("s/head")
+    check_repair_changes_nothing(CommandResult {
+      exit_code: 1,
+      stderr: "score: there's no score in s\n",
+    })
+  })
+}
+
+fn check_repair_is_refused(reason: Str) {
+  check_repair_changes_nothing(CommandResult {
+    exit_code: 3,
+    stderr: "score: can't open s: {reason}\n",
+  })
+}
+
+test "repair refuses a missing or damaged head, and a missing log" with scenarios {
+  with_backup(["append A"], backup => {
+    remove_file("s/head")
+    check_repair_is_refused("its head file is missing")
+    write_file("s/head", "garbage")
+    check_repair_is_refused("its head file is damaged, or is from another program")
+    put_back(backup)
+    remove_file("s/history-0.log")
+    check_repair_is_refused("part of its log is missing")
+  })
+}
+
+test "beside an old head, no damaged byte of the log makes repair lose work" with scenarios {
+  set_time_limit(120s)
+  with_backup(["append A"], backup => {
+    (middle, path) = each(("name final", "s/history-0.log"), (prune, "s/history-1.log"))
+    run_all(["append B", middle, "append C"])
+    (history, files) = (score("history"), all_files())
+    committed = layout.Head.decode(files["s/head"]).log_size catch _ { panic("it's sound") }
+    for at in 0..files[path].size {
+      var damaged = copy files[path]
+      damaged[at] ^= 1
+      write_file(path, damaged)
+      put_back(backup)
+      expect run_command("s print").exit_code == 3
+      if at < committed {
+        check_repair_is_refused("its log doesn't match its checksum")
+      } else {
+        _ = score("repair")
+        expect score("history") == history
+      }
+    }
+  })
+}
+
+const reads: List<Text> = ["s print", "s history"]
+
+test "whatever fails, repair is all or nothing, and can be run again" with scenarios {
+  set_time_limit(120s)
+  with_backup(["append A"], backup => {
+    run_all(["append B", each("name final", prune), "append C"])
+    put_back(backup)
+    check_all_or_nothing("s repair", reads: reads)
+  })
+}
+
+test "repair takes turns with other commands" with scenarios {
+  with_backup(["append A"], backup => {
+    run_all(["append B", "name final"])
+    put_back(backup)
+    other = "s {each("append C", prune, "print", "repair")}"
+    (first, second) = each(("s repair", other[..]), (other[..], "s repair"))
+    check_concurrent(first, second, reads: reads)
   })
 }
 
@@ -122,11 +219,28 @@ fn check_old_head(earlier: [Step], later: [Step]) {
     main_host().edit_disk(disk => disk.restart(0))
     put_back(backup)
     if outcomes.has_succeeded { check_stopped("print; append D; {prune}") }
+    expect score("repair") == score("status")
+    expect outcomes.histories.has(score("history"))
+
+    // What's committed after a repair is protected too.
+    _ = score("append F")
+    history = score("history")
+    put_back(backup)
+    check_stopped("print")
+    _ = score("repair")
+    expect score("history") == history
   })
 }
 
-test "no old head hides work that reported success, whatever crashed" (earlier: Steps, later: Steps)
+test "repair gives back all that reported success, whatever crashed" (earlier: Steps, later: Steps)
     with scenarios {
   set_time_limit(120s)
   check_old_head(earlier, later)
+}
+
+test "a crash at any moment leaves the commit before it protected" with scenarios {
+  set_time_limit(120s)
+  finished = Step { work: each(:name, :prune), crash: none }
+  crash = (Changes(each(0..=max_changes)), each(Crash.kill, :power_cut(1), :power_cut(2)))
+  check_old_head([], [finished, Step { work: each(:long, :prune), crash }])
 }

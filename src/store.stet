@@ -15,7 +15,7 @@ import ./layout { Head, Replayed }
 pub type FolderError = no_score | occupied
 
 // The folder holds a commit that its head doesn't cover.
-pub type OldHead {}
+pub type OldHead { later: Head }
 
 fn head_path(folder: Path) -> Path { "{folder}/head" }
 
@@ -126,6 +126,38 @@ pub fn rewrite(folder: Path, change: fn(edit History)) {
   start_log(folder, head, changed)
 }
 
+// Brings an old head up to the last commit, and returns the history that was committed then.
+pub fn repair(folder: Path) -> History {
+  claim never uses files except [files.read, io.lock, io.sync, save_head]
+  claim before read_head(_) { lock(shared: false) returned _ }
+
+  // A head is replaced only if it was refused, and only by one that opens without complaint.
+  claim before save_head(_, saved) { open.calls.size > 1 and open(head: saved) returned _ }
+  claim if succeeds {
+    any open(_, head) returned opened {
+      result == opened.history and (read_head returned head or save_head(head: head) returned _)
+    }
+  }
+
+  _lock = lock(folder, shared: false)
+  settle(folder) catch _ {}  // A sound score needs no writes.
+  found = read_head(folder)
+  var last = found
+  loop {
+    opened = open(folder, last) catch OldHead { later } {
+      last = later
+      continue
+    }
+
+    if last != found {
+      io.sync(log_path(folder, last))  // It may only just have been restored.
+      save_head(folder, last)
+    }
+
+    return opened.history
+  }
+}
+
 fn lock(folder: Path, shared: Bool) -> io.Lock {
   io.lock("{folder}/", shared: shared) catch io.Error { reason: :missing, .. } {
     fail FolderError.no_score
@@ -156,12 +188,12 @@ fn open(folder: Path, head: Head) -> Replayed {
 
   newer_logs = read_newer_logs(folder, head)
   for newer in newer_logs {
-    if layout.last_mark(newer.generation, newer.contents) is not none { fail OldHead {} }
+    if layout.last_mark(newer.generation, newer.contents) is some(later) { fail OldHead { later } }
   }
 
   log = read_log(folder, head)
   opened = layout.replay(head, log)
-  if head.later_commit(log) is not none { fail OldHead {} }
+  if head.later_commit(log) is some(later) { fail OldHead { later } }
   for newer in newer_logs {
     if newer.generation > head.generation + 1 or opened.is_behind(head, newer.contents) {
       fail layout.Damage.stale_head
