@@ -188,20 +188,6 @@ pub fn Replayed.is_snapshot_due(self) -> Bool { @overhead > @history.states.size
 // So that a small score isn't rewritten every few commands.
 const spare_overhead = 100
 
-// Whether the next generation's log, which marks no commit of its own, has work that was committed
-// after this history and its head.
-pub fn Replayed.is_behind(self, head: Head, next_log: [u8]) -> Bool {
-  if last_mark(head.generation, next_log) is some(replaced) {
-    return replaced.log_size > head.log_size
-  }
-
-  // It's from a version without marks. If an interrupted command left it, it's a lone snapshot.
-  // That has no moves of its own, unless a snapshot was due, when it also has that command's.
-  var at = 0
-  some(:snapshot(saved)) = bytes.try_decode_at<Record>(next_log, edit at) else return false
-  at < next_log.size or (saved.clock > @history.clock and not @is_snapshot_due())
-}
-
 fn Replayed.apply(edit self, change: Change) {
   claim succeeds == allows(old @history, change)
   claim if succeeds { is_outcome(old @history, change, @history) }

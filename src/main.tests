@@ -3,6 +3,7 @@ import server/scenarios {
   CommandResult, check_all_or_nothing, check_concurrent, main_host, read_file_bytes, remove_file,
   run_command, write_file,
 }
+import ./old_heads { log_before_commit }
 
 // Runs a command on the score in the folder s. It has to succeed, and this returns what it printed.
 fn score(command: Str) -> Text {
@@ -25,13 +26,6 @@ fn failure(exit_code: Int, message: Str) -> CommandResult {
 }
 
 fn file(path: Str) -> List<u8> { read_file_bytes(path) else panic("the file should exist") }
-
-// The log as it was just before its last commit, with only zeros where the mark is now.
-fn log_before_commit() -> List<u8> {
-  head = layout.Head.decode(file("s/head")) catch _ { panic("the head should be sound") }
-  log = file("s/{head.log_name()}")
-  log[..head.log_size] + List.filled(log.size - head.log_size, u8(0))
-}
 
 // Together, these show all that a score holds.
 const reads: List<Text> = ["s print", "s history", "s print draft"]

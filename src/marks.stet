@@ -45,3 +45,38 @@ pub fn Head.later_commit(self, log: [u8]) -> Head? {
   marked = try last_mark(@generation, try log.slice(@log_size, log.size))
   if marked.log_size > @log_size { marked } else { none }
 }
+
+// A log of a later generation than the head's. Either a crash left it, or the head is old.
+pub data NewerLog { generation: Size, contents: List<u8> } where generation > 0
+
+pub fn NewerLog.marked_commit(self) -> Head? { last_mark(@generation, @contents) }
+
+// The last commit of the log before it, or none if a version without marks started it.
+pub fn NewerLog.replaced_commit(self) -> Head? { last_mark(@generation - 1, @contents) }
+
+// Whether it has work that was committed after this head, even though it marks no commit.
+pub fn NewerLog.is_ahead_of(self, head: Head, opened: Replayed) -> Bool {
+  if @generation > head.generation + 1 { return true }
+  if @replaced_commit() is some(replaced) { return replaced.log_size > head.log_size }
+
+  // In a version without marks, an interrupted command left a lone snapshot. That has no moves of
+  // its own, unless it was written because a snapshot was due, when it also has that command's.
+  (saved, size) = @first_snapshot() else return false
+  size < @contents.size or (saved.clock > opened.history.clock and not opened.is_snapshot_due())
+}
+
+// The head for a log that marks no commit, or none if it can't have followed that history. If its
+// version writes marks, a crash left whatever follows the snapshot. Otherwise it may all be work.
+pub fn NewerLog.unmarked_commit(self, earlier: History) -> Head? {
+  (saved, size) = try @first_snapshot()
+  if saved.clock < earlier.clock { return none }
+  end = if @replaced_commit() is none { @contents.size } else { size }
+  Head { generation: @generation }.extended(@contents[..end])
+}
+
+// The snapshot that it starts with, and that record's size.
+fn NewerLog.first_snapshot(self) -> (Snapshot, Int)? {
+  var at = 0
+  some(:snapshot(saved)) = bytes.try_decode_at<Record>(@contents, edit at) else return none
+  (saved, at)
+}

@@ -7,7 +7,7 @@ import ./crashes { Crash, crash_during, max_changes }
 import ./main
 import ./layout
 
-fn score(command: Str) -> Text {
+pub fn score(command: Str) -> Text {
   result = run_command("s {command}")
   expect (result.exit_code, result.stderr) == (0, "")
   result.stdout
@@ -18,12 +18,20 @@ fn run_all(commands: [Str]) {
 }
 
 // The contents of each of the score's files, by its path.
-type Files = Map<Text, List<u8>>
+pub type Files = Map<Text, List<u8>>
 
-fn all_files() -> Files { main_host().edit_disk(disk => copy disk.files) }
+pub fn all_files() -> Files { main_host().edit_disk(disk => copy disk.files) }
+
+// The log as it was just before its last commit, with only zeros where the mark is now.
+pub fn log_before_commit() -> List<u8> {
+  files = all_files()
+  head = layout.Head.decode(files["s/head"]) catch _ { panic("the head should be sound") }
+  log = files["s/{head.log_name()}"]
+  log[..head.log_size] + List.filled(log.size - head.log_size, u8(0))
+}
 
 // Starts a score and runs these commands on it. The scene gets a backup of its files.
-fn with_backup(setup: [Str], scene: fn(Files)) {
+pub fn with_backup(setup: [Str], scene: fn(Files)) {
   scenarios.run(main.main, autostart: false, () => {
     _ = score("init")
     run_all(setup)
@@ -31,19 +39,19 @@ fn with_backup(setup: [Str], scene: fn(Files)) {
   })
 }
 
-fn put_back(backup: Files, with_log: Bool = false) {
+pub fn put_back(backup: Files, with_log: Bool = false) {
   for path, contents in backup {
     if with_log or path == "s/head" { write_file(path, contents) }
   }
 }
 
-const prune = "prune --older-than 0"
+pub const prune = "prune --older-than 0"
 
 const opening_commands = "print; print final; peek 0; status; history; editions; append D; "
   + "insert 1 D; replace 1 D; delete 1; undo; redo; goto 0; open final; name other; unname final; "
   + prune
 
-fn check_stopped(commands: Str) {
+pub fn check_stopped(commands: Str) {
   before = all_files()
   for command in commands.split(';') {
     result = run_command("s {command}")
@@ -107,7 +115,7 @@ test "repair needs a score" with scenarios {
   })
 }
 
-fn check_repair_is_refused(reason: Str) {
+pub fn check_repair_is_refused(reason: Str) {
   check_repair_changes_nothing(CommandResult {
     exit_code: 3,
     stderr: "score: can't open s: {reason}\n",
@@ -149,7 +157,7 @@ test "beside an old head, no damaged byte of the log makes repair lose work" wit
   })
 }
 
-const reads: List<Text> = ["s print", "s history"]
+pub const reads: List<Text> = ["s print", "s history"]
 
 test "whatever fails, repair is all or nothing, and can be run again" with scenarios {
   set_time_limit(120s)

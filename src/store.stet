@@ -10,7 +10,7 @@
 // finds the log slow to replay. The old log is removed last.
 import io
 import ./history { Change, History }
-import ./layout { Head, Replayed }
+import ./layout { Head, NewerLog, Replayed }
 
 pub type FolderError = no_score | occupied
 
@@ -188,16 +188,20 @@ fn open(folder: Path, head: Head) -> Replayed {
 
   newer_logs = read_newer_logs(folder, head)
   for newer in newer_logs {
-    if layout.last_mark(newer.generation, newer.contents) is some(later) { fail OldHead { later } }
+    if newer.marked_commit() is some(later) { fail OldHead { later } }
   }
 
-  log = read_log(folder, head)
+  log = read_log(folder, head) catch layout.Damage(missing) {
+    // Only a version without marks would have removed it for a log that isn't marked.
+    newer = newer_logs.first() else fail missing
+    if newer.replaced_commit() is not none { fail missing }
+    fail OldHead { later: newer.unmarked_commit(History.new()) else fail missing }
+  }
+
   opened = layout.replay(head, log)
   if head.later_commit(log) is some(later) { fail OldHead { later } }
-  for newer in newer_logs {
-    if newer.generation > head.generation + 1 or opened.is_behind(head, newer.contents) {
-      fail layout.Damage.stale_head
-    }
+  if newer_logs.first_where(newer => newer.is_ahead_of(head, opened)) is some(ahead) {
+    fail OldHead { later: ahead.unmarked_commit(opened.history) else fail layout.Damage.stale_head }
   }
 
   opened
@@ -210,18 +214,18 @@ fn read_log(folder: Path, head: Head) -> List<u8> {
   }
 }
 
-data LogFile { generation: Size, contents: List<u8> }
-
-fn read_newer_logs(folder: Path, head: Head) -> List<LogFile> {
-  var logs = List<LogFile>()
+// Oldest first.
+fn read_newer_logs(folder: Path, head: Head) -> List<NewerLog> {
+  var logs = List<NewerLog>()
   for name in log_names(folder) {
     number = layout.log_generation(name) else panic("only logs were listed")
     generation = Size.of(number) else fail layout.Damage.stale_head
     if generation > head.generation {
-      logs.push(LogFile { generation, contents: io.read("{folder}/{name}") })
+      logs.push(NewerLog { generation, contents: io.read("{folder}/{name}") })
     }
   }
 
+  logs.sort_by_int(log => log.generation)
   logs
 }
 

@@ -1,0 +1,111 @@
+// Logs with no mark of their own, as an earlier version or a crash leaves them.
+import codec
+import server/scenarios { check_all_or_nothing, write_file }
+import ./main
+import ./old_heads {
+  all_files, check_repair_is_refused, check_stopped, log_before_commit, prune, put_back, reads,
+  score, with_backup,
+}
+
+// The version without marks wrote these, in base64. They are from `append A`,
+const first_head = "c2NvcmUgdW5kbyB0cmVlCnS3Tk6DNgRGMmXeAAwbWzu40Q=="
+const first_log = "wSBzwSO3wotQAEFB"
+
+// then `name final` and a prune,
+const pruned_head = "c2NvcmUgdW5kbyB0cmVlCuzP7JqDNgRGMmXeARgsG9Zl8n4="
+const pruned_log = "wS6hhfkaGSoLPC09v2IBYkVmaW5hbAECoQT7ayBz031gfgHCi1AAQUEBAAE="
+
+// and then `append B`.
+const last_head = "c2NvcmUgdW5kbyB0cmVlCoAz/xKDNgRGMmXeARg4G+fSPf8="
+const last_log = "wS6hhfkaGSoLPC09v2IBYkVmaW5hbAECoQT7ayBz031gfgHCi1AAQUEBAAHBIHPBI7fCi1AB" + "QUI="
+
+fn put(name: Str, saved: Str) {
+  write_file("s/{name}", codec.from_base64(saved) else panic("it's base64"))
+}
+
+fn with_files(head: Str, logs: [(Int, Str)], scene: fn()) {
+  scenarios.run(main.main, autostart: false, () => {
+    put("head", head)
+    for (generation, log) in logs { put("history-{generation}.log", log) }
+    scene()
+  })
+}
+
+test "an earlier version's score opens, and what's committed to it is protected" with scenarios {
+  (head, log, printed) = each(
+    (first_head, (0, first_log[..]), "1 | A\n"),
+    (pruned_head, (1, pruned_log[..]), "1 | A\n"),
+    (last_head, (1, last_log[..]), "1 | A\n2 | B\n"),
+    (pruned_head, (1, last_log[..]), "1 | A\n"),  // as if `append B` had been killed
+  )
+
+  with_files(head, [log], () => {
+    expect score("print") == printed
+    _ = score(each("append C", "name other", prune))
+    history = score("history")
+    put("head", head)
+    check_stopped("print; append D; {prune}")
+    _ = score("repair")
+    expect score("history") == history
+  })
+}
+
+test "whatever fails, the first commit to such a score is all or nothing" with scenarios {
+  set_time_limit(120s)
+  with_files(last_head, [(1, last_log)], () => {
+    check_all_or_nothing("s {each("append C D", prune)}", reads: reads)
+  })
+}
+
+test "an earlier version's killed prune doesn't call for repair" with scenarios {
+  with_files(first_head, [(0, first_log), (1, pruned_log)], () => {
+    expect score("append C") == "state 2, 2 measures\n"
+  })
+}
+
+test "an old head beside an earlier version's newer log is repaired" with scenarios {
+  cases: List<(List<(Int, Str)>, Str)> = [
+    ([(1, pruned_log)], "state 1, 1 measure\n"),
+    ([(1, last_log)], "state 2, 2 measures\n"),
+    ([(1, last_log), (2, "")], "state 2, 2 measures\n"),
+    ([(0, first_log), (1, last_log)], "state 2, 2 measures\n"),
+    ([(0, first_log), (2, pruned_log)], "state 1, 1 measure\n"),
+  ]
+
+  (logs, status) = each(cases)
+  with_files(first_head, logs, () => {
+    check_stopped("print; append D; {prune}")
+    expect score("repair") == status
+    expect score("editions") == "final: state 1\n"
+  })
+}
+
+test "repair refuses such a log if it doesn't replay to its end" with scenarios {
+  with_files(first_head, [(1, last_log)], () => {
+    log = all_files()["s/history-1.log"]
+    write_file("s/history-1.log", log[..log.size - 1])
+    check_repair_is_refused("its log has a record that this version can't replay")
+  })
+}
+
+test "repair doesn't give up a score for a file that only has a newer log's name" with scenarios {
+  with_files(last_head, [(1, last_log), (7, each("", first_log, pruned_log[..]))], () => {
+    check_repair_is_refused("its head file is older than one of its logs")
+  })
+}
+
+test "a killed prune's log shows up an old head and log, but can't stand in for a lost log"
+    with scenarios {
+  with_backup(["append A"], backup => {
+    _ = score("name final")
+    _ = score(prune)
+    write_file("s/history-1.log", log_before_commit())
+    put_back(backup)
+    check_repair_is_refused("part of its log is missing")
+
+    put_back(backup, with_log: true)
+    check_stopped("print")
+    _ = score("repair")
+    expect score("editions") == "final: state 1\n"
+  })
+}
