@@ -83,3 +83,22 @@ check_kills() {
 
 check_kills prune --older-than 0
 check_kills replace 1 changed
+
+# A killed repair leaves the old head or the right one, and can be run again.
+"$PROGRAM" empty init > /dev/null
+if strace true 2> /dev/null; then
+  for call in pwrite64 fsync renameat; do
+    count=0 code=137
+    while [ "$code" = 137 ]; do
+      count=$((count + 1)) code=0
+      rm -rf song && cp -r start song && cp empty/head song/head
+      strace -f -e "inject=$call:signal=KILL:when=$count" "$PROGRAM" song repair \
+        > /dev/null 2>&1 || code=$?
+      cmp -s song/head empty/head || cmp song/head start/head
+      "$PROGRAM" song repair > /dev/null
+      show song | cmp - before
+    done
+
+    [ "$code" = 0 ] && [ "$count" -gt 1 ] || { echo "repair: $call $count gave $code"; exit 1; }
+  done
+fi
