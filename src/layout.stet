@@ -204,6 +204,9 @@ fn Replayed.apply(edit self, change: Change) {
 // Rebuilds the committed history, and ignores whatever follows it in the log.
 pub fn replay(head: Head, log: [u8]) -> Replayed {
   claim if succeeds { head.matches(log) }
+  claim if succeeds {
+    result.is_marked == log[head.log_size..].starts_with(head.mark())
+  }
 
   // A sound log is always accepted, and gives back the history that was saved in it.
   claim every whole: History {

@@ -29,7 +29,21 @@ fn read_stamp(generation: Size, rest: [u8]) -> Head? {
 
 // A mark is a record that changes nothing, so the next commit can leave it where it is. Until then
 // no head's checksum covers it, so it has its stamp twice, in case one is damaged.
-pub fn Head.mark(self) -> List<u8> { bytes.encode(Record.mark(@stamp() + @stamp())) }
+pub fn Head.mark(self) -> List<u8> {
+  claim every log: List<u8>, whole: History {
+    if holds(log, whole) { holds(log + result, whole) }
+  }
+
+  record = Record.mark(@stamp() + @stamp())
+  encoded = bytes.encode(record)
+  prove every log: List<u8>, whole: History {
+    if holds(log, whole) { holds(log + encoded, whole) }
+  } by {
+    record_extends_log(log, whole, record, whole)
+  }
+
+  encoded
+}
 
 // The last head of this generation that's marked in these bytes.
 pub fn last_mark(generation: Size, log: [u8]) -> Head? {

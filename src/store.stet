@@ -67,6 +67,13 @@ pub fn commit<E>(folder: Path, plan: fn(History) -> List<Change> fails E) -> His
     open(head: head) returned _ and layout.apply_and_encode returned _
   }
 
+  // The last commit's mark stays.
+  claim before append(_, head, records, mark_size) {
+    any open(_, _) returned opened {
+      if opened.is_marked { records.slice(0, mark_size) == head.mark() }
+    }
+  }
+
   // The result is what the plan asked for.
   claim if succeeds {
     any open(_, _) returned opened {
@@ -99,11 +106,21 @@ pub fn commit<E>(folder: Path, plan: fn(History) -> List<Change> fails E) -> His
   is_snapshot_due = opened.is_snapshot_due()
   mark: List<u8> = if opened.is_marked { head.mark() } else { [] }
   var changed = opened.history
+  spec before = changed
   changes = plan(changed)
   records = layout.apply_and_encode(edit changed, changes)
   if is_snapshot_due {
     start_log(folder, head, changed)
   } else {
+    prove every log: List<u8> {
+      if head.commits(log, before) {
+        layout.holds(log[..head.log_size] + (mark + records), changed)
+      }
+    } by {
+      prove layout.holds(log[..head.log_size] + mark, before)
+      prove layout.holds(log[..head.log_size] + mark + records, changed)
+    }
+
     append(folder, head, mark + records, mark.size)
   }
 
@@ -132,7 +149,7 @@ pub fn repair(folder: Path) -> History {
   claim before read_head(_) { lock(shared: false) returned _ }
 
   // A head is replaced only if it was refused, and only by one that opens without complaint.
-  claim before save_head(_, saved) { open.calls.size > 1 and open(head: saved) returned _ }
+  claim before save_head(_, saved) { open failed _ and open(head: saved) returned _ }
   claim if succeeds {
     any open(_, head) returned opened {
       result == opened.history and (read_head returned head or save_head(head: head) returned _)
@@ -144,6 +161,8 @@ pub fn repair(folder: Path) -> History {
   found = read_head(folder)
   var last = found
   loop {
+    invariant last == found or open failed _
+
     opened = open(folder, last) catch OldHead { later } {
       last = later
       continue
@@ -237,15 +256,11 @@ fn append(folder: Path, head: Head, records: [u8], mark_size: Size) {
   claim before create_log(_, _, _) { head.log_size == 0 }
   claim before io.File.resize(_, size) { size == head.log_size + mark_size }
   claim before io.File.write_at(_, at, written) {
-    if publish called {
-      at == head.log_size + records.size
-    } else {
-      at == head.log_size and written.starts_with(records)
-    }
+    (at == head.log_size and written.starts_with(records)) or at == head.log_size + records.size
   }
 
   // Records are on the disk before a head refers to them, and success means that one does.
-  claim before io.File.sync(_) { io.File.write_at returned _ }
+  claim before io.File.sync(_) { io.File.write_at(at: head.log_size) returned _ }
   claim before publish(_, saved) { io.File.sync returned _ and saved == head.extended(records) }
   claim if succeeds { publish returned _ }
 
