@@ -27,6 +27,10 @@ fn read_stamp(generation: Size, rest: [u8]) -> Head? {
   if rest.starts_with(head.stamp()) { head } else { none }
 }
 
+pub proof fn stamp_reads_back(head: Head, rest: List<u8>) {
+  claim if rest.starts_with(head.stamp()) { read_stamp(head.generation, rest) == head }
+}
+
 // A mark is a record that changes nothing, so the next commit can leave it where it is. Until then
 // no head's checksum covers it, so it has its stamp twice, in case one is damaged.
 pub fn Head.mark(self) -> List<u8> {
@@ -47,6 +51,8 @@ pub fn Head.mark(self) -> List<u8> {
 
 // The last head of this generation that's marked in these bytes.
 pub fn last_mark(generation: Size, log: [u8]) -> Head? {
+  claim (result is none) == every at in 0..log.size { read_stamp(generation, log[at..]) is none }
+
   for at in reverse 0..log.size {
     if read_stamp(generation, log[at..]) is some(head) { return head }
   }

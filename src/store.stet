@@ -205,6 +205,17 @@ fn open(folder: Path, head: Head) -> Replayed {
     any layout.replay(used, _) returned replayed { used == head and result == replayed }
   }
 
+  // A head isn't accepted if a later commit is marked in its log or in a newer one.
+  claim if succeeds {
+    any layout.replay(_, log) returned _ { head.later_commit(log) is none }
+  }
+
+  claim if succeeds {
+    any read_newer_logs(_, _) returned logs {
+      every newer in logs { newer.marked_commit() is none }
+    }
+  }
+
   newer_logs = read_newer_logs(folder, head)
   for newer in newer_logs {
     if newer.marked_commit() is some(later) { fail OldHead { later } }
