@@ -1,12 +1,10 @@
 # Notes
 
 ## Open questions about the spec
-- Do rules 5 and 6 have to cover an old copy of `head` that's put back? The spec speaks only of
-  kills. Today it's reported only if a newer log shows it up (README.md has the cases), and otherwise
-  the next commit silently discards all later work, editions included. Writing a checksummed mark
-  after each commit, past the log's committed length, would catch it, and older files would still
-  open. But it would also refuse a backup that was copied during a command, so it would need a
-  command to repair the head.
+- Should `repair` refuse a newer log that has no mark, as the earlier version's don't? Without its
+  head, such a log has no checksum and doesn't show where its last commit ended. Today `repair` takes
+  it if it replays, since refusing would strand the work in it. So despite rules 5 and 6, it could
+  take in a damaged measure, or some of a killed command's.
 
 ## Rules that must always hold
 1. Undo gives me back exactly the score that I had, and so does coming back to any state by any
@@ -15,10 +13,12 @@
 3. My editions and my current score come back exactly as they were, however much I prune.
 4. Pruning takes the old branches that nothing needs, and never part of one that I've used lately.
 5. If a command is killed, or the power fails, I get the score from before it or from after it, at
-   its own place in the history. A command that reported success is never lost.
+   its own place in the history, and without `repair`. A command that reported success is never lost.
 6. Damaged files are reported. They're never shown to me as my score, or written over.
 7. Two commands that run at once act as if one ran after the other.
 8. Pruning never makes anything that it keeps older.
+9. Putting back an old head never silently hides or destroys work that reported success, and `repair`
+   gives all of it back. README.md says where the files can't show that there was such work.
 
 ## Other rules
 - Several measures in one `append` or `insert` are committed together, but each is its own edit, to
@@ -43,3 +43,6 @@
   commit tries again.
 - Once a command has shown a change, a power cut can't take it back, even if the command that made
   it was killed. A disk whose syncs fail can still be read, but without that promise.
+- If a commit can't be marked in the log, the command exits with 3, though its change stands.
+- `repair` changes only the head. An older log stays until the next commit removes it.
+- If an old head comes with other damage, a command may report either. `repair` reports the damage.

@@ -51,11 +51,12 @@ $ score sonata print sketch
 | `print [EDITION]`, `peek STATE` | Prints the current score, an edition or any state. |
 | `status`, `history`, `editions` | Shows where you are, the branches, or the editions. |
 | `prune --older-than MOVES` | Removes the branches whose age is above that. |
+| `repair` | Brings a head that's out of date up to the last commit, and prints the status. |
 
-It exits with 1 if a command is refused, 2 for a bad command line, 3 if the files are damaged or
-can't be read or written, and 4 if the command was done but couldn't print. If that's because a pipe
-was closed, as by `| head`, it exits quietly with 141. After a 3 or a kill, the change may have been
-committed, so look at `status` before you repeat it.
+It exits with 1 if a command is refused, 2 for a bad command line, 3 if the head is out of date or
+the files are damaged or can't be read or written, and 4 if the command was done but couldn't print.
+If that's because a pipe was closed, as by `| head`, it exits quietly with 141. After a 3 or a kill,
+the change may have been committed, so look at `status` before you repeat it.
 
 ## Age and pruning
 At a fork, a branch carries on into the child that you used last, and each other child starts a
@@ -70,25 +71,39 @@ which child of a fork was used last. Visits that an earlier version's pruning fo
 ## Files and recovery
 The folder holds a log, `history-N.log`, and a small `head`, which names the log and gives the length
 and checksum of its committed part. A command adds to the log, syncs it, and commits by replacing the
-head with a rename. Opening replays the committed part and ignores the rest, so the score and its
-place in the history come from the same records.
+head with a rename. Then it adds a mark to the log, which is a copy of that head, and syncs again
+before it reports success. Opening replays just the committed part, so the score and its place in
+the history come from the same records.
 
 Pruning writes a snapshot as the next log, commits a head that names it, and then removes the old
-log. It needs room for both meanwhile. An ordinary command does the same once many moves have made
-the log slow to replay. A new log gets the owner and permissions of the one before it, and the first
-gets the head's. Commands take turns, by a lock on the folder.
+log. It needs room for both meanwhile, and none is reserved. An ordinary command does the same once
+many moves have made the log slow to replay. A new log gets the owner and permissions of the one
+before it, and the first gets the head's. Commands take turns, by a lock on the folder.
 
 Surviving a power cut takes a disk that can sync a folder. On one that can't, commands give no
-warning, and a power cut soon after a new log was started can leave a score that won't open.
+warning, and a power cut can leave a head that needs `repair` or, soon after a new log was started, a
+score that won't open.
 
 Back up and restore the folder as a whole, by copying it. Hard links won't do, since an edit in one
-folder would damage the log that both share. If an old `head` is put back beside a newer log,
-commands exit with 3 and change nothing, until you supply the right head or move that log away. But
-in two cases the later work is taken for what a crash left. Then you get the old head's score with no
-warning, and the next commit discards what came after it:
-- No new log has been started since that head. All the later commands are lost, with their editions.
-- Just one has, nothing has been committed since, and the old head's log is there too or was empty.
-  This goes unnoticed only if all that's lost is one command, or a prune and changes of names.
+folder would damage the log that both share. If an old `head` is put back, the later marks show it
+up, and commands exit with 3 and change nothing until you run `repair`. A backup that was copied
+during a command may need that too. `repair` changes nothing on a sound score, and refuses any other
+damage, including a missing head.
+
+Scores from the version before marks still open, and what's committed to them is protected from then
+on. That version may no longer read them afterwards.
+
+Sometimes the files can't show that there was later work. Then you get an earlier score with no
+warning, at once or from `repair`, and the next commit discards what came after it:
+- The log is old or cut short too, or a newer log is missing, or its last marks have been destroyed.
+  One damaged byte doesn't destroy a mark.
+- The last command was stopped between its commit and its mark, so it never reported success.
+- The version before marks did all the later work, and either started no new log, or started just one
+  and committed nothing more. In the second case the old head's log has to be there too, or have been
+  empty, and all that's lost is one command, or a prune and changes of names.
+
+A newer log with no mark has no checksum either, so `repair` can only check that it replays. Look
+over the score afterwards: it may have a damaged measure, or some from a command that was killed.
 
 Every command replays the whole history. A million appended measures take about 0.2 s to open, and a
 second or so to prune. Insertions near the start of a very long score cost more, and pruning doesn't
@@ -117,7 +132,8 @@ words to that function, and printing the answer are only tested.
 **Proved,** of the bytes:
 - A head reads back as it was written. A snapshot, and the records of any commands after it or from
   an empty score, replay to the same history: its states, scores, visits, editions and place. Bytes
-  past the committed length make no difference.
+  past the committed length make no difference to it, and nor do marks.
+- The copy of a head in a mark reads back, and a search of bytes that hold one never comes up empty.
 - A log that's shorter than its head says, or doesn't match its checksum, is never accepted. A change
   to any one committed byte breaks that checksum. Wider damage could match it by chance.
 
@@ -126,27 +142,34 @@ words to that function, and printing the answer are only tested.
   It commits only after the files have opened without complaint and its changes have been accepted.
   A command that only prints commits nothing, and loading a score writes and removes nothing.
 - An edit, a move or a change of names saves the history that it reports. An append writes only past
-  the committed length, and is synced before the head is replaced. A new log is saved before the head
-  that names it, and the old log is removed only after that head has been saved.
+  the committed length, keeps the last commit's mark, and is synced before the head is replaced. A
+  new log is saved before the head that names it.
+- A commit's mark is written only after its head has been saved, and is synced before an old log is
+  removed or the command succeeds. A head is refused if the search for a later mark finds one.
+- `repair` takes the lock first, and writes only a head that has opened without complaint, and only
+  after one was refused.
 
 These proofs stop at the calls to the disk. That the right files are read, written and removed, that
 `prune` saves what it has pruned, that the lock is held to the end, and that the steps add up to crash
-safety are only tested.
+safety are only tested. So is that every old head is noticed, and that `repair` gets to the last commit.
 
 **Checked on every rewrite,** as well as proved: the new log replays to the same history, before the
 old one is given up. The comparison is proved to notice any difference.
 
 **Tested:**
-- Commands, including pruning, are all or nothing under a simulated kill, power cut or disk failure
-  at each file operation. So are an append and a prune on top of what a first crash left.
+- Commands, including `prune` and `repair`, are all or nothing under a simulated kill, power cut or
+  disk failure at each file operation. So are an append and a prune on top of what a first crash left.
 - The built program is killed as it begins each write, sync, rename and removal of an edit and of a
-  prune, and at timed moments. The first needs strace, and the script says so if it can't run it.
+  prune, and at timed moments. So is a repair, at each write, sync and rename. All but the timed
+  kills need strace, and the script says so if it can't run it.
 - Two commands at once act as if they ran in turn, and six real ones at once lose no edit.
 - Generated runs of commands, with odd texts, match a model that keeps whole scores. Some have 500
   steps, and have to see a slow log replaced. That covers the command line, saving and reopening, and
   the scores, editions and ages that are printed.
-- Every flipped bit and every cut in a sample head and log is reported as damage, and so is an old
-  head beside a newer log, within the limits above.
+- Every flipped bit and every cut in a sample head, and in a log's committed part, is reported.
+- After generated runs of commands and crashes, an old head is refused, and `repair` gives back all
+  that reported success. With any byte of a sample log damaged too, it does that or refuses.
+- Files that the version before marks wrote open, take commits and can be repaired.
 - Generated runs of commands leave every file with the mode, owner and group that the score had.
 - Each character of Unicode is kept as it was typed, and no kind of line break gets into a name.
 - Lost output gives exit code 4, and a log that can't be removed gives a warning.
