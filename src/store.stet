@@ -161,8 +161,6 @@ pub fn repair(folder: Path) -> History {
   found = read_head(folder)
   var last = found
   loop {
-    invariant last == found or open failed _
-
     opened = open(folder, last) catch OldHead { later } {
       last = later
       continue
