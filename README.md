@@ -117,7 +117,8 @@ help: 50,000 of them in a score of 100,000 measures take 0.75 s to open, and 200
   only if there's no such place. Undo goes to the parent, a plain redo to the child that was used
   last, and `redo STATE` to the child that leads there. Each is refused only if there's none.
 - Only `prune` removes a state, and only `unname` an edition. An edit or a move counts as one move,
-  and marks only the state that it arrives at as visited. Naming and pruning do neither.
+  and marks only the state that it arrives at as visited. Naming and pruning are no move, and make
+  no new visit.
 - The list of branches has every state, and each branch is whole, in order and has the age that's
   described above. All that plain undos or redos can reach has age 0.
 - Pruning leaves the current score and every edition as they were. A state stays, with its place and
@@ -142,8 +143,8 @@ words to that function, and printing the answer are only tested.
   It commits only after the files have opened without complaint and its changes have been accepted.
   A command that only prints commits nothing, and loading a score writes and removes nothing.
 - An edit, a move or a change of names saves the history that it reports. An append writes only past
-  the committed length, keeps the last commit's mark, and is synced before the head is replaced. A
-  new log is saved before the head that names it.
+  the committed length, keeps the last commit's mark if that's whole, and is synced before the head
+  is replaced. A new log is saved before the head that names it.
 - A commit's mark is written only after its head has been saved, and is synced before an old log is
   removed or the command succeeds. A head is refused if the search for a later mark finds one.
 - `repair` takes the lock first, and writes only a head that has opened without complaint, and only
@@ -151,7 +152,8 @@ words to that function, and printing the answer are only tested.
 
 These proofs stop at the calls to the disk. That the right files are read, written and removed, that
 `prune` saves what it has pruned, that the lock is held to the end, and that the steps add up to crash
-safety are only tested. So is that every old head is noticed, and that `repair` gets to the last commit.
+safety are only tested. So is that every old head is noticed, and that `repair` gets to the last
+commit.
 
 **Checked on every rewrite,** as well as proved: the new log replays to the same history, before the
 old one is given up. The comparison is proved to notice any difference.
