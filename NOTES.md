@@ -1,10 +1,7 @@
 # Notes
 
 ## Open questions about the spec
-- Should `repair` refuse a newer log that has no mark, as the earlier version's don't? Without its
-  head, such a log has no checksum and doesn't show where its last commit ended. Today `repair` takes
-  it if it replays, since refusing would strand the work in it. So despite rules 5 and 6, it could
-  take in a damaged measure, or some of a killed command's.
+None.
 
 ## Rules that must always hold
 1. Undo gives me back exactly the score that I had, and so does coming back to any state by any
@@ -19,11 +16,24 @@
 8. Pruning never makes anything that it keeps older.
 9. Putting back an old head never silently hides or destroys work that reported success, and `repair`
    gives all of it back. README.md says where the files can't show that there was such work.
+10. A take changes only the place that it names, and one undo after a take or a delete gives me back
+    exactly the score that I had.
+11. A taken passage comes back exactly, even after its source has been pruned.
+12. Doing what the headings of `diff` say, from the last to the first, gives exactly the source's
+    score.
+
+The owner has allowed one exception to rules 5 and 6: `repair` takes a newer log with no mark if that
+replays. README.md has the warning.
 
 ## Other rules
 - Several measures in one `append` or `insert` are committed together, but each is its own edit, to
   undo and to count toward age.
 - A replacement by the same text is still an edit, and a `goto` to the current state is still a move.
+- A take from the current state is two moves, like any other. The state that a take leaves isn't
+  visited again, unless it's the source.
+- `delete 7-7` is `delete 7`, so `history` shows that measure's text.
+- Giving `--state`, `--edition`, `--over` or `--before` twice exits with 2, even with the same value.
+- A number that's too large to read, such as one of 20 digits, is malformed, and exits with 2.
 - A measure may be empty or have several lines. Text that isn't UTF-8 is refused.
 - A new edition's name is one line that isn't blank, with no tab or other character below a space.
   It's compared exactly, and may be a number, as in 1887. A state may have several names, and a name
