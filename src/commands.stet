@@ -1,11 +1,11 @@
 // Turns what the composer asks for into changes to the history. Here measures count from 1.
 import ./branches
+import ./edits { Passage }
 import ./history {
   Change, History, Refusal, StateId, has_child, is_state, leads_to, parent_leads_to, root,
   score_after,
 }
-
-pub type MeasureNumber = Int where it >= 1, "measures are numbered from 1"
+import ./ranges { MeasureNumber, Range }
 
 pub type Mistake =
   | no_measure(number: Int, count: Int)
@@ -63,14 +63,16 @@ pub fn replace_measure(history: History, number: MeasureNumber, text: Str) -> Ch
   :make(:replace(number - 1, was, text))
 }
 
-pub fn delete(history: History, number: MeasureNumber) -> Change {
-  claim succeeds == (number <= history.measures.size)
+pub fn delete(history: History, range: Range) -> Change {
+  spec score = history.measures
+  claim succeeds == (range.last <= score.size)
   claim if succeeds {
-    score_after([result], history.measures) == history.measures.without(number - 1)
+    score_after([result], score) == score[..range.first - 1] + score[range.last..]
   }
 
-  was = measure(history, number)
-  :make(:delete(number - 1, was))
+  at = range.first - 1
+  was = current_passage(history, range)
+  :make(if was is [only] { :delete(at, only) } else { :delete_range(at, was) })
 }
 
 pub fn undo(history: History) -> Change {
@@ -121,4 +123,10 @@ pub fn redo_toward(history: History, goal: StateId) -> Change {
 
 fn measure(history: History, number: MeasureNumber) -> Text {
   history.measures.get(number - 1) else fail Mistake.no_measure(number, history.measures.size)
+}
+
+fn current_passage(history: History, range: Range) -> Passage {
+  count = history.measures.size
+  if range.last > count { fail Mistake.no_measure(range.last, count) }
+  history.measures[range.first - 1..range.last]
 }

@@ -1,17 +1,21 @@
 // Reversible edits to a score, which is a list of measures.
 
+pub type Passage = List<Text> where it.size > 0
+
 // An edit carries the text that it takes out, so it can be undone without the rest of the history.
 // `at` counts from 0.
 pub type Edit =
   | insert(at: Size, text: Text)
   | replace(at: Size, was: Text, text: Text)
   | delete(at: Size, was: Text)
+  | delete_range(at: Size, was: Passage)
 
 // Whether the edit names a place in this score, and is right about the text that it takes out.
 pub spec fn fits(change: Edit, score: [Text]) -> Bool {
   match change {
     :insert(at, _) => at <= score.size
     :replace(at, was, _) | :delete(at, was) => at < score.size and score[at] == was
+    :delete_range(at, was) => at + was.size <= score.size and score[at..at + was.size] == was
   }
 }
 
@@ -22,6 +26,7 @@ pub spec fn edited(change: Edit, score: [Text]) -> [Text] {
     :insert(at, text) => score[..at] + [text] + score[at..]
     :replace(at, _, text) => score[..at] + [text] + score[at + 1..]
     :delete(at, _) => score[..at] + score[at + 1..]
+    :delete_range(at, was) => score[..at] + score[at + was.size..]
   }
 }
 
@@ -31,6 +36,7 @@ pub fn Edit.can_apply(self, score: [Text]) -> Bool {
   match self {
     :insert(at, _) => at <= score.size
     :replace(at, was, _) | :delete(at, was) => at < score.size and score[at] == was
+    :delete_range(at, was) => score.slice(at, at + was.size) == was
   }
 }
 
@@ -42,6 +48,7 @@ pub fn Edit.apply(self, edit score: List<Text>) {
     :insert(at, text) => score.insert(at, text)
     :replace(at, _, text) => score[at] = text
     :delete(at, _) => _ = score.remove(at)
+    :delete_range(at, was) => score.remove_range(at, at + was.size)
   }
 }
 
@@ -54,5 +61,6 @@ pub fn Edit.revert(self, edit score: List<Text>, before: ProofOnly<List<Text>>) 
     :insert(at, _) => _ = score.remove(at)
     :replace(at, was, _) => score[at] = was
     :delete(at, was) => score.insert(at, was)
+    :delete_range(at, was) => score.replace_range(at, at, was)
   }
 }

@@ -13,6 +13,7 @@ test "each kind of edit can be made and taken back" {
   check_both_ways(:insert(2, ""), ["C", "E"], ["C", "E", ""])
   check_both_ways(:replace(1, "E", "Eb"), ["C", "E", "G"], ["C", "Eb", "G"])
   check_both_ways(:delete(0, "C"), ["C", "E"], ["E"])
+  check_both_ways(:delete_range(1, ["D", "E"]), ["C", "D", "E", "F"], ["C", "F"])
 }
 
 test "an edit doesn't fit past the end, or where the text differs" {
@@ -21,4 +22,6 @@ test "an edit doesn't fit past the end, or where the text differs" {
   expect not Edit.replace(1, "C", "D").can_apply(score)
   expect not Edit.replace(0, "E", "D").can_apply(score)
   expect not Edit.delete(0, "E").can_apply(score)
+  expect not Edit.delete_range(0, ["C", "D"]).can_apply(score)
+  expect not Edit.delete_range(0, ["E"]).can_apply(score)
 }

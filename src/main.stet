@@ -2,10 +2,11 @@
 import cli
 import io
 import system
-import ./commands { MeasureNumber }
+import ./commands
 import ./history { Change, History, StateId }
 import ./layout
 import ./pruning
+import ./ranges { MeasureNumber, Range }
 import ./store
 import ./views
 
@@ -19,7 +20,7 @@ type Command =
   | append(text: Measures)  // add measures at the end
   | insert(measure: MeasureNumber, text: Measures)  // add measures before this one
   | replace(measure: MeasureNumber, text: Typed)  // change a measure's text
-  | delete(measure: MeasureNumber)  // remove a measure
+  | delete(range: Range)  // remove a measure, or a range such as 9-16
   | undo  // take back the last edit
   | redo(toward: StateId?)  // redo an edit, along the latest branch or the one with this state
   | goto(state: StateId)  // move to any state
@@ -94,7 +95,7 @@ fn run(folder: Path, command: Command) -> Text {
       commit(folder, now => commands.insert(now, number, texts(measures)))
     :replace(number, text) =>
       commit(folder, now => [commands.replace_measure(now, number, text.value)])
-    :delete(number) => commit(folder, now => [commands.delete(now, number)])
+    :delete(range) => commit(folder, now => [commands.delete(now, range)])
     :undo => commit(folder, now => [commands.undo(now)])
     :redo(none) => commit(folder, now => [commands.redo(now)])
     :redo(some(goal)) => commit(folder, now => [commands.redo_toward(now, goal)])

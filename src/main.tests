@@ -293,6 +293,11 @@ test "whatever fails, a command is all or nothing" with scenarios {
   with_score(prepared, () => check_all_or_nothing("s {command}", reads: reads))
 }
 
+test "whatever fails, an edit of several measures is all or nothing" with scenarios {
+  set_time_limit(120s)
+  with_score(prepared + ["redo"], () => check_all_or_nothing("s delete 1-2", reads: reads))
+}
+
 test "whatever fails, pruning is all or nothing" with scenarios {
   set_time_limit(120s)
   with_score(prepared, () => {

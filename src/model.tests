@@ -26,12 +26,20 @@ type Styles = List<Style> where 1 <= it.size <= 3
 // A state, counting from the first that was made or from the last.
 type Target = early(Small) | recent(Small)
 
+// Some measures, starting at `at`, which counts from 0.
+data Span { at: Offset, size: SpanSize }
+type Offset = Int where 0 <= it <= 2
+type SpanSize = Int where 1 <= it <= 3
+
+fn Span.typed(self) -> Text { "{@at + 1}-{@at + @size}" }
+
 // A step sometimes chooses a measure or a state that isn't there.
 type Step =
   | insert(Small, Styles)
   | append(Styles)
   | replace(Small, Style)
   | delete(Small)
+  | delete_range(Span)
   | undo
   | redo
   | redo_toward(Target)
@@ -147,6 +155,7 @@ fn Model.step(edit self, step: Step) -> (Text, Bool) {
       ("replace {at % 3 + 1} -- {shlex.join(texts)}", @splice(at % 3, 1, texts))
     }
     :delete(at) => ("delete {at % 3 + 1}", @splice(at % 3, 1, []))
+    :delete_range(span) => ("delete {span.typed()}", @splice(span.at, span.size, []))
     :undo => ("undo", @visit(@parent(here)))
     :redo => ("redo", @visit(@redo_from(here)))
     :redo_toward(target) => {

@@ -3,6 +3,7 @@ import json
 import ./branches
 import ./edits { Edit }
 import ./history { History }
+import ./ranges { Range }
 
 // Only a measure's first line has its number, so text with line breaks can't pass for two measures.
 pub fn score(measures: [Text]) -> Text {
@@ -52,6 +53,7 @@ fn describe(change: Edit) -> Text {
     :insert(at, text) => "insert {at + 1} {json.encode(text)}"
     :replace(at, was, text) => "replace {at + 1} {json.encode(was)} with {json.encode(text)}"
     :delete(at, was) => "delete {at + 1} {json.encode(was)}"
+    :delete_range(at, was) => "delete {Range.filled_by(was, at)}"
   }
 }
 
