@@ -1,14 +1,18 @@
 // Turns what the composer asks for into changes to the history. Here measures count from 1.
 import ./branches
-import ./edits { Passage }
+import ./edits { Origin, Passage, edited }
 import ./history {
-  Change, History, Refusal, StateId, has_child, is_state, leads_to, parent_leads_to, root,
-  score_after,
+  Change, History, Refusal, StateId, allows, has_child, is_state, leads_to, parent_leads_to, root,
+  score_after, score_of,
 }
 import ./ranges { MeasureNumber, Range }
 
+// Where a take puts its passage.
+pub type Place = over(Range) | before(MeasureNumber)
+
 pub type Mistake =
   | no_measure(number: Int, count: Int)
+  | not_in_source(number: Int, source: StateId, count: Int)
   | nothing_to_undo
   | nothing_to_redo
   | not_ahead(StateId)
@@ -17,6 +21,8 @@ pub Mistake is Shown {
   fn text(self) -> LogLine {
     match self {
       :no_measure(number, count) => "there's no measure {number}: the score has {count}"
+      :not_in_source(number, source, count) =>
+        "there's no measure {number}: state {source} has {count}"
       :nothing_to_undo => "there's nothing to undo"
       :nothing_to_redo => "there's nothing to redo"
       :not_ahead(id) => "state {id} doesn't follow from the current state, but goto can reach it"
@@ -33,8 +39,7 @@ pub fn insert(history: History, number: MeasureNumber, texts: [Text]) -> List<Ch
       and score_after(result, score) == score[..number - 1] + texts + score[number - 1..]
   }
 
-  count = history.measures.size
-  if number > count + 1 { fail Mistake.no_measure(number, count) }
+  check_can_insert(history, number)
   var changes = List<Change>()
   for offset, text in texts {
     invariant score_after(changes, score)
@@ -73,6 +78,49 @@ pub fn delete(history: History, range: Range) -> Change {
   at = range.first - 1
   was = current_passage(history, range)
   :make(if was is [only] { :delete(at, only) } else { :delete_range(at, was) })
+}
+
+// Copies a range of the source's score into the current one.
+pub fn take_passage(history: History, range: Range, source: StateId, place: Place) -> Change {
+  spec score = history.measures
+  spec other = score_of(history.states, source)
+  spec kept_before = match place {
+    :over(over) => over.first - 1
+    :before(number) => number - 1
+  }
+
+  spec kept_from = match place {
+    :over(over) => over.last
+    :before(number) => number - 1
+  }
+
+  claim succeeds
+    == (is_state(history.states, source) and range.last <= other.size and kept_from <= score.size)
+  claim if succeeds {
+    allows(history, result)
+      and result is :make(made)
+      and made.source() == source
+      and edited(made, score)
+        == score[..kept_before] + other[range.first - 1..range.last] + score[kept_from..]
+  }
+
+  measures = history.score_at(source)
+  if range.last > measures.size {
+    fail Mistake.not_in_source(range.last, source, measures.size)
+  }
+
+  origin = Origin { state: source, at: range.first - 1 }
+  passage = measures[origin.at..range.last]
+  match place {
+    :over(over) => {
+      was = current_passage(history, over)
+      :make(:take_passage(over.first - 1, was, passage, origin))
+    }
+    :before(number) => {
+      check_can_insert(history, number)
+      :make(:take_passage(number - 1, [], passage, origin))
+    }
+  }
 }
 
 pub fn undo(history: History) -> Change {
@@ -119,6 +167,11 @@ pub fn redo_toward(history: History, goal: StateId) -> Change {
   }
 
   fail Mistake.not_ahead(goal)
+}
+
+fn check_can_insert(history: History, number: MeasureNumber) {
+  count = history.measures.size
+  if number > count + 1 { fail Mistake.no_measure(number, count) }
 }
 
 fn measure(history: History, number: MeasureNumber) -> Text {

@@ -103,7 +103,7 @@ pub type History {
   pub readonly measures: List<Text> = [],  // the current score
   pub readonly editions: Map<Text, StateId> = Map(),
   pub readonly next_id: StateId = 1,
-  pub readonly clock: Size = 0,  // how many moves there have been, counting each edit as one
+  pub readonly clock: Size = 0,  // how many moves there have been: an edit is one, and a take two
 }
   claim is_tree(@states)
   claim @next_id > root and every id, _ in @states { id < @next_id }
@@ -123,8 +123,13 @@ pub type History {
   }
 
   // Only pruning loses a state, and no number is ever given to a second one.
-  claim every method except [keep_only] { is_part_after_move(old @states, @states, @current) }
+  claim every method except [keep_only] { is_subtree(old @states, @states) }
   claim every method { @next_id >= old @next_id }
+
+  // Only a take visits a state and doesn't stay there.
+  claim every method except [keep_only, make, apply] {
+    is_part_after_move(old @states, @states, @current)
+  }
 
   // Nothing ages but by a move, and each move counts once.
   claim every method except [make, go_to, apply] {
@@ -136,25 +141,44 @@ pub type Change = make(Edit) | go_to(StateId) | name(Text) | unname(Text)
 
 pub spec fn allows(history: History, change: Change) -> Bool {
   match change {
-    :make(made) => fits(made, history.measures)
+    :make(made) => can_make(history, made)
     :go_to(target) => is_state(history.states, target)
     :name(name) => not history.editions.has(name)
     :unname(name) => history.editions.has(name)
   }
 }
 
+spec fn can_make(history: History, change: Edit) -> Bool {
+  fits(change, history.measures)
+    and if change.source() is some(source) { is_state(history.states, source) }
+}
+
+// An edit is one move. A take visits its source first, and no other state that was there.
+spec fn counts_moves(before: History, change: Edit, after: History) -> Bool {
+  if change.source() is some(source) {
+    after.clock == before.clock + 2
+      and is_part_after_move(before.states, after.states, source)
+      and if after.states.get(source) is some(state) { state.visited == before.clock + 1 }
+  } else {
+    after.clock == before.clock + 1 and is_part_of(before.states, after.states)
+  }
+}
+
 // All that a change does. The type's claims settle the rest: the current score and its visit.
 pub spec fn is_outcome(before: History, change: Change, after: History) -> Bool {
-  keeps_states = is_part_after_move(before.states, after.states, after.current)
-    and every id, _ in after.states { before.states.has(id) or id == after.current }
+  keeps_states = if change is :make(made) {
+    counts_moves(before, made, after)
+  } else {
+    is_part_after_move(before.states, after.states, after.current)
+  }
 
-  keeps_states and match change {
+  adds_no_others = every id, _ in after.states { before.states.has(id) or id == after.current }
+  keeps_states and adds_no_others and match change {
     :make(made) => after.current == before.next_id
       and after.states.get(after.current) is some(state)
       and state.parent == before.current
       and state.change == made
       and after.next_id == before.next_id + 1
-      and after.clock == before.clock + 1
       and after.editions == before.editions
     :go_to(target) => after.current == target
       and after.next_id == before.next_id
@@ -174,11 +198,15 @@ spec fn only_renames(before: History, after: History, name: Str) -> Bool {
     }
 }
 
-// The score after these changes, or none unless each is an edit that fits.
+// The score after these changes, or none unless each is an edit that fits and needs no source.
 pub spec fn score_after(changes: [Change], score: [Text]) -> [Text]? {
   last = changes.last() else return score
   before = try score_after(changes[..changes.size - 1], score)
-  if last is :make(made) and fits(made, before) { edited(made, before) } else { none }
+  if last is :make(made) and fits(made, before) and made.source() is none {
+    edited(made, before)
+  } else {
+    none
+  }
 }
 
 pub type Refusal = misfit | no_state(Int) | no_edition(Text) | name_taken(Text)
@@ -246,13 +274,10 @@ pub fn History.distance_to(self, target: StateId) -> Int? {
 
 // Makes an edit, as a new child of the current state. Its other children stay as branches.
 pub fn History.make(edit self, change: Edit) {
-  claim succeeds == fits(change, old @measures)
+  claim succeeds == can_make(old self, change)
   claim if fails { identical(self, old self) }
   claim if succeeds { @measures == edited(change, old @measures) }
-  claim if succeeds {
-    @clock == old @clock + 1 and is_part_of(old @states, @states)
-  }
-
+  claim if succeeds { counts_moves(old self, change, self) }
   claim if succeeds {
     @current == old @next_id
       and not (old @states).has(@current)
@@ -261,6 +286,12 @@ pub fn History.make(edit self, change: Edit) {
   }
 
   if not change.can_apply(@measures) { fail Refusal.misfit }
+  if change.source() is some(source) {
+    if not @has(source) { fail Refusal.no_state(source) }
+    @clock += 1
+    if edit @states.get(source) is some(state) { state.visited = @clock }
+  }
+
   change.apply(edit @measures)
   @clock += 1
   @states[@next_id] = State {

@@ -2,7 +2,7 @@
 import cli
 import io
 import system
-import ./commands
+import ./commands { Place }
 import ./history { Change, History, StateId }
 import ./layout
 import ./pruning
@@ -21,6 +21,7 @@ type Command =
   | insert(measure: MeasureNumber, text: Measures)  // add measures before this one
   | replace(measure: MeasureNumber, text: Typed)  // change a measure's text
   | delete(range: Range)  // remove a measure, or a range such as 9-16
+  | take_passage(range: Range, Source, Destination)  // copy measures from an edition or any state
   | undo  // take back the last edit
   | redo(toward: StateId?)  // redo an edit, along the latest branch or the one with this state
   | goto(state: StateId)  // move to any state
@@ -34,6 +35,31 @@ type Command =
   | history  // list the branches and their states
   | prune(Prune)  // remove old branches
   | repair  // bring a head that's out of date up to the last commit
+
+Command is cli.Cli { take_passage as "take" }
+
+data Source {
+  edition: Typed?,  // the source is this edition,
+  state: StateId?,  // or else this state
+} where (edition is none) != (state is none), "give either --edition or --state"
+
+Source is cli.Cli { edition as "--edition NAME", state as "--state STATE" }
+
+fn Source.state_in(self, history: History) -> StateId {
+  if @edition is some(name) { return history.edition(name.value) }
+  @state else panic("a source has an edition or a state")
+}
+
+data Destination {
+  over: Range?,            // replace these measures, and not those with the same numbers
+  before: MeasureNumber?,  // insert before this measure, and replace none
+} where over is none or before is none, "give --over or --before, but not both"
+
+Destination is cli.Cli { over as "--over RANGE", before as "--before MEASURE" }
+
+fn Destination.place_for(self, range: Range) -> Place {
+  if @before is some(number) { :before(number) } else { :over(@over else range) }
+}
 
 data Prune {
   older_than: Size,  // remove branches whose age, as `history` shows it, is above this
@@ -96,6 +122,9 @@ fn run(folder: Path, command: Command) -> Text {
     :replace(number, text) =>
       commit(folder, now => [commands.replace_measure(now, number, text.value)])
     :delete(range) => commit(folder, now => [commands.delete(now, range)])
+    :take_passage(range, source, destination) => commit(folder, now => {
+      [commands.take_passage(now, range, source.state_in(now), destination.place_for(range))]
+    })
     :undo => commit(folder, now => [commands.undo(now)])
     :redo(none) => commit(folder, now => [commands.redo(now)])
     :redo(some(goal)) => commit(folder, now => [commands.redo_toward(now, goal)])
@@ -132,12 +161,19 @@ fn prune(folder: Path, max_age: Size) -> Text {
   "removed {removed.with_noun("state", "states")}\n"
 }
 
+// A second `--state` is a second source, so it's refused. `prune` goes by its last `--older-than`.
+fn read_options() -> Options {
+  options = cli.read<Options>("score")
+  if options.command is :prune(_) { return options }
+  cli.read<Options>("score", reject_repeats: true)
+}
+
 const refused: u8 = 1
 const storage_failed: u8 = 3
 const output_lost: u8 = 4
 
 fn main() -> u8 {
-  options = cli.read<Options>("score") catch e { return cli.report(e) }
+  options = read_options() catch e { return cli.report(e) }
   name = options.folder.text()
   output = run(options.folder.path(), options.command) catch e {
     return match e {

@@ -295,7 +295,8 @@ test "whatever fails, a command is all or nothing" with scenarios {
 
 test "whatever fails, an edit of several measures is all or nothing" with scenarios {
   set_time_limit(120s)
-  with_score(prepared + ["redo"], () => check_all_or_nothing("s delete 1-2", reads: reads))
+  command = each("delete 1-2", "take 2-3 --state 3 --over 2")
+  with_score(prepared + ["redo"], () => check_all_or_nothing("s {command}", reads: reads))
 }
 
 test "whatever fails, pruning is all or nothing" with scenarios {
@@ -329,7 +330,8 @@ test "whatever fails, a command that replaces the log is all or nothing" with sc
 }
 
 test "two commands at once act as if one ran after the other" with scenarios {
-  first = each("append E", "name final", "prune --older-than 0", "print")
+  first =
+    each("append E", "take 3 --state 3 --over 1", "name final", "prune --older-than 0", "print")
   second = each("delete 1", "goto 3", "prune --older-than 0", "print")
   with_score(prepared, () => check_concurrent("s {first}", "s {second}", reads: reads))
 }

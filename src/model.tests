@@ -33,6 +33,8 @@ type SpanSize = Int where 1 <= it <= 3
 
 fn Span.typed(self) -> Text { "{@at + 1}-{@at + @size}" }
 
+type Place = same | over(Span) | before(Small)
+
 // A step sometimes chooses a measure or a state that isn't there.
 type Step =
   | insert(Small, Styles)
@@ -40,6 +42,7 @@ type Step =
   | replace(Small, Style)
   | delete(Small)
   | delete_range(Span)
+  | take_passage(Span, Target, Place)
   | undo
   | redo
   | redo_toward(Target)
@@ -91,10 +94,12 @@ fn Model.age(self, id: Int) -> Int {
   if @redo_from(parent) == id { @age(parent) } else { @idle(id) }
 }
 
-// Replaces `removed` measures at `at`, or returns false if they aren't there.
-fn Model.splice(edit self, at: Int, removed: Int, added: List<Text>) -> Bool {
+// Replaces `removed` measures at `at`, or returns false if they aren't there. A take's source is
+// visited first.
+fn Model.splice(edit self, at: Int, removed: Int, added: List<Text>, source: Int? = none) -> Bool {
   now = copy @versions[@current()]
   if at + removed > now.score.size { return false }
+  _ = @visit(source)
   @made += 1
   score = now.score[..at] + added + now.score[at + removed..]
   @versions[@made] = Version { line: now.line + [@made], score }
@@ -108,6 +113,12 @@ fn Model.insert(edit self, at: Int, texts: [Text]) -> Bool {
   }
 
   true
+}
+
+fn Model.take_passage(edit self, span: Span, source: Int, at: Int, removed: Int) -> Bool {
+  version = @versions.get(source) else return false
+  passage = version.score.slice(span.at, span.at + span.size) else return false
+  @splice(at, removed, passage, source)
 }
 
 fn Model.texts(self, styles: [Style]) -> List<Text> {
@@ -156,6 +167,16 @@ fn Model.step(edit self, step: Step) -> (Text, Bool) {
     }
     :delete(at) => ("delete {at % 3 + 1}", @splice(at % 3, 1, []))
     :delete_range(span) => ("delete {span.typed()}", @splice(span.at, span.size, []))
+    :take_passage(span, target, place) => {
+      (option, at, removed): (Text, Int, Int) = match place {
+        :same => ("", span.at, span.size)
+        :over(over) => ("--over {over.typed()}", over.at, over.size)
+        :before(next) => ("--before {next + 1}", next, 0)
+      }
+
+      source = @state(target)
+      ("take {span.typed()} --state {source} {option}", @take_passage(span, source, at, removed))
+    }
     :undo => ("undo", @visit(@parent(here)))
     :redo => ("redo", @visit(@redo_from(here)))
     :redo_toward(target) => {
@@ -275,6 +296,43 @@ test "ages match the model as editions' branches are cut back" (seed: u64) with 
       model.check_step(step)
       if step is :prune(_) { model.check_ages() }
     }
+  })
+}
+
+fn random_span(edit rng: random.Rng) -> Span {
+  Span { at: Offset(rng.below(3)), size: SpanSize(1 + rng.below(3)) }
+}
+
+// Random steps seldom take from a state that's then pruned. Here each round leaves a branch behind.
+test "takes match the model as their sources are pruned" (seed: u64) with scenarios {
+  set_time_limit(120s)
+  var rng = random.new(seed), steps = List<Step>()
+  for _ in 0..4 {
+    steps += [:goto(:early(Small(rng.below(3)))), :append([:numbered, :lines, :numbered])]
+    for _ in 0..2 {
+      places: List<Place> = [:same, :over(random_span(edit rng)), :before(Small(rng.below(5)))]
+      source = Target.recent(Small(rng.below(8)))
+      steps.push(:take_passage(random_span(edit rng), source, places[rng.below(3)]))
+    }
+
+    steps += [
+      :delete_range(random_span(edit rng)),
+      :prune(Small(rng.below(8))),
+      :undo,
+      :undo,
+      :redo,
+    ]
+  }
+
+  scenarios.run(main.main, autostart: false, () => {
+    var model = Model {}
+    _ = output("init")
+    for step in steps {
+      model.check_step(step)
+      model.check_ages()
+    }
+
+    model.check_scores()
   })
 }
 

@@ -42,3 +42,95 @@ test "a range has to be well formed, and in the score, to be deleted" with scena
     for range in ["3-2", "0-1", "1-", "x", "1 2", ""] { check_malformed("delete {range}") }
   })
 }
+
+// The score is A X Y Z W at state 7, and the edition is A B C at state 3.
+const rewritten: List<Str> = ["append A B C", "name 1887", "goto 1", "append X Y Z W"]
+
+fn has_line(line: Str) -> Bool { score("history").lines().has(line) }
+
+test "a take visits its source, and outlasts it" with scenarios {
+  with_score(rewritten, () => {
+    expect score("take 2-3 --edition 1887") == "state 8, 5 measures\n"
+    expect measures() == "A B C Z W"
+    expect has_line("* 8: take 2-3 from state 3 over 2-3")
+    expect has_line("branch 3, from state 1, age 1")
+
+    _ = score("unname 1887")
+    expect score("prune --older-than 1") == "removed 0 states\n"
+    expect score("prune --older-than 0") == "removed 2 states\n"
+    _ = score("undo")
+    expect measures() == "A X Y Z W"
+    _ = score("redo")
+    expect measures() == "A B C Z W"
+    expect has_line("* 8: take 2-3 from state 3 over 2-3")
+    check_refused("take 1 --state 3", "there's no state 3")
+  })
+}
+
+test "a take goes over a range of any length, or before a measure" with scenarios {
+  cases: List<(Str, Str, Str)> = [
+    ("3-3 --state 3 --before 6", "A X Y Z W C", "3 from state 3 before 6"),
+    ("--before 1 --edition 1887 2-3", "B C A X Y Z W", "2-3 from state 3 before 1"),
+    ("2 --state 3 --over 1-5", "B", "2 from state 3 over 1-5"),
+    ("1-3 --state 3 --over 4-4", "A X Y A B C W", "1-3 from state 3 over 4"),
+    ("1-3 --state 7 --over 2-3", "A A X Y Z W", "1-3 from state 7 over 2-3"),
+    ("1-5 --state 7", "A X Y Z W", "1-5 from state 7 over 1-5"),
+  ]
+
+  (typed, after, line) = each(cases)
+  with_score(rewritten + ["take {typed}"], () => {
+    expect measures() == after
+    expect has_line("* 8: take {line}")
+    expect score("undo") == "state 7, 5 measures\n"
+    expect measures() == "A X Y Z W"
+  })
+}
+
+test "a take from the current state is two moves as well" with scenarios {
+  with_score(rewritten + ["take 1 --state 7"], () => {
+    expect has_line("branch 3, from state 1, age 7")
+  })
+}
+
+test "a take's visit decides which child was used last" with scenarios {
+  with_score(rewritten + ["goto 0", "take 2 --state 3 --before 1", "goto 1"], () => {
+    expect score("redo") == "state 2, 2 measures\n"
+  })
+}
+
+test "a take that's refused changes nothing, and visits nothing" with scenarios {
+  with_score(rewritten, () => {
+    check_refused("take 2-4 --edition 1887", "there's no measure 4: state 3 has 3")
+    check_refused("take 1 --state 0", "there's no measure 1: state 0 has 0")
+    check_refused("take 1 --state 1887", "there's no state 1887")
+    check_refused("take 1 --edition 3", "there's no edition named 3")
+    for number in [7, Int.max_value()] {
+      for place in ["--before {number}", "--over {number}", "--over 5-{number}"] {
+        check_refused("take 1 --state 3 {place}", "there's no measure {number}: the score has 5")
+      }
+    }
+
+    check_refused("take 1 --state 3 --over 6", "there's no measure 6: the score has 5")
+    check_refused("delete 5-6", "there's no measure 6: the score has 5")
+    check_malformed("take 1")
+    for range in ["3-2", "0", "1-", ""] { check_malformed("take {range} --state 3") }
+    for extra in ["--edition 1887", "--state 2", "--over 1 --before 1", "--over 1 --over 2"] {
+      check_malformed("take 1 --state 3 {extra}")
+    }
+
+    for place in ["--over 2-1", "--over 0", "--before 0", "--before 1-2"] {
+      check_malformed("take 1 --state 3 {place}")
+    }
+
+    expect has_line("branch 3, from state 1, age 5")
+
+    _ = score("open 1887")
+    check_refused("take 3-4 --state 7", "there's no measure 4: the score has 3")
+  })
+}
+
+test "prune still goes by the last of its limits" with scenarios {
+  with_score(rewritten, () => {
+    expect score("prune --older-than 0 --older-than 5") == "removed 0 states\n"
+  })
+}

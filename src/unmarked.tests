@@ -50,6 +50,13 @@ test "an earlier version's score opens, and what's committed to it is protected"
   })
 }
 
+test "an earlier version's score can be taken from" with scenarios {
+  with_files(last_head, [(1, last_log)], () => {
+    expect score("take 1 --edition final --before 3") == "state 3, 3 measures\n"
+    expect score("print") == "1 | A\n2 | B\n3 | A\n"
+  })
+}
+
 test "whatever fails, the first commit to such a score is all or nothing" with scenarios {
   set_time_limit(120s)
   with_files(last_head, [(1, last_log)], () => {

@@ -54,7 +54,14 @@ fn describe(change: Edit) -> Text {
     :replace(at, was, text) => "replace {at + 1} {json.encode(was)} with {json.encode(text)}"
     :delete(at, was) => "delete {at + 1} {json.encode(was)}"
     :delete_range(at, was) => "delete {Range.filled_by(was, at)}"
+    :take_passage(at, was, passage, origin) =>
+      "take {Range.filled_by(passage, origin.at)} from state {origin.state} {place(was, at)}"
   }
+}
+
+// Where a take goes, given the measures that it replaces.
+fn place(was: [Text], at: Size) -> Text {
+  if was.is_empty() { "before {at + 1}" } else { "over {Range.filled_by(was, at)}" }
 }
 
 expect describe(:insert(0, "C\nE")) == `insert 1 "C\nE"`
