@@ -9,14 +9,14 @@ pub type Edit =
   | replace(at: Size, was: Text, text: Text)
   | delete(at: Size, was: Text)
   | delete_range(at: Size, was: Passage)
-  | take_passage(at: Size, was: List<Text>, passage: Passage, origin: Origin)
+  | take_passage(at: Size, was: List<Text>, taken: Box<Excerpt>)  // boxed to keep every Edit small
 
-// Where a passage was taken from. That state may since have been pruned.
-pub data Origin { state: Size, at: Size }
+// A passage, and where it was taken from. That state may since have been pruned.
+pub data Excerpt { passage: Passage, state: Size, at: Size }
 
 // The state that a take visits.
 pub fn Edit.source(self) -> Size? {
-  if self is :take_passage(_, _, _, origin) { origin.state } else { none }
+  if self is :take_passage(_, _, taken) { taken.state } else { none }
 }
 
 // Whether the edit names a place in this score, and is right about the text that it takes out.
@@ -25,7 +25,7 @@ pub spec fn fits(change: Edit, score: [Text]) -> Bool {
     :insert(at, _) => at <= score.size
     :replace(at, was, _) | :delete(at, was) => at < score.size and score[at] == was
     :delete_range(at, was) => at + was.size <= score.size and score[at..at + was.size] == was
-    :take_passage(at, was, _, _) => at + was.size <= score.size and score[at..at + was.size] == was
+    :take_passage(at, was, _) => at + was.size <= score.size and score[at..at + was.size] == was
   }
 }
 
@@ -37,7 +37,7 @@ pub spec fn edited(change: Edit, score: [Text]) -> [Text] {
     :replace(at, _, text) => score[..at] + [text] + score[at + 1..]
     :delete(at, _) => score[..at] + score[at + 1..]
     :delete_range(at, was) => score[..at] + score[at + was.size..]
-    :take_passage(at, was, passage, _) => score[..at] + passage + score[at + was.size..]
+    :take_passage(at, was, taken) => score[..at] + taken.passage + score[at + was.size..]
   }
 }
 
@@ -48,7 +48,7 @@ pub fn Edit.can_apply(self, score: [Text]) -> Bool {
     :insert(at, _) => at <= score.size
     :replace(at, was, _) | :delete(at, was) => at < score.size and score[at] == was
     :delete_range(at, was) => score.slice(at, at + was.size) == was
-    :take_passage(at, was, _, _) => score.slice(at, at + was.size) == was
+    :take_passage(at, was, _) => score.slice(at, at + was.size) == was
   }
 }
 
@@ -61,7 +61,7 @@ pub fn Edit.apply(self, edit score: List<Text>) {
     :replace(at, _, text) => score[at] = text
     :delete(at, _) => _ = score.remove(at)
     :delete_range(at, was) => score.remove_range(at, at + was.size)
-    :take_passage(at, was, passage, _) => score.replace_range(at, at + was.size, passage)
+    :take_passage(at, was, taken) => score.replace_range(at, at + was.size, taken.passage)
   }
 }
 
@@ -75,6 +75,6 @@ pub fn Edit.revert(self, edit score: List<Text>, before: ProofOnly<List<Text>>) 
     :replace(at, was, _) => score[at] = was
     :delete(at, was) => score.insert(at, was)
     :delete_range(at, was) => score.replace_range(at, at, was)
-    :take_passage(at, was, passage, _) => score.replace_range(at, at + passage.size, was)
+    :take_passage(at, was, taken) => score.replace_range(at, at + taken.passage.size, was)
   }
 }

@@ -7,7 +7,7 @@ fn check_both_ways(change: Edit, before: List<Text>, after: List<Text>) {
   expect score == before
 }
 
-const origin = Origin { state: 1, at: 0 }
+fn taken(passage: Passage) -> Box<Excerpt> { Box.of(Excerpt { passage, state: 1, at: 0 }) }
 
 test "each kind of edit can be made and taken back" {
   check_both_ways(:insert(0, "C"), [], ["C"])
@@ -16,8 +16,8 @@ test "each kind of edit can be made and taken back" {
   check_both_ways(:replace(1, "E", "Eb"), ["C", "E", "G"], ["C", "Eb", "G"])
   check_both_ways(:delete(0, "C"), ["C", "E"], ["E"])
   check_both_ways(:delete_range(1, ["D", "E"]), ["C", "D", "E", "F"], ["C", "F"])
-  check_both_ways(:take_passage(1, [], ["D", "E"], origin), ["C"], ["C", "D", "E"])
-  check_both_ways(:take_passage(0, ["C", "D"], ["G"], origin), ["C", "D", "E"], ["G", "E"])
+  check_both_ways(:take_passage(1, [], taken(["D", "E"])), ["C"], ["C", "D", "E"])
+  check_both_ways(:take_passage(0, ["C", "D"], taken(["G"])), ["C", "D", "E"], ["G", "E"])
 }
 
 test "an edit doesn't fit past the end, or where the text differs" {
@@ -28,6 +28,6 @@ test "an edit doesn't fit past the end, or where the text differs" {
   expect not Edit.delete(0, "E").can_apply(score)
   expect not Edit.delete_range(0, ["C", "D"]).can_apply(score)
   expect not Edit.delete_range(0, ["E"]).can_apply(score)
-  expect not Edit.take_passage(2, [], ["D"], origin).can_apply(score)
-  expect not Edit.take_passage(0, ["E"], ["D"], origin).can_apply(score)
+  expect not Edit.take_passage(2, [], taken(["D"])).can_apply(score)
+  expect not Edit.take_passage(0, ["E"], taken(["D"])).can_apply(score)
 }

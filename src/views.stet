@@ -54,8 +54,8 @@ fn describe(change: Edit) -> Text {
     :replace(at, was, text) => "replace {at + 1} {json.encode(was)} with {json.encode(text)}"
     :delete(at, was) => "delete {at + 1} {json.encode(was)}"
     :delete_range(at, was) => "delete {Range.filled_by(was, at)}"
-    :take_passage(at, was, passage, origin) =>
-      "take {Range.filled_by(passage, origin.at)} from state {origin.state} {place(was, at)}"
+    :take_passage(at, was, taken) =>
+      "take {Range.filled_by(taken.passage, taken.at)} from state {taken.state} {place(was, at)}"
   }
 }
 
