@@ -19,6 +19,15 @@ pub fn Edit.source(self) -> Size? {
   if self is :take_passage(_, _, taken) { taken.state } else { none }
 }
 
+// The work of applying or reverting it, in measures.
+pub fn Edit.weight(self) -> Int {
+  match self {
+    :insert(_, _) | :replace(_, _, _) | :delete(_, _) => 1
+    :delete_range(_, was) => was.size
+    :take_passage(_, was, taken) => max(was.size, taken.passage.size)
+  }
+}
+
 // Whether the edit names a place in this score, and is right about the text that it takes out.
 pub spec fn fits(change: Edit, score: [Text]) -> Bool {
   match change {

@@ -256,20 +256,28 @@ pub fn History.apply(edit self, change: Change) {
   }
 }
 
-// How many edits lie between the current state and another, or none if there's no such state.
+// The weight of all the edits.
+pub fn History.weight(self) -> Int {
+  var weight = 0
+  for _, state in @states { weight += state.change.weight() }
+  weight
+}
+
+// The weight of the edits between the current state and another, or none if there's no such state.
 pub fn History.distance_to(self, target: StateId) -> Int? {
   claim (result is not none) == is_state(@states, target)
 
-  var here = @current, there = target, edits = 0
+  var here = @current, there = target, weight = 0
   while here != there {
     invariant is_state(@states, here) and is_state(@states, there) == is_state(@states, target)
 
     edit later = if here > there { here } else { there }
-    later = (try @states.get(later)).parent
-    edits += 1
+    state = try @states.get(later)
+    later = state.parent
+    weight += state.change.weight()
   }
 
-  edits
+  weight
 }
 
 // Makes an edit, as a new child of the current state. Its other children stay as branches.

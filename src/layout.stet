@@ -177,13 +177,13 @@ pub fn encode_snapshot(whole: History) -> List<u8> {
 
 pub data Replayed {
   history: History,
-  overhead: Int = 0,        // the work that a snapshot would save, in changes read and edits walked
+  overhead: Int = 0,        // the work a snapshot would save, in changes read and measures walked
   is_marked: Bool = false,  // whether the head's mark follows the committed part
 }
 
 // Moves and names can pile up without the history growing. Starting a new log once they outweigh it
 // keeps the time to open a score, and the size of its log, in proportion to the history.
-pub fn Replayed.is_snapshot_due(self) -> Bool { @overhead > @history.states.size + spare_overhead }
+pub fn Replayed.is_snapshot_due(self) -> Bool { @overhead > @history.weight() + spare_overhead }
 
 // So that a small score isn't rewritten every few commands.
 const spare_overhead = 100

@@ -1,3 +1,5 @@
+import ./edits { Edit, Excerpt }
+
 // Unlike `apply_and_encode`, this takes changes that no history would allow.
 fn encode_changes(changes: [Change]) -> List<u8> {
   var records = List<u8>()
@@ -64,6 +66,18 @@ test "long moves make a snapshot due, and edits don't" {
   log = edits + encode_changes([:go_to(0), :go_to(499)])
   replayed = replay(Head {}.extended(log), log)
   expect replayed.overhead == 501 + 500 and replayed.is_snapshot_due()
+}
+
+test "a move over a long passage counts as a long move" {
+  passage: List<Text> = List.filled(500, "C")
+  taken = Box.of(Excerpt { passage, state: 500, at: 0 })
+  long: Edit = each(:delete_range(0, passage), :take_passage(0, [], taken))
+  made = List.filled(500, Change.make(:insert(0, "C"))) + [Change.make(long)]
+  log = encode_changes(made + [:go_to(500), :go_to(501)])
+  expect not replay(Head {}.extended(log), log).is_snapshot_due()
+
+  longer = log + encode_changes([:go_to(500)])
+  expect replay(Head {}.extended(longer), longer).is_snapshot_due()
 }
 
 test "a snapshot of a long line of edits is smaller than their records" {
