@@ -5,10 +5,7 @@ import ./history {
   Change, History, Refusal, StateId, allows, has_child, is_state, leads_to, parent_leads_to, root,
   score_after, score_of,
 }
-import ./ranges { MeasureNumber, Range }
-
-// Where a take puts its passage.
-pub type Place = over(Range) | before(MeasureNumber)
+import ./ranges { MeasureNumber, Place, Range, after_delete, after_take }
 
 pub type Mistake =
   | no_measure(number: Int, count: Int)
@@ -69,10 +66,9 @@ pub fn replace_measure(history: History, number: MeasureNumber, text: Str) -> Ch
 }
 
 pub fn delete(history: History, range: Range) -> Change {
-  spec score = history.measures
-  claim succeeds == (range.last <= score.size)
+  claim succeeds == (range.last <= history.measures.size)
   claim if succeeds {
-    score_after([result], score) == score[..range.first - 1] + score[range.last..]
+    score_after([result], history.measures) == after_delete(history.measures, range)
   }
 
   at = range.first - 1
@@ -82,26 +78,13 @@ pub fn delete(history: History, range: Range) -> Change {
 
 // Copies a range of the source's score into the current one.
 pub fn take_passage(history: History, range: Range, source: StateId, place: Place) -> Change {
-  spec score = history.measures
-  spec other = score_of(history.states, source)
-  spec kept_before = match place {
-    :over(over) => over.first - 1
-    :before(number) => number - 1
-  }
-
-  spec kept_from = match place {
-    :over(over) => over.last
-    :before(number) => number - 1
-  }
-
-  claim succeeds
-    == (is_state(history.states, source) and range.last <= other.size and kept_from <= score.size)
+  spec wanted = after_take(history.measures, range, score_of(history.states, source), place)
+  claim succeeds == (is_state(history.states, source) and wanted is not none)
   claim if succeeds {
     allows(history, result)
       and result is :make(made)
       and made.source() == source
-      and edited(made, score)
-        == score[..kept_before] + other[range.first - 1..range.last] + score[kept_from..]
+      and wanted == edited(made, history.measures)
   }
 
   measures = history.score_at(source)

@@ -2,11 +2,11 @@
 import cli
 import io
 import system
-import ./commands { Place }
+import ./commands
 import ./history { Change, History, StateId }
 import ./layout
 import ./pruning
-import ./ranges { MeasureNumber, Range }
+import ./ranges { MeasureNumber, Place, Range }
 import ./store
 import ./views
 

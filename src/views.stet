@@ -3,7 +3,7 @@ import json
 import ./branches
 import ./edits { Edit }
 import ./history { History }
-import ./ranges { Range }
+import ./ranges { Place, Range }
 
 // Only a measure's first line has its number, so text with line breaks can't pass for two measures.
 pub fn score(measures: [Text]) -> Text {
@@ -53,15 +53,12 @@ fn describe(change: Edit) -> Text {
     :insert(at, text) => "insert {at + 1} {json.encode(text)}"
     :replace(at, was, text) => "replace {at + 1} {json.encode(was)} with {json.encode(text)}"
     :delete(at, was) => "delete {at + 1} {json.encode(was)}"
-    :delete_range(at, was) => "delete {Range.filled_by(was, at)}"
-    :take_passage(at, was, taken) =>
-      "take {Range.filled_by(taken.passage, taken.at)} from state {taken.state} {place(was, at)}"
+    :delete_range(at, was) => "delete {Range.between(at, at + was.size)}"
+    :take_passage(at, was, taken) => {
+      range = Range.between(taken.at, taken.at + taken.passage.size)
+      "take {range} from state {taken.state} {Place.between(at, at + was.size)}"
+    }
   }
-}
-
-// Where a take goes, given the measures that it replaces.
-fn place(was: [Text], at: Size) -> Text {
-  if was.is_empty() { "before {at + 1}" } else { "over {Range.filled_by(was, at)}" }
 }
 
 expect describe(:insert(0, "C\nE")) == `insert 1 "C\nE"`
