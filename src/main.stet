@@ -30,6 +30,7 @@ type Command =
   | open(edition: Typed)  // move to an edition's state
   | print(edition: Typed?)  // print the current score, or an edition
   | peek(state: StateId)  // print any state's score, without moving
+  | diff(Source)  // list where the current score differs from an edition or any state
   | editions  // list the editions
   | status  // print the place in the history
   | history  // list the branches and their states
@@ -107,7 +108,7 @@ fn run(folder: Path, command: Command) -> Text {
   }
 
   // Looking changes nothing.
-  claim if command is :print(_) | :peek(_) | :editions | :status | :history {
+  claim if command is :print(_) | :peek(_) | :diff(_) | :editions | :status | :history {
     store.save_head never called
   }
 
@@ -138,6 +139,10 @@ fn run(folder: Path, command: Command) -> Text {
       views.score(now.score_at(now.edition(name.value)))
     }
     :peek(state) => views.score(store.load(folder).score_at(state))
+    :diff(source) => {
+      now = store.load(folder)
+      views.comparison(now.measures, now.score_at(source.state_in(now)))
+    }
     :editions => views.editions(store.load(folder))
     :status => views.status(store.load(folder))
     :history => views.tree(store.load(folder))

@@ -1,4 +1,5 @@
 // The commands that work on several measures at once, run by the real main on a simulated machine.
+import shlex
 import server/scenarios { CommandResult, run_command }
 import ./old_heads { all_files, score, with_backup }
 
@@ -54,6 +55,7 @@ test "a take visits its source, and outlasts it" with scenarios {
     expect measures() == "A B C Z W"
     expect has_line("* 8: take 2-3 from state 3 over 2-3")
     expect has_line("branch 3, from state 1, age 1")
+    expect score("diff --edition 1887").lines() == ["delete 4-5", `- 4 "Z"`, `- 5 "W"`]
 
     _ = score("unname 1887")
     expect score("prune --older-than 1") == "removed 0 states\n"
@@ -64,6 +66,7 @@ test "a take visits its source, and outlasts it" with scenarios {
     expect measures() == "A B C Z W"
     expect has_line("* 8: take 2-3 from state 3 over 2-3")
     check_refused("take 1 --state 3", "there's no state 3")
+    check_refused("diff --state 3", "there's no state 3")
   })
 }
 
@@ -132,5 +135,96 @@ test "a take that's refused changes nothing, and visits nothing" with scenarios 
 test "prune still goes by the last of its limits" with scenarios {
   with_score(rewritten, () => {
     expect score("prune --older-than 0 --older-than 5") == "removed 0 states\n"
+  })
+}
+
+test "two attempts are compared, and the first is taken back" with scenarios {
+  with_score(["append A B C D E F"], () => {
+    expect score("delete 2-3") == "state 7, 4 measures\n"
+    expect score("replace 3 X") == "state 8, 4 measures\n"
+    expect score("diff --state 6") == """
+      take 2-3 before 2
+      + 2 "B"
+      + 3 "C"
+      take 5 over 3
+      - 3 "X"
+      + 5 "E"
+
+      """
+    expect score("take 2-5 --state 6 --over 2-3") == "state 9, 6 measures\n"
+    expect score("diff --state 6") == ""
+    expect score("undo") == "state 8, 4 measures\n"
+    expect score("history") == """
+      branch 9, age 0
+        0: the empty score
+        1: insert 1 "A"
+        2: insert 2 "B"
+        3: insert 3 "C"
+        4: insert 4 "D"
+        5: insert 5 "E"
+        6: insert 6 "F"
+        7: delete 2-3
+      * 8: replace 3 "E" with "X"
+        9: take 2-5 from state 6 over 2-3
+
+      """
+  })
+}
+
+test "diff changes nothing, and needs one source that exists" with scenarios {
+  with_backup(rewritten, before => {
+    expect score("diff --state 3").starts_with("take 2-3 over 2-5\n")
+    expect score("diff --state 7") == ""
+    check_refused("diff --state 8", "there's no state 8")
+    check_refused("diff --edition 3", "there's no edition named 3")
+    for source in ["", "3", "--state x", "--state 3 --edition 1887", "--state 3 --state 7"] {
+      check_malformed("diff {source}")
+    }
+
+    expect all_files() == before
+    expect has_line("branch 3, from state 1, age 5")
+  })
+}
+
+test "diff quotes each measure on one line" with scenarios {
+  with_score(["append '' 'C\n\"E\"'"], () => {
+    expect score("diff --state 0").lines() == ["delete 1-2", `- 1 ""`, `- 2 "C\n\"E\""`]
+  })
+}
+
+// There are few texts, so that they often repeat.
+table Measure | spelling: Str {
+  a           | "A"
+  b           | "B"
+  empty       | ""
+  heading     | "A\ndelete 1"
+}
+
+type Attempt = List<Measure> where it.size <= 20
+
+fn write_attempt(attempt: Attempt) {
+  _ = score("goto 0")
+  texts = attempt.map(measure => copy measure.spelling)
+  if not texts.is_empty() { _ = score("append {shlex.join(texts)}") }
+}
+
+fn command_for(heading: Str) -> Text {
+  heading.replace("over", "--edition first --over").replace("before", "--edition first --before")
+}
+
+test "doing what the headings say, last first, gives the source's score" (
+  first: Attempt,
+  second: Attempt,
+) with scenarios {
+  with_score([], () => {
+    write_attempt(first)
+    _ = score("name first")
+    write_attempt(second)
+    page = score("diff --edition first")
+    for line in reverse page.lines() {
+      if line[0] is not '-' | '+' { _ = score(command_for(line)) }
+    }
+
+    expect score("print") == score("print first")
   })
 }

@@ -1,6 +1,7 @@
 // What the commands print.
 import json
 import ./branches
+import ./differences
 import ./edits { Edit }
 import ./history { History }
 import ./ranges { Place, Range }
@@ -46,6 +47,32 @@ pub fn tree(history: History) -> Text {
   }
 
   page
+}
+
+// Lists each place where the scores differ, and below it the measures that each has there.
+pub fn comparison(current: [Text], source: [Text]) -> Text {
+  var page = ""
+  for difference in differences.list(current, source) {
+    match difference {
+      :take_passage(range, place) => {
+        page.add("take {range} {place}\n")
+        if place is :over(replaced) { add_measures(edit page, "-", current, replaced) }
+        add_measures(edit page, "+", source, range)
+      }
+      :delete(range) => {
+        page.add("delete {range}\n")
+        add_measures(edit page, "-", current, range)
+      }
+    }
+  }
+
+  page
+}
+
+fn add_measures(edit page: Text, sign: Str, measures: [Text], range: Range) {
+  for number in range.first..=range.last {
+    page.add("{sign} {number} {json.encode(measures[number - 1])}\n")
+  }
 }
 
 fn describe(change: Edit) -> Text {
