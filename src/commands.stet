@@ -1,6 +1,6 @@
 // Turns what the composer asks for into changes to the history. Here measures count from 1.
 import ./branches
-import ./edits { Excerpt, Passage, edited }
+import ./edits { Passage, Take, edited }
 import ./history {
   Change, History, Refusal, StateId, allows, has_child, is_state, leads_to, parent_leads_to, root,
   score_after, score_of,
@@ -92,18 +92,17 @@ pub fn take_passage(history: History, range: Range, source: StateId, place: Plac
     fail Mistake.not_in_source(range.last, source, measures.size)
   }
 
-  at = range.first - 1
-  taken = Box.of(Excerpt { passage: measures[at..range.last], state: source, at })
-  match place {
-    :over(over) => {
-      was = current_passage(history, over)
-      :make(:take_passage(over.first - 1, was, taken))
-    }
-    :before(number) => {
-      check_can_insert(history, number)
-      :make(:take_passage(number - 1, [], taken))
+  (number, was): (MeasureNumber, List<Text>) = match place {
+    :over(over) => (over.first, current_passage(history, over))
+    :before(next) => {
+      check_can_insert(history, next)
+      (next, [])
     }
   }
+
+  from = range.first - 1
+  taken = Take { was, passage: measures[from..range.last], source, from }
+  :make(:take_passage(number - 1, Box.of(taken)))
 }
 
 pub fn undo(history: History) -> Change {

@@ -9,14 +9,14 @@ pub type Edit =
   | replace(at: Size, was: Text, text: Text)
   | delete(at: Size, was: Text)
   | delete_range(at: Size, was: Passage)
-  | take_passage(at: Size, was: List<Text>, taken: Box<Excerpt>)  // boxed to keep every Edit small
+  | take_passage(at: Size, taken: Box<Take>)  // boxed so that it doesn't make every Edit larger
 
-// A passage, and where it was taken from. That state may since have been pruned.
-pub data Excerpt { passage: Passage, state: Size, at: Size }
+// The passage began at `from` in the state `source`, which may since have been pruned.
+pub data Take { was: List<Text>, passage: Passage, source: Size, from: Size }
 
 // The state that a take visits.
 pub fn Edit.source(self) -> Size? {
-  if self is :take_passage(_, _, taken) { taken.state } else { none }
+  if self is :take_passage(_, taken) { taken.source } else { none }
 }
 
 // The work of applying or reverting it, in measures.
@@ -24,7 +24,7 @@ pub fn Edit.weight(self) -> Int {
   match self {
     :insert(_, _) | :replace(_, _, _) | :delete(_, _) => 1
     :delete_range(_, was) => was.size
-    :take_passage(_, was, taken) => max(was.size, taken.passage.size)
+    :take_passage(_, taken) => max(taken.was.size, taken.passage.size)
   }
 }
 
@@ -34,7 +34,8 @@ pub spec fn fits(change: Edit, score: [Text]) -> Bool {
     :insert(at, _) => at <= score.size
     :replace(at, was, _) | :delete(at, was) => at < score.size and score[at] == was
     :delete_range(at, was) => at + was.size <= score.size and score[at..at + was.size] == was
-    :take_passage(at, was, _) => at + was.size <= score.size and score[at..at + was.size] == was
+    :take_passage(at, taken) =>
+      at + taken.was.size <= score.size and score[at..at + taken.was.size] == taken.was
   }
 }
 
@@ -46,7 +47,7 @@ pub spec fn edited(change: Edit, score: [Text]) -> [Text] {
     :replace(at, _, text) => score[..at] + [text] + score[at + 1..]
     :delete(at, _) => score[..at] + score[at + 1..]
     :delete_range(at, was) => score[..at] + score[at + was.size..]
-    :take_passage(at, was, taken) => score[..at] + taken.passage + score[at + was.size..]
+    :take_passage(at, taken) => score[..at] + taken.passage + score[at + taken.was.size..]
   }
 }
 
@@ -57,7 +58,7 @@ pub fn Edit.can_apply(self, score: [Text]) -> Bool {
     :insert(at, _) => at <= score.size
     :replace(at, was, _) | :delete(at, was) => at < score.size and score[at] == was
     :delete_range(at, was) => score.slice(at, at + was.size) == was
-    :take_passage(at, was, _) => score.slice(at, at + was.size) == was
+    :take_passage(at, taken) => score.slice(at, at + taken.was.size) == taken.was
   }
 }
 
@@ -70,7 +71,7 @@ pub fn Edit.apply(self, edit score: List<Text>) {
     :replace(at, _, text) => score[at] = text
     :delete(at, _) => _ = score.remove(at)
     :delete_range(at, was) => score.remove_range(at, at + was.size)
-    :take_passage(at, was, taken) => score.replace_range(at, at + was.size, taken.passage)
+    :take_passage(at, taken) => score.replace_range(at, at + taken.was.size, taken.passage)
   }
 }
 
@@ -84,6 +85,6 @@ pub fn Edit.revert(self, edit score: List<Text>, before: ProofOnly<List<Text>>) 
     :replace(at, was, _) => score[at] = was
     :delete(at, was) => score.insert(at, was)
     :delete_range(at, was) => score.replace_range(at, at, was)
-    :take_passage(at, was, taken) => score.replace_range(at, at + taken.passage.size, was)
+    :take_passage(at, taken) => score.replace_range(at, at + taken.passage.size, taken.was)
   }
 }

@@ -7,7 +7,9 @@ fn check_both_ways(change: Edit, before: List<Text>, after: List<Text>) {
   expect score == before
 }
 
-fn taken(passage: Passage) -> Box<Excerpt> { Box.of(Excerpt { passage, state: 1, at: 0 }) }
+fn take_edit(at: Size, was: List<Text>, passage: Passage) -> Edit {
+  :take_passage(at, Box.of(Take { was, passage, source: 1, from: 0 }))
+}
 
 test "each kind of edit can be made and taken back" {
   check_both_ways(:insert(0, "C"), [], ["C"])
@@ -16,8 +18,8 @@ test "each kind of edit can be made and taken back" {
   check_both_ways(:replace(1, "E", "Eb"), ["C", "E", "G"], ["C", "Eb", "G"])
   check_both_ways(:delete(0, "C"), ["C", "E"], ["E"])
   check_both_ways(:delete_range(1, ["D", "E"]), ["C", "D", "E", "F"], ["C", "F"])
-  check_both_ways(:take_passage(1, [], taken(["D", "E"])), ["C"], ["C", "D", "E"])
-  check_both_ways(:take_passage(0, ["C", "D"], taken(["G"])), ["C", "D", "E"], ["G", "E"])
+  check_both_ways(take_edit(1, [], ["D", "E"]), ["C"], ["C", "D", "E"])
+  check_both_ways(take_edit(0, ["C", "D"], ["G"]), ["C", "D", "E"], ["G", "E"])
 }
 
 test "an edit doesn't fit past the end, or where the text differs" {
@@ -28,6 +30,6 @@ test "an edit doesn't fit past the end, or where the text differs" {
   expect not Edit.delete(0, "E").can_apply(score)
   expect not Edit.delete_range(0, ["C", "D"]).can_apply(score)
   expect not Edit.delete_range(0, ["E"]).can_apply(score)
-  expect not Edit.take_passage(2, [], taken(["D"])).can_apply(score)
-  expect not Edit.take_passage(0, ["E"], taken(["D"])).can_apply(score)
+  expect not take_edit(2, [], ["D"]).can_apply(score)
+  expect not take_edit(0, ["E"], ["D"]).can_apply(score)
 }

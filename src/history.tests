@@ -22,8 +22,8 @@ test "a state that was never made and an edit that doesn't fit are refused" {
   expect history.score_at(1) fails :no_state(1)
   expect history.make(:delete(0, "C")) fails :misfit
 
-  taken = Box.of(edits.Excerpt { passage: ["C"], state: 1, at: 0 })
-  expect history.make(:take_passage(0, [], taken)) fails :no_state(1)
+  taken = Box.of(edits.Take { was: [], passage: ["C"], source: 1, from: 0 })
+  expect history.make(:take_passage(0, taken)) fails :no_state(1)
 }
 
 // States 2 and 4 follow 1, and 3 follows 2.

@@ -1,4 +1,4 @@
-import ./edits { Edit, Excerpt }
+import ./edits { Edit, Take }
 
 // Unlike `apply_and_encode`, this takes changes that no history would allow.
 fn encode_changes(changes: [Change]) -> List<u8> {
@@ -70,8 +70,8 @@ test "long moves make a snapshot due, and edits don't" {
 
 test "a move over a long passage counts as a long move" {
   passage: List<Text> = List.filled(500, "C")
-  taken = Box.of(Excerpt { passage, state: 500, at: 0 })
-  long: Edit = each(:delete_range(0, passage), :take_passage(0, [], taken))
+  taken = Box.of(Take { was: [], passage, source: 500, from: 0 })
+  long: Edit = each(:delete_range(0, passage), :take_passage(0, taken))
   made = List.filled(500, Change.make(:insert(0, "C"))) + [Change.make(long)]
   log = encode_changes(made + [:go_to(500), :go_to(501)])
   expect not replay(Head {}.extended(log), log).is_snapshot_due()

@@ -81,9 +81,9 @@ fn describe(change: Edit) -> Text {
     :replace(at, was, text) => "replace {at + 1} {json.encode(was)} with {json.encode(text)}"
     :delete(at, was) => "delete {at + 1} {json.encode(was)}"
     :delete_range(at, was) => "delete {Range.between(at, at + was.size)}"
-    :take_passage(at, was, taken) => {
-      range = Range.between(taken.at, taken.at + taken.passage.size)
-      "take {range} from state {taken.state} {Place.between(at, at + was.size)}"
+    :take_passage(at, taken) => {
+      range = Range.between(taken.from, taken.from + taken.passage.size)
+      "take {range} from state {taken.source} {Place.between(at, at + taken.was.size)}"
     }
   }
 }
