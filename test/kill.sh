@@ -83,6 +83,7 @@ check_kills() {
 
 check_kills prune --older-than 0
 check_kills replace 1 changed
+check_kills take 2001-8000 --state 8000 --over 2001-3000
 
 # A killed repair leaves the old head or the right one, and can be run again.
 "$PROGRAM" empty init > /dev/null
