@@ -1,9 +1,9 @@
 // Turns what the composer asks for into changes to the history. Here measures count from 1.
 import ./branches
-import ./edits { Passage, Take, edited }
+import ./edits { Edit, Passage, Take, edited }
 import ./history {
-  Change, History, Refusal, StateId, allows, has_child, is_state, leads_to, parent_leads_to, root,
-  score_after, score_of,
+  Change, History, Refusal, StateId, allows, has_child, is_outcome, is_state, leads_to,
+  parent_leads_to, root, score_after, score_of,
 }
 import ./ranges { MeasureNumber, Place, Range, after_delete, after_take }
 
@@ -111,6 +111,14 @@ pub fn undo(history: History) -> Change {
 
   state = history.states.get(history.current) else fail Mistake.nothing_to_undo
   :go_to(state.parent)
+}
+
+// However many measures an edit changes, and whatever it visits, one undo gives back what I had.
+pub proof fn one_undo_is_enough(before: History, made: Edit, after: History, undone: History) {
+  require allows(before, :make(made)), is_outcome(before, :make(made), after)
+  claim after.measures == edited(made, before.measures)
+  claim undo(after) == :go_to(before.current) and allows(after, :go_to(before.current))
+  claim if is_outcome(after, :go_to(before.current), undone) { undone.measures == before.measures }
 }
 
 // Redoes one edit, along the branch that was used last.
