@@ -38,13 +38,21 @@ $ score sonata print sketch
 1 | C E G
 2 | F A C
 3 | G B D
+$ score sonata diff --edition sketch
+take 2 over 2
+- 2 "D F A"
++ 2 "F A C"
+$ score sonata take 2 --edition sketch
+state 6, 3 measures
 ```
 
 | `score FOLDER …` | What it does |
 |-|-|
 | `init` | Starts an empty score. |
 | `append TEXT...`, `insert MEASURE TEXT...` | Adds measures. Put `--` before text that starts with a dash. |
-| `replace MEASURE TEXT`, `delete MEASURE` | Changes or removes one. Measures count from 1. |
+| `replace MEASURE TEXT`, `delete RANGE` | Changes a measure, or removes a range as one edit. |
+| `take RANGE SOURCE [--over RANGE \| --before MEASURE]` | Copies a range of the source's score into the current one. |
+| `diff SOURCE` | Lists the places where the current score differs from the source's. |
 | `undo`, `redo [STATE]` | Moves by one edit. Redo follows the branch with that state, or else the one used last. |
 | `goto STATE`, `open EDITION` | Moves to any state, or to an edition's. |
 | `name EDITION`, `unname EDITION` | Names the current state, or removes a name. |
@@ -53,10 +61,36 @@ $ score sonata print sketch
 | `prune --older-than MOVES` | Removes the branches whose age is above that. |
 | `repair` | Brings a head that's out of date up to the last commit, and prints the status. |
 
+Measures count from 1. A RANGE is like `9-16`, with both ends included, or `9`. A SOURCE is
+`--edition NAME` or `--state STATE`, and may be any state.
+
 It exits with 1 if a command is refused, 2 for a bad command line, 3 if the head is out of date or
 the files are damaged or can't be read or written, and 4 if the command was done but couldn't print.
 If that's because a pipe was closed, as by `| head`, it exits quietly with 141. After a 3 or a kill,
 the change may have been committed, so look at `status` before you repeat it.
+
+## Comparing and taking
+`take` replaces the measures with the same numbers, unless `--over` names a range of any length to
+replace, or `--before` a place to insert. It's one edit, and has its own copy of the passage, so the
+source can still be pruned. It counts as two moves: a visit to the source, and then the edit.
+
+`diff` changes nothing and isn't a move. It heads each place with `take 2-3 over 2-4`, `take 5 before
+6` or `delete 7-8`, where a take's first range is the source's. Below that come the current score's
+measures, marked `-`, and the source's, marked `+`. Doing what the headings say, from the last to the
+first, gives the source's score. It lists as few measures as possible, and none for equal scores.
+
+Once both scores have been read, its memory goes by their length, and its time at worst by their
+length times the number of measures listed. A measure whose text is nowhere in the other score costs
+next to nothing, so the slow case is a long score whose measures have been thoroughly reordered.
+
+| Measures in each score | The differences | Time |
+|-|-|-|
+| 5,000 | nothing in common | 0.01 s |
+| 100,000 | 1,000 listed | 0.1 s |
+| 1,000,000 | 1,000 listed, or nothing in common | 1 s |
+| 5,000 | in reverse order | 0.15 s |
+| 20,000 | in reverse order | 2.5 s |
+| 100,000 | in reverse order | 60 s |
 
 ## Age and pruning
 At a fork, a branch carries on into the child that you used last, and each other child starts a
@@ -91,7 +125,8 @@ during a command may need that too. `repair` changes nothing on a sound score, a
 damage, including a missing head.
 
 Scores from the version before marks still open, and what's committed to them is protected from then
-on. That version may no longer read them afterwards.
+on. That version may no longer read them afterwards. Scores from before `take` open too, and can be
+taken from, but earlier versions refuse a history that has a take or a delete of several measures.
 
 Sometimes the files can't show that there was later work. Then you get an earlier score with no
 warning, at once or from `repair`, and the next commit discards what came after it:
@@ -108,17 +143,20 @@ over the score afterwards: it may have a damaged measure, or some from a command
 Every command replays the whole history. A million appended measures take about 0.2 s to open, and a
 second or so to prune. Insertions near the start of a very long score cost more, and pruning doesn't
 help: 50,000 of them in a score of 100,000 measures take 0.75 s to open, and 200,000 about 15 s.
+Taking or deleting a million measures at once takes under a second.
 
 ## What's checked
 **Proved,** of the history in memory:
 - Moving to a state by any route, or looking at it, gives exactly the score that it had when it was
   made. The current score always matches the current state.
-- `insert`, `append`, `replace` and `delete` change just the measures that they name, and are refused
-  only if there's no such place. Undo goes to the parent, a plain redo to the child that was used
-  last, and `redo STATE` to the child that leads there. Each is refused only if there's none.
+- `insert`, `append`, `replace`, `delete` and `take` change just the measures that they name, and are
+  refused only if there's no such place, range or source. A take puts in exactly the source's
+  measures. One undo after any edit gives back the score from before it.
+- Undo goes to the parent, a plain redo to the child that was used last, and `redo STATE` to the
+  child that leads there. Each is refused only if there's none.
 - Only `prune` removes a state, and only `unname` an edition. An edit or a move counts as one move,
-  and marks only the state that it arrives at as visited. Naming and pruning are no move, and make
-  no new visit.
+  and marks only the state that it arrives at as visited. A take counts one more move before that,
+  which marks its source. Naming and pruning are no move, and make no new visit.
 - The list of branches has every state, and each branch is whole, in order and has the age that's
   described above. All that plain undos or redos can reach has age 0.
 - Pruning leaves the current score and every edition as they were. A state stays, with its place and
@@ -126,6 +164,9 @@ help: 50,000 of them in a score of 100,000 measures take 0.75 s to open, and 200
   the limit stays, and plain redos go the same way as before.
 - Pruning changes no kept state's last use, which counts visits to all that followed from it, and
   makes no kept state's branch older.
+- Doing what `diff`'s places say, from the last to the first, gives exactly the source's score, and a
+  measure lies between any two places. That rests on the search for matching measures, which isn't
+  proved: its matches are checked on every call. That it finds as many as possible is only tested.
 
 The proofs start from the function that each command calls. Reading the command line, passing its
 words to that function, and printing the answer are only tested.
@@ -161,13 +202,16 @@ old one is given up. The comparison is proved to notice any difference.
 **Tested:**
 - Commands, including `prune` and `repair`, are all or nothing under a simulated kill, power cut or
   disk failure at each file operation. So are an append and a prune on top of what a first crash left.
-- The built program is killed as it begins each write, sync, rename and removal of an edit and of a
-  prune, and at timed moments. So is a repair, at each write, sync and rename. All but the timed
+- The built program is killed as it begins each write, sync, rename and removal of a replace, a take
+  and a prune, and at timed moments. So is a repair, at each write, sync and rename. All but the timed
   kills need strace, and the script says so if it can't run it.
 - Two commands at once act as if they ran in turn, and six real ones at once lose no edit.
 - Generated runs of commands, with odd texts, match a model that keeps whole scores. Some have 500
   steps, and have to see a slow log replaced. That covers the command line, saving and reopening, and
   the scores, editions and ages that are printed.
+- `diff` matches as many measures as a slow, plain method does, on every pair of short scores of two
+  or three texts, and on generated longer ones. Its printed headings, run as commands, give the
+  source's score. The built program compares scores of 100,000 measures within a time limit.
 - Every flipped bit and every cut in a sample head, and in a log's committed part, is reported.
 - After generated runs of commands and crashes, an old head is refused, and `repair` gives back all
   that reported success. With any byte of a sample log damaged too, it does that or refuses.
