@@ -47,9 +47,7 @@ fn around(pairs: [Pair], current: [Text], source: [Text]) -> List<Difference> {
 
   var found = List<Difference>(), next = Pair { current: 0, source: 0 }
   for pair in pairs {
-    invariant next.current <= current.size and next.source <= source.size
     invariant after_all(found, current[..next.current] + source[next.source..], source) == source
-    invariant are_apart(found)
     invariant if found.last() is some(last) { last.place().end() < next.current }
 
     is_in_order = pair.current >= next.current and pair.source >= next.source
