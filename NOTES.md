@@ -1,7 +1,11 @@
 # Notes
 
 ## Open questions about the spec
-None.
+- `export --to` takes "any path", but writing over a score's head or log would destroy its history,
+  against rules 2, 3 and 5. So those files are refused (rule 15). Is that what you want?
+- Should FILE be able to go through a link that leads out of the score's folder? For now it's refused,
+  as such a log is, since the program would need the right to write anywhere. The link's target can be
+  named instead.
 
 ## Rules that must always hold
 1. Undo gives me back exactly the score that I had, and so does coming back to any state by any
@@ -21,6 +25,10 @@ None.
 11. A taken passage comes back exactly, even after its source has been pruned.
 12. Doing what the headings of `diff` say, from the last to the first, gives exactly the source's
     score.
+13. An export has exactly the measures of the score that I asked for.
+14. If an export is killed, or the disk fills, FILE is as it was before or has the whole export, and
+    never a part.
+15. An export never takes the place of a score's own files.
 
 The owner has allowed one exception to rules 5 and 6: `repair` takes a newer log with no mark if that
 replays. README.md has the warning.
@@ -32,7 +40,8 @@ replays. README.md has the warning.
 - A take from the current state is two moves, like any other. The state that a take leaves isn't
   visited again, unless it's the source.
 - `delete 7-7` is `delete 7`, so `history` shows that measure's text.
-- Giving `--state`, `--edition`, `--over` or `--before` twice exits with 2, even with the same value.
+- Giving `--state`, `--edition`, `--over`, `--before` or `--to` twice exits with 2, even with the same
+  value.
 - A number that's too large to read, such as one of 20 digits, is malformed, and exits with 2.
 - A measure may be empty or have several lines. Text that isn't UTF-8 is refused.
 - A new edition's name is one line that isn't blank, with no tab or other character below a space.
@@ -56,3 +65,11 @@ replays. README.md has the warning.
 - If a commit can't be marked in the log, the command exits with 3, though its change stands.
 - `repair` changes only the head. An older log stays until the next commit removes it.
 - If an old head comes with other damage, a command may report either. `repair` reports the damage.
+- An export exits with 3 if FILE is the score's head or a log, by any path or link, or would be taken
+  for a log in its folder. So it does for another score's head or log, if that can be read as one.
+  Elsewhere, `head` and `history-7.log` are names like any other.
+- If FILE is a symbolic link, the file that it leads to is written, and the link stays. A FILE that's
+  replaced keeps its permissions. One that's read-only, a folder or a named pipe exits with 3.
+- An empty FILE, or `-`, exits with 2.
+- If the disk fails in the last sync, after FILE has been replaced, the export exits with 3 though FILE
+  has all of it. A power cut could still take it back, so by rule 5 it can't report success.
