@@ -3,7 +3,7 @@ import cli
 import io
 import system
 import ./commands
-import ./history { Change, History, StateId }
+import ./history { Change, History, StateId, is_state, score_of }
 import ./layout
 import ./pruning
 import ./ranges { MeasureNumber, Place, Range }
@@ -31,6 +31,7 @@ type Command =
   | print(edition: Typed?)  // print the current score, or an edition
   | peek(state: StateId)  // print any state's score, without moving
   | diff(Source)  // list where the current score differs from an edition or any state
+  | export(Export)  // give the current score, an edition or any state as plain text
   | editions  // list the editions
   | status  // print the place in the history
   | history  // list the branches and their states
@@ -49,6 +50,28 @@ Source is cli.Cli { edition as "--edition NAME", state as "--state STATE" }
 fn Source.state_in(self, history: History) -> StateId {
   if @edition is some(name) { return history.edition(name.value) }
   @state else panic("a source has an edition or a state")
+}
+
+data Export {
+  edition: Typed?,  // export this edition, and not the current score
+  state: StateId?,  // or else this state
+} where edition is none or state is none, "give --edition or --state, but not both"
+
+Export is cli.Cli { edition as "--edition NAME", state as "--state STATE" }
+
+// The score that was asked for, or none if there's no such edition or state.
+spec fn Export.wanted(self, history: History) -> [Text]? {
+  if @edition is none and @state is none { return history.measures }
+  named = if @edition is some(name) { history.editions.get(name.value) } else { @state }
+  id = try named
+  if is_state(history.states, id) { score_of(history.states, id) } else { none }
+}
+
+fn Export.measures_in(self, history: History) -> List<Text> {
+  claim if succeeds { @wanted(history) == result } else { @wanted(history) is none }
+
+  if @edition is some(name) { return history.score_at(history.edition(name.value)) }
+  history.score_at(@state else history.current)
 }
 
 data Destination {
@@ -108,7 +131,13 @@ fn run(folder: Path, command: Command) -> Text {
   }
 
   // Looking changes nothing.
-  claim if command is :print(_) | :peek(_) | :diff(_) | :editions | :status | :history {
+  claim if command is :print(_)
+      | :peek(_)
+      | :diff(_)
+      | :export(_)
+      | :editions
+      | :status
+      | :history {
     store.save_head never called
   }
 
@@ -143,6 +172,7 @@ fn run(folder: Path, command: Command) -> Text {
       now = store.load(folder)
       views.comparison(now.measures, now.score_at(source.state_in(now)))
     }
+    :export(options) => views.plain(options.measures_in(store.load(folder)))
     :editions => views.editions(store.load(folder))
     :status => views.status(store.load(folder))
     :history => views.tree(store.load(folder))

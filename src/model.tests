@@ -211,6 +211,10 @@ fn Model.page(self, id: Int) -> Text {
   page
 }
 
+fn Model.export(self, id: Int) -> Text {
+  @versions[id].score.map(measure => "{measure}\n").join("")
+}
+
 fn output(command: Str) -> Text {
   result = run_command("s {command}")
   expect result.exit_code == 0
@@ -248,6 +252,13 @@ fn Model.check_scores(self) {
     == names.map(name => "{name.spelling}: state {@editions[name]}\n").join("")
   for name, id in @editions { expect output("print '{name.spelling}'") == @page(id) }
   for id, _ in @versions { expect output("peek {id}") == @page(id) }
+
+  expect output("export") == @export(@current())
+  for name, id in @editions {
+    expect output("export --edition '{name.spelling}'") == @export(id)
+  }
+
+  for id, _ in @versions { expect output("export --state {id}") == @export(id) }
 }
 
 test "any run of commands matches the model" (steps: Steps) with scenarios {

@@ -49,7 +49,7 @@ pub const prune = "prune --older-than 0"
 
 const opening_commands = "print; print final; peek 0; status; history; editions; append D; "
   + "insert 1 D; replace 1 D; delete 1; undo; redo; goto 0; open final; name other; unname final; "
-  + "delete 1-2; take 1 --state 1; diff --state 0; {prune}"
+  + "delete 1-2; take 1 --state 1; diff --state 0; export; {prune}"
 
 pub fn check_stopped(commands: Str) {
   before = all_files()

@@ -21,6 +21,19 @@ pub fn score(measures: [Text]) -> Text {
   page
 }
 
+// An export: each measure's text, with a newline after it.
+pub fn plain(measures: [Text]) -> Text {
+  claim result.bytes == measures.flat_map(measure => measure.bytes + "\n".bytes)
+
+  var page = ""
+  for measure in measures {
+    page.add(measure)
+    page.push('\n')
+  }
+
+  page
+}
+
 pub fn status(history: History) -> Text {
   "state {history.current}, {history.measures.size.with_noun("measure", "measures")}\n"
 }
@@ -92,3 +105,5 @@ expect describe(:insert(0, "C\nE")) == `insert 1 "C\nE"`
 expect score([]) == ""
 expect score(["C E", "", "G\nA"]) == "1 | C E\n2 | \n3 | G\n  | A\n"
 expect score(List.filled(10, "C")).ends_with(" 9 | C\n10 | C\n")
+expect plain([]) == ""
+expect plain(["", "C\n", " E\r"]) == "\nC\n\n E\r\n"
