@@ -1,6 +1,9 @@
 // Exports, run by the real main on a simulated machine.
-import server/scenarios { CommandResult, run_command }
-import ./old_heads { all_files, score, with_backup }
+import file_details
+import system { Disk, Fs }
+import unix { FileControl, FileInfo }
+import server/scenarios { main_host, read_file, remove_file, run_command, write_file }
+import ./old_heads { all_files, prune, put_back, score, with_backup }
 
 // The score is one measure of two lines, at state 4. The edition has three, at state 3.
 const sketched: List<Str> = ["append 'C E G' '' 'F A\nC'", "name sketch", "delete 1-2"]
@@ -26,16 +29,124 @@ test "an export prints each measure and a newline, and isn't a move" with scenar
 
 test "an export takes at most one source, which has to exist" with scenarios {
   with_backup(sketched, _ => {
-    expect failure("export --state 5", 1) == "score: there's no state 5\n"
-    expect failure("export --edition 3", 1) == "score: there's no edition named 3\n"
+    write_file("draft.txt", "earlier")
+    export = each("export", "export --to draft.txt", "export --to new.txt")
+    expect failure("{export} --state 5", 1) == "score: there's no state 5\n"
+    expect failure("{export} --edition 3", 1) == "score: there's no edition named 3\n"
     for source in [
       "sketch",
       "--state x",
       "--state 3 --edition sketch",
       "--state 3 --state 3",
       "--edition sketch --edition sketch",
+      "--to draft.txt --to draft.txt",
     ] {
-      _ = failure("export {source}", 2)
+      _ = failure("{export} {source}", 2)
     }
+  })
+}
+
+test "an export replaces its file, and changes no other" with scenarios {
+  with_backup(sketched, before => {
+    path = each("s/draft.txt", "draft.txt", "s/history-07.log", "head", "history-0.log")
+    var expected = copy before
+    for (source, count, text) in [
+      ("", "1 measure", "F A\nC\n"),
+      ("--edition sketch", "3 measures", "C E G\n\nF A\nC\n"),
+      ("--state 0", "0 measures", ""),
+      ("--state 2", "2 measures", "C E G\n\n"),
+    ] {
+      expect score("export {source} --to {path}") == "exported {count}\n"
+      expected[path] = copy text.bytes
+      expect all_files() == expected
+    }
+
+    _ = score(prune)
+    expect read_file(path) == "C E G\n\n"
+  })
+}
+
+test "a file that can't be written is named, and left as it was" with scenarios {
+  with_backup(sketched, _ => {
+    write_file("draft.txt", "earlier")
+    main_host().edit_disk(disk => { disk.denied = ["draft.txt"] })
+    for path in ["nowhere/draft.txt", "s/nowhere/draft.txt", "s/head/draft.txt", "s", "draft.txt"] {
+      expect failure("export --to {path}", 3).starts_with("score: \"{path}\": ")
+    }
+
+    expect not main_host().edit_disk(disk => disk.is_folder("nowhere"))
+  })
+}
+
+test "nothing is written if the score can't be opened" with scenarios {
+  with_backup(sketched, backup => {
+    write_file("draft.txt", "earlier")
+    export = "export --to {each("draft.txt", "new.txt")}"
+    _ = score("undo")
+    put_back(backup)
+    expect failure(export, 3).contains("its head is out of date")
+    remove_file("s/history-0.log")
+    expect failure(export, 3).contains("part of its log is missing")
+    remove_file("s/head")
+    expect failure(export, 1) == "score: there's no score in s\n"
+  })
+}
+
+fn make_link(target: Str, at: Path) {
+  var changed = main_host().edit_disk(disk => copy disk)
+  with Fs, Disk, FileInfo, FileControl = edit changed {
+    file_details.make_symlink(system.any_path(target), at)
+  }
+
+  main_host().edit_disk(disk => { disk = copy changed })
+}
+
+fn check_spared(path: Str) {
+  message = failure("export --to {path}", 3)
+  expect message.contains(path) and message.ends_with(": a score needs that file\n")
+}
+
+test "an export never takes the place of the head or a log, however it's reached" with scenarios {
+  with_backup(each([], sketched, sketched + [prune]), _ => {
+    name = each("head", "history-0.log", "history-1.log", "history-7.log")
+    write_file("s/parts/violin.txt", "")
+    make_link("s", "folder")
+    make_link("s/{name}", "link")
+    make_link("link", "second_link")
+    make_link(name, "s/draft.txt")
+    for folder in ["s", "/here/s", "s/parts/..", "folder"] { check_spared("{folder}/{name}") }
+    for link in ["link", "second_link", "s/draft.txt"] { check_spared(link) }
+    expect run_command("folder export --to s/{name}").exit_code == 3
+
+    // A folder inside the score's is like any other.
+    _ = score("export --to s/parts/{name}")
+    expect read_file("s/parts/{name}") == score("export")
+  })
+}
+
+test "nor does it replace a file that the head or a log links to" with scenarios {
+  with_backup(sketched, before => {
+    name = each("head", "history-0.log")
+    write_file("s/moved", before["s/{name}"])
+    remove_file("s/{name}")
+    make_link("moved", "s/{name}")
+    check_spared("s/moved")
+    expect score("export") == "F A\nC\n"
+  })
+}
+
+test "nor the head by another spelling, on a disk that ignores case" with scenarios {
+  with_backup(sketched, _ => {
+    main_host().edit_disk(disk => { disk.ignores_case = true })
+    check_spared(each("s/HEAD", "s/History-0.log"))
+  })
+}
+
+test "an export writes the file that a link leads to" with scenarios {
+  with_backup(sketched, _ => {
+    make_link("draft.txt", "link")
+    expect score("export --to link") == "exported 1 measure\n"
+    expect score("export --state 1 --to link") == "exported 1 measure\n"
+    expect read_file("draft.txt") == "C E G\n"
   })
 }

@@ -55,9 +55,12 @@ fn Source.state_in(self, history: History) -> StateId {
 data Export {
   edition: Typed?,  // export this edition, and not the current score
   state: StateId?,  // or else this state
+  to: cli.File?,    // write it to this file, in place of any that's there
 } where edition is none or state is none, "give --edition or --state, but not both"
 
-Export is cli.Cli { edition as "--edition NAME", state as "--state STATE" }
+Export is cli.Cli {
+  edition as "--edition NAME", state as "--state STATE", to as "--to FILE"
+}
 
 // The score that was asked for, or none if there's no such edition or state.
 spec fn Export.wanted(self, history: History) -> [Text]? {
@@ -172,7 +175,7 @@ fn run(folder: Path, command: Command) -> Text {
       now = store.load(folder)
       views.comparison(now.measures, now.score_at(source.state_in(now)))
     }
-    :export(options) => views.plain(options.measures_in(store.load(folder)))
+    :export(options) => export(folder, options)
     :editions => views.editions(store.load(folder))
     :status => views.status(store.load(folder))
     :history => views.tree(store.load(folder))
@@ -183,6 +186,12 @@ fn run(folder: Path, command: Command) -> Text {
 
 fn commit<E>(folder: Path, plan: fn(History) -> List<Change> fails E) -> Text {
   views.status(store.commit(folder, plan))
+}
+
+fn export(folder: Path, options: Export) -> Text {
+  file = options.to else return views.plain(options.measures_in(store.load(folder)))
+  count = store.export(folder, file.path(), now => options.measures_in(now))
+  "exported {count.with_noun("measure", "measures")}\n"
 }
 
 fn prune(folder: Path, max_age: Size) -> Text {
@@ -221,6 +230,8 @@ fn main() -> u8 {
         storage_failed,
         "score: can't open {name}: its head is out of date, so run `score {name} repair`",
       )
+      store.ScoreFile { path } =>
+        io.report(storage_failed, "score: can't export to {path}: a score needs that file")
       layout.Damage(damage) =>
         io.report(storage_failed, "score: can't open {name}: {damage.message}")
       io.Error(failure) => io.report(storage_failed, "score: {failure}")

@@ -8,14 +8,19 @@
 //
 // Pruning commits in the same way, with a head that names a new log, and so does a commit that
 // finds the log slow to replay. The old log is removed last.
+import file_details
 import io
 import ./history { Change, History }
 import ./layout { Head, NewerLog, Replayed }
+import ./views
 
 pub type FolderError = no_score | occupied
 
 // The folder holds a commit that its head doesn't cover.
 pub type OldHead { later: Head }
+
+// An export would have taken the place of a head or a log.
+pub data ScoreFile { path: Text }
 
 fn head_path(folder: Path) -> Path { "{folder}/head" }
 
@@ -50,6 +55,45 @@ pub fn load(folder: Path) -> History {
   _lock = lock(folder, shared: true)
   settle(folder) catch _ {}  // A score can still be read from a disk that takes no writes.
   open(folder, read_head(folder)).history
+}
+
+// Saves the measures that `choose` finds in the history as plain text, and returns their count.
+// The lock is held until then, or an earlier score could be saved over a later export.
+pub fn export<E>(folder: Path, file: Path, choose: fn(History) -> List<Text> fails E) -> Size {
+  claim never uses files except [files.read, io.lock, io.sync, io.save]
+  claim before read_head(_) { lock returned _ }
+  claim before open(_, head) { read_head returned head }
+
+  // Only FILE is written, and only with the whole export.
+  claim before io.save(path, text, _) {
+    identical(path, file)
+      and is_score_file(file: path) returned false
+      and any open(_, _) returned opened {
+        choose(opened.history) returns measures and text == views.plain(measures).bytes
+      }
+  }
+
+  claim if succeeds { io.save returned _ }
+
+  _lock = lock(folder, shared: true)
+  settle(folder) catch _ {}  // A score can still be read from a disk that takes no writes.
+  measures = choose(open(folder, read_head(folder)).history)
+  is_needed = is_score_file(folder, file) catch e { fail io.error(file, e.reason) }
+  if is_needed { fail ScoreFile { path: file.display() } }
+  io.save(file, views.plain(measures))
+  measures.size
+}
+
+// Whether saving to `file` would replace this score's head or a log, or make a file that's taken
+// for a log. Either path may go through links, so they can't be compared by their spelling.
+fn is_score_file(folder: Path, file: Path) -> Bool {
+  for name in log_names(folder) + ["head"] {
+    if io.is_same_file(file, "{folder}/{name}") { return true }
+  }
+
+  target = file_details.resolve_link(file)
+  name = target.name()?.bytes.utf8() else return false
+  layout.is_log_name(name) and io.is_within(target, "{folder}/{name}")
 }
 
 // Commits all of the changes that `plan` asks for, or none, and returns the history after them.
