@@ -142,6 +142,18 @@ test "nor the head by another spelling, on a disk that ignores case" with scenar
   })
 }
 
+test "nor another score's head or log" with scenarios {
+  with_backup(sketched, _ => {
+    for command in ["init", "append A"] { expect run_command("other {command}").exit_code == 0 }
+    check_spared("other/head")
+    check_spared("other/history-0.log")
+    expect run_command("other {prune}").exit_code == 0
+    make_link("other/history-1.log", "link")
+    check_spared("link")
+    expect score("export --to other/draft.txt") == "exported 1 measure\n"
+  })
+}
+
 test "an export writes the file that a link leads to" with scenarios {
   with_backup(sketched, _ => {
     make_link("draft.txt", "link")

@@ -84,8 +84,8 @@ pub fn export<E>(folder: Path, file: Path, choose: fn(History) -> List<Text> fai
   measures.size
 }
 
-// Whether saving to `file` would replace this score's head or a log, or make a file that's taken
-// for a log. Either path may go through links, so they can't be compared by their spelling.
+// Whether saving to `file` would replace a score's head or log, or make a file that's taken for one
+// of this score's logs. Any path may go through links, so they can't be compared by their spelling.
 fn is_score_file(folder: Path, file: Path) -> Bool {
   for name in log_names(folder) + ["head"] {
     if io.is_same_file(file, "{folder}/{name}") { return true }
@@ -93,7 +93,11 @@ fn is_score_file(folder: Path, file: Path) -> Bool {
 
   target = file_details.resolve_link(file)
   name = target.name()?.bytes.utf8() else return false
-  layout.is_log_name(name) and io.is_within(target, "{folder}/{name}")
+  if name != "head" and not layout.is_log_name(name) { return false }
+  if io.is_within(target, "{folder}/{name}") { return true }
+
+  // Another score's folder is outside the program's limits, so only the contents can tell.
+  io.stat(target)?.kind == :file and layout.is_head_or_log(io.read(target))
 }
 
 // Commits all of the changes that `plan` asks for, or none, and returns the history after them.

@@ -1,6 +1,6 @@
 // Logs with no mark of their own, as an earlier version or a crash leaves them.
 import codec
-import server/scenarios { check_all_or_nothing, write_file }
+import server/scenarios { check_all_or_nothing, run_command, write_file }
 import ./main
 import ./old_heads {
   all_files, check_repair_is_refused, check_stopped, log_before_commit, prune, put_back, reads,
@@ -114,5 +114,14 @@ test "a killed prune's log shows up an old head and log, but can't stand in for 
     check_stopped("print")
     _ = score("repair")
     expect score("editions") == "final: state 1\n"
+  })
+}
+
+test "an export from another score spares an earlier version's files" with scenarios {
+  with_files(first_head, [(0, each(first_log[..], pruned_log[..]))], () => {
+    expect run_command("other init").exit_code == 0
+    before = all_files()
+    expect run_command("other export --to s/{each("head", "history-0.log")}").exit_code == 3
+    expect all_files() == before
   })
 }
