@@ -2,7 +2,11 @@
 import file_details
 import system { Disk, Fs }
 import unix { FileControl, FileInfo }
-import server/scenarios { main_host, read_file, remove_file, run_command, write_file }
+import server/scenarios {
+  check_all_or_nothing, check_concurrent, main_host, read_file, remove_file, run_command,
+  write_file,
+}
+import ./crashes { Crash, crash_during, max_changes }
 import ./old_heads { all_files, prune, put_back, score, with_backup }
 
 // The score is one measure of two lines, at state 4. The edition has three, at state 3.
@@ -161,4 +165,43 @@ test "an export writes the file that a link leads to" with scenarios {
     expect score("export --state 1 --to link") == "exported 1 measure\n"
     expect read_file("draft.txt") == "C E G\n"
   })
+}
+
+// This export takes several of the disk's blocks.
+const long: List<Str> = ["append {"C".repeat(5000)} {"D".repeat(5000)}"]
+
+test "whatever fails, an export is all or nothing" with scenarios {
+  set_time_limit(120s)
+  with_backup(long, _ => {
+    path = each("draft.txt", "s/draft.txt")
+    if each(false, true) { write_file(path, "earlier") }
+    check_all_or_nothing("s export --to {path}")
+  })
+}
+
+test "an export that fills the disk leaves its file as it was" with scenarios {
+  with_backup(long, _ => {
+    if each(false, true) { write_file("s/draft.txt", "earlier") }
+    main_host().edit_disk(disk => { disk.free_bytes = each(0, 1, 5001, 10001) })
+    expect failure("export --to s/draft.txt", 3).starts_with(`score: "s/draft.txt": `)
+  })
+}
+
+test "what a crashed export leaves in the score's folder harms no later command" with scenarios {
+  with_backup(sketched, _ => {
+    write_file("s/draft.txt", "earlier")
+    crash = each(Crash.kill, :power_cut(1))
+    has_finished = crash_during("export --to s/draft.txt", each(0..=max_changes), crash)
+    found = read_file("s/draft.txt")
+    expect found == "F A\nC\n" or (found == "earlier" and not has_finished)
+
+    for command in ["append G", prune, "export --to s/draft.txt"] { _ = score(command) }
+    expect read_file("s/draft.txt") == "F A\nC\nG\n"
+    expect all_files().keys().sorted() == ["s/draft.txt", "s/head", "s/history-1.log"]
+  })
+}
+
+test "an export and another command at once act as if they ran in turn" with scenarios {
+  other = each("s append G", "s {prune}", "s export --state 2 --to s/draft.txt")
+  with_backup(sketched, _ => check_concurrent("s export --to s/draft.txt", other))
 }
