@@ -44,6 +44,8 @@ take 2 over 2
 + 2 "F A C"
 $ score sonata take 2 --edition sketch
 state 6, 3 measures
+$ score sonata export --to sonata/draft.txt
+exported 3 measures
 ```
 
 | `score FOLDER …` | What it does |
@@ -53,6 +55,7 @@ state 6, 3 measures
 | `replace MEASURE TEXT`, `delete RANGE` | Changes a measure, or removes a range as one edit. |
 | `take RANGE SOURCE [--over RANGE \| --before MEASURE]` | Copies a range of the source's score into the current one. |
 | `diff SOURCE` | Lists the places where the current score differs from the source's. |
+| `export [SOURCE] [--to FILE]` | Prints the current score or the source's as plain text, or writes it to FILE. |
 | `undo`, `redo [STATE]` | Moves by one edit. Redo follows the branch with that state, or else the one used last. |
 | `goto STATE`, `open EDITION` | Moves to any state, or to an edition's. |
 | `name EDITION`, `unname EDITION` | Names the current state, or removes a name. |
@@ -91,6 +94,22 @@ next to nothing, so the slow case is a long score whose measures have been thoro
 | 5,000 | in reverse order | 0.15 s |
 | 20,000 | in reverse order | 2.5 s |
 | 100,000 | in reverse order | 60 s |
+
+## Exporting
+An export is each measure's text, with one newline after it and nothing else. An empty measure is an
+empty line, and a measure of several lines keeps them, so an export doesn't show which lines made up
+one measure. Exporting isn't a move. A million measures take about 0.3 s.
+
+`--to` replaces FILE without asking, and makes no folder for it. The export is written to a hidden file
+beside FILE and then renamed, so a kill or a full disk leaves FILE as it was or with the whole export.
+A kill may leave that hidden file, which the next export to FILE removes. A path in /dev, such as
+/dev/stdout, is written directly, with no such promise.
+
+FILE may be in the score's folder, but it can't be the `head`, have a log's name there, or go through
+a link that leads out of that folder. Nor can it be another score's head or log. Those exit with 3.
+Another score's files are known by their names and contents, so a damaged one may be replaced. Nothing
+stops you from making a new file with a log's name in another score's folder, which that score then
+removes or reports as damage.
 
 ## Age and pruning
 At a fork, a branch carries on into the child that you used last, and each other child starts a
@@ -167,6 +186,8 @@ Taking or deleting a million measures at once takes under a second.
 - Doing what `diff`'s places say, from the last to the first, gives exactly the source's score, and a
   measure lies between any two places. That rests on the search for matching measures, which isn't
   proved: its matches are checked on every call. That it finds as many as possible is only tested.
+- `export` picks exactly the measures of the current score, the edition or the state, and is refused
+  only if there's no such source. Its text is each of those with one newline after it.
 
 The proofs start from the function that each command calls. Reading the command line, passing its
 words to that function, and printing the answer are only tested.
@@ -182,7 +203,8 @@ words to that function, and printing the answer are only tested.
 **Proved,** of the order of a command's steps:
 - It takes the lock before it reads the head, and works on the history that's replayed for that head.
   It commits only after the files have opened without complaint and its changes have been accepted.
-  A command that only prints commits nothing, and loading a score writes and removes nothing.
+  A command that only prints or exports commits nothing, and loading a score writes and removes
+  nothing.
 - An edit, a move or a change of names saves the history that it reports. An append writes only past
   the committed length, keeps the last commit's mark if that's whole, and is synced before the head
   is replaced. A new log is saved before the head that names it.
@@ -190,6 +212,9 @@ words to that function, and printing the answer are only tested.
   removed or the command succeeds. A head is refused if the search for a later mark finds one.
 - `repair` takes the lock first, and writes only a head that has opened without complaint, and only
   after one was refused.
+- `export --to` saves only to FILE, and only the whole export. It does that only after the score has
+  opened, the source has been found, and FILE has been judged not to be a score's file. That it's
+  judged rightly, and that the save is all or nothing, are only tested.
 
 These proofs stop at the calls to the disk. That the right files are read, written and removed, that
 `prune` saves what it has pruned, that the lock is held to the end, and that the steps add up to crash
@@ -205,10 +230,13 @@ old one is given up. The comparison is proved to notice any difference.
 - The built program is killed as it begins each write, sync, rename and removal of a replace, a take
   and a prune, and at timed moments. So is a repair, at each write, sync and rename. All but the timed
   kills need strace, and the script says so if it can't run it.
+- An export leaves FILE as it was or whole under those simulated faults and a full disk, and as the
+  built program is killed at each write, sync and rename. It spares a head or a log by many paths and
+  links, and one that's stalled can't replace a later export with an earlier score.
 - Two commands at once act as if they ran in turn, and six real ones at once lose no edit.
 - Generated runs of commands, with odd texts, match a model that keeps whole scores. Some have 500
   steps, and have to see a slow log replaced. That covers the command line, saving and reopening, and
-  the scores, editions and ages that are printed.
+  the scores, exports, editions and ages that are printed.
 - `diff` matches as many measures as a slow, plain method does, on every pair of short scores of two
   or three texts, and on generated longer ones. Its printed headings, run as commands, give the
   source's score. The built program compares scores of 100,000 measures within a time limit.
