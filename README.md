@@ -165,64 +165,74 @@ help: 50,000 of them in a score of 100,000 measures take 0.75 s to open, and 200
 Taking or deleting a million measures at once takes under a second.
 
 ## What's checked
+The proofs start from the function that each command calls. Reading the command line, passing its
+words to that function, and printing the answer are only tested.
+
 **Proved,** of the history in memory:
 - Moving to a state by any route, or looking at it, gives exactly the score that it had when it was
   made. The current score always matches the current state.
 - `insert`, `append`, `replace`, `delete` and `take` change just the measures that they name, and are
   refused only if there's no such place, range or source. A take puts in exactly the source's
-  measures. One undo after any edit gives back the score from before it.
+  measures.
+- One undo after any edit gives back the score from before it. Each measure of an `append` or an
+  `insert` is an edit of its own.
 - Undo goes to the parent, a plain redo to the child that was used last, and `redo STATE` to the
   child that leads there. Each is refused only if there's none.
-- Only `prune` removes a state, and only `unname` an edition. An edit or a move counts as one move,
-  and marks only the state that it arrives at as visited. A take counts one more move before that,
-  which marks its source. Naming and pruning are no move, and make no new visit.
+- Only `prune` removes a state, and only `unname` an edition.
+- An edit, undo, redo, `goto` or `open` counts as one move, and visits only the state that it arrives
+  at. A take counts one more, for a visit to its source. Naming and pruning count as neither a move
+  nor a visit.
 - The list of branches has every state, and each branch is whole, in order and has the age that's
   described above. All that plain undos or redos can reach has age 0.
 - Pruning leaves the current score and every edition as they were. A state stays, with its place and
-  score, just if its branch is young or it leads to an edition. Every state that was visited within
-  the limit stays, and plain redos go the same way as before.
-- Pruning changes no kept state's last use, which counts visits to all that followed from it, and
-  makes no kept state's branch older.
+  score, if its branch is young or it leads to an edition, and otherwise it goes. Every state that was
+  visited within the limit stays, and plain redos go the same way as before.
+- Pruning makes no kept state's branch older. A visit to a pruned state still counts for the kept
+  states that led to it.
 - Doing what `diff`'s places say, from the last to the first, gives exactly the source's score, and a
   measure lies between any two places. That rests on the search for matching measures, which isn't
   proved: its matches are checked on every call. That it finds as many as possible is only tested.
 - `export` picks exactly the measures of the current score, the edition or the state, and is refused
   only if there's no such source. Its text is each of those with one newline after it.
 
-The proofs start from the function that each command calls. Reading the command line, passing its
-words to that function, and printing the answer are only tested.
-
 **Proved,** of the bytes:
-- A head reads back as it was written. A snapshot, and the records of any commands after it or from
-  an empty score, replay to the same history: its states, scores, visits, editions and place. Bytes
-  past the committed length make no difference to it, and nor do marks.
-- The copy of a head in a mark reads back, and a search of bytes that hold one never comes up empty.
+- A head reads back as it was written. That a damaged head is noticed is only tested.
+- A log replays to the history that was saved in it: its states, scores, visits, editions and place.
+  Marks, and bytes past the committed length, make no difference to that history.
+- If a log holds a whole copy of a head, the search for marks finds one. That each mark really holds
+  such a copy, and that the search gives the latest, are only tested.
 - A log that's shorter than its head says, or doesn't match its checksum, is never accepted. A change
   to any one committed byte breaks that checksum. Wider damage could match it by chance.
 
 **Proved,** of the order of a command's steps:
-- It takes the lock before it reads the head, and works on the history that's replayed for that head.
-  It commits only after the files have opened without complaint and its changes have been accepted.
-  A command that only prints or exports commits nothing, and loading a score writes and removes
+- It asks for the lock before it reads the head, and works on the history that's replayed for that
+  head. It commits only after the files have opened without complaint and its changes have been
+  accepted.
+- A command that only prints or exports commits nothing, and loading a score writes and removes
   nothing.
-- An edit, a move or a change of names saves the history that it reports. An append writes only past
-  the committed length, keeps the last commit's mark if that's whole, and is synced before the head
-  is replaced. A new log is saved before the head that names it.
+- An edit, a move or a change of names saves the history that it reports.
+- A commit that adds to a log writes only past the committed length, and keeps the last commit's mark
+  if that's whole. What it adds is synced before the head is replaced, and so is a new log.
 - A commit's mark is written only after its head has been saved, and is synced before an old log is
   removed or the command succeeds. A head is refused if the search for a later mark finds one.
-- `repair` takes the lock first, and writes only a head that has opened without complaint, and only
-  after one was refused.
+- `repair` replaces the head only after one was refused, and only with one that opens without
+  complaint.
 - `export --to` saves only to FILE, and only the whole export. It does that only after the score has
-  opened, the source has been found, and FILE has been judged not to be a score's file. That it's
-  judged rightly, and that the save is all or nothing, are only tested.
+  opened, the source has been found, and FILE has passed the check for a score's own files.
 
-These proofs stop at the calls to the disk. That the right files are read, written and removed, that
-`prune` saves what it has pruned, that the lock is held to the end, and that the steps add up to crash
-safety are only tested. So is that every old head is noticed, and that `repair` gets to the last
-commit.
+These proofs stop at the calls to the disk, so the following are only tested:
+- The steps add up to crash safety, and an export is all or nothing.
+- The lock keeps other commands out, and is held to the end.
+- The right files are read, written and removed, and an export's check knows a score's own files.
+- `prune` saves what it has pruned.
+- Every old head is noticed, and `repair` gets to the last commit.
 
-**Checked on every rewrite,** as well as proved: the new log replays to the same history, before the
-old one is given up. The comparison is proved to notice any difference.
+Nothing checks that FOLDER leads to the same score from one step to the next. If you move another
+score into its place, or point its link at one, while a command runs, that score can be destroyed.
+REVIEWS.md has the case.
+
+**Checked whenever a new log is started,** as well as proved: it replays to the same history, before
+the old one is given up. The comparison is proved to notice any difference.
 
 **Tested:**
 - Commands, including `prune` and `repair`, are all or nothing under a simulated kill, power cut or
