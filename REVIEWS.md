@@ -68,3 +68,86 @@ README.md or NOTES.md allows or half allows each of these. I saw each, and each 
 - **A backup made of hard links (`cp -al`) isn't separate.** After an edit in one folder, the other
   asks for `repair`, which brings that edit into it.
 - **An old head beside a log that's cut back to match gives the earlier score,** with no warning.
+
+## 2027-01-06, a second review, at 2272c06
+
+The code is as it was for the review above, and I don't repeat what that found.
+
+### What I tried
+All with the built program. Only what's listed further down went wrong.
+- Backups restored over a folder that's still there, two copies of a score that have both been used,
+  and links inside the folder.
+- Files and folders that are read-only, unreadable or someone else's, as root with no capabilities.
+- 4,825 runs of 12 cases, with an error or a signal at each file call in turn, including reads,
+  listings and the lock. Each left the score and FILE as before or after, and none claimed a false
+  success.
+- 150 random scores, each written by the version before marks, then the one before `take`, then this
+  one. All read the same, and 1,200 of their old heads were refused and then fully repaired.
+- Readers that overlap an edit, lopsided and repetitive diffs, and insertions in a long score.
+- Closed and full outputs, a limit on file size, paths in /dev, paths that aren't UTF-8, and words that
+  look like options or commands.
+
+I made no real power cut, and tried no network disk.
+
+### Bugs, worst first
+**1. After a score is copied over another copy of it, `repair` can throw away the newer work.**
+```sh
+score desk init; score desk append A; cp -r desk laptop
+score desk prune --older-than 100
+score laptop append B C; score laptop name final
+cp laptop/* desk/
+score desk status; score desk repair; score desk print final
+```
+- Right: `repair` keeps B, C and `final`, or refuses and changes nothing. They reported success, and
+  the head that it replaces is the latest one, with its whole log beside it. README.md says to restore
+  by copying, and that `repair` goes up to the last commit or refuses. None of its cases where "the
+  files can't show that there was later work" applies, and rules 3, 5 and 9 forbid the loss.
+- Seen: `status` says that the head is out of date, and to run `repair`. That prints `state 1,
+  1 measure` and exits with 0, with no warning. Then there's `no edition named final`, and the next
+  edit removes the log that had B and C. After `cp desk/* laptop/` and an edit there, no copy is left.
+- No prune is needed: 26 pairs of `undo` and `redo` at the desk do the same.
+
+**2. Readers that overlap keep an edit waiting for as long as they go on.**
+```sh
+score s init; seq -f 'm %.0f' 1 1000000 | xargs -d '\n' score s append
+for k in 1 2; do while [ ! -e stop ]; do score s export --to $k.txt; done & done
+sleep 1; timeout 180 score s append X; touch stop
+```
+- Right: the append runs within a second or so. README.md says that commands take turns, and each of
+  these takes about 0.3 s.
+- Seen: it says `waiting for the lock`, and still hadn't run after 180 s, while later exports kept
+  going ahead of it. Nothing is lost. It takes a long score: at 100,000 measures, three such loops
+  held an edit up for 5 s at worst, and at 10,000 not noticeably.
+
+**3. A log that links to a file in its own folder works for a while, and then every change fails.**
+```sh
+score s init; score s append A; mv s/history-0.log s/music; ln -s music s/history-0.log
+score s append B; while score s undo && score s redo; do :; done; score s append C
+```
+- Right: it goes on working, since NOTES.md refuses only a link that leads outside the folder.
+- Seen: `append B` and 26 pairs of moves work. From then on, moves, `append` and `name` exit with 3:
+  `"s/history-0.log": access is denied`. `prune` does so from the start. The score can still be read,
+  and the message does say to remove the link.
+
+**4. Two of the rules for `--to` don't hold in /dev/fd.** Both are minor.
+- `score s export --to >(cat)` exits with 3: `"/dev/fd/63": it's a pipe, a socket or a device that
+  can't be used here`. README.md says that a path in /dev is written directly, as /dev/stdout is when
+  it's a pipe.
+- `score s export --to /dev/fd/3 3< other/history-0.log` overwrites that sound log and exits with 0,
+  and `other` no longer opens. By rule 15 it should exit with 3. I doubt that anyone would type it.
+
+### For the owner to decide
+README.md allows or half allows each of these. I saw each, and each could hurt a user.
+- **A backup can't be restored by copying it over the folder, if a new log has been started since.**
+  Back up, prune a branch by mistake, and `cp backup/* sonata/`. Commands ask for `repair`, which
+  brings back the pruned score and so undoes the restore. If the newer log has a damaged byte, which
+  is when I'd want the backup, then neither `status` nor `repair` works. README.md doesn't say to
+  empty the folder first.
+- **One long insertion at the start slows every later command.** After `insert 1` with 20,000 measures
+  in a score of a million, `status` and `undo` each take 54 s, where opening took 0.3 s. README.md
+  warns of the cost, but its figures are for a shorter score.
+- **Swapping two halves of a score is enough to make `diff` slow.** With 100,000 measures, one `take`
+  and one `delete` make it take 22 s. README.md's formula covers that, but it speaks only of measures
+  that are "thoroughly reordered".
+- **A measure `-h` or `--help` makes `append` add nothing, and exit with 0.** `append C -h E` prints the
+  usage, so a script that imports a file wouldn't notice. README.md does say to put `--` first.
