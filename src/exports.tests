@@ -1,12 +1,10 @@
 // Exports, run by the real main on a simulated machine.
-import file_details
-import system { Disk, Fs }
-import unix { FileControl, FileInfo }
 import server/scenarios {
   check_all_or_nothing, check_concurrent, main_host, read_file, remove_file, run_command,
   write_file,
 }
 import ./crashes { Crash, crash_during, max_changes }
+import ./folders { make_link }
 import ./old_heads { all_files, prune, put_back, score, with_backup }
 
 // The score is one measure of two lines, at state 4. The edition has three, at state 3.
@@ -94,15 +92,6 @@ test "nothing is written if the score can't be opened" with scenarios {
     remove_file("s/head")
     expect failure(export, 1) == "score: there's no score in s\n"
   })
-}
-
-fn make_link(target: Str, at: Path) {
-  var changed = main_host().edit_disk(disk => copy disk)
-  with Fs, Disk, FileInfo, FileControl = edit changed {
-    file_details.make_symlink(system.any_path(target), at)
-  }
-
-  main_host().edit_disk(disk => { disk = copy changed })
 }
 
 fn check_spared(path: Str) {

@@ -1,0 +1,107 @@
+// However FOLDER is reached, a command keeps to one score.
+import file_details
+import io
+import sim
+import system { Disk, Fs }
+import unix { FileControl, FileInfo }
+import server/scenarios { main_host, run_command }
+import ./old_heads { Files, all_files, prune, put_back, score, with_backup }
+
+pub fn make_link(target: Str, at: Path) {
+  var changed = main_host().edit_disk(disk => copy disk)
+  with Fs, Disk, FileInfo, FileControl = edit changed {
+    file_details.make_symlink(system.any_path(target), at)
+  }
+
+  main_host().edit_disk(disk => { disk = copy changed })
+}
+
+fn rename(from: Path, to: Path) {
+  var changed = main_host().edit_disk(disk => copy disk)
+  with Fs, Disk, FileInfo, FileControl = edit changed { io.rename(from, to) }
+  main_host().edit_disk(disk => { disk = copy changed })
+}
+
+// The contents of each file in a folder, by its name.
+pub fn files_in(folder: Str) -> Files {
+  var files: Files = Map()
+  for path, contents in all_files() {
+    if path.strip_prefix("{folder}/") is some(name) { files[name] = contents }
+  }
+
+  files
+}
+
+// The ways to make the link `current` lead to `other` and not `s`, and where each is afterwards.
+table Swap | first: Str | second: Str {
+  relink   | "s"        | "other"
+  move     | "moved"    | "s"
+}
+
+fn Swap.make(self) {
+  match self {
+    :relink => {
+      make_link("other", "next")
+      rename("next", "current")
+    }
+    :move => {
+      rename("s", "moved")
+      rename("other", "s")
+    }
+  }
+}
+
+// Swaps the folder before each of the command's file operations but the first, which finds it.
+fn check_every_swap(command: Str) {
+  for setup in ["init", "append F", prune, "name final"] {
+    expect run_command("other {setup}").exit_code == 0
+  }
+
+  make_link("s", "current")
+  before = main_host().edit_disk(disk => copy disk)
+  undisturbed = run_command("current {command}")
+  expect undisturbed.exit_code == 0
+  (first, second, draft) = (files_in("s"), files_in("other"), scenarios.read_file("draft.txt"))
+  way = each(Swap.all)
+  var operation = 2
+  loop {
+    main_host().edit_disk(disk => { disk = copy before })
+    (result, swapped) = sim.pause_at_file_operation(
+      operation,
+      1m,
+      () => run_command("current {command}"),
+      _ => way.make() catch e { panic("the swap should work: {e}") },
+    )
+
+    if swapped is none { break }
+    expect files_in(way.second) == second
+    expect files_in(way.first) == first
+    expect result == undisturbed and scenarios.read_file("draft.txt") == draft
+    operation += 1
+  }
+
+  expect operation > 5
+}
+
+test "a command keeps to its score, whenever another takes its place" with scenarios {
+  set_time_limit(120s)
+  slow: List<Str> = ["append {"C ".repeat(50)}", "goto 0", "goto 50", "goto 0"]
+  with_backup(each([], ["append A B"], slow), _ => {
+    check_every_swap(each("append X", prune, "history", "export --to draft.txt"))
+  })
+}
+
+test "so does repair" with scenarios {
+  with_backup(["append A"], backup => {
+    _ = score(each("append B", prune))
+    put_back(backup)
+    check_every_swap("repair")
+  })
+}
+
+test "so does init" with scenarios {
+  with_backup([], _ => {
+    rename("s/head", "s/notes")
+    check_every_swap("init")
+  })
+}
