@@ -5,7 +5,7 @@ import sim
 import system { Disk, Fs }
 import unix { FileControl, FileInfo }
 import server/scenarios { main_host, run_command }
-import ./old_heads { Files, all_files, prune, put_back, score, with_backup }
+import ./old_heads { Files, all_files, opening_commands, prune, put_back, score, with_backup }
 
 pub fn make_link(target: Str, at: Path) {
   var changed = main_host().edit_disk(disk => copy disk)
@@ -103,5 +103,21 @@ test "so does init" with scenarios {
   with_backup([], _ => {
     rename("s/head", "s/notes")
     check_every_swap("init")
+  })
+}
+
+test "every command treats a FOLDER that ends in /. as that folder" with scenarios {
+  with_backup([], _ => {
+    folder = each("new/.", "new/./.", "new//.", "new/./", "/here/new/.")
+    expect run_command("{folder} status").exit_code == 1
+    expect run_command("{folder} init").stdout == "state 0, 0 measures\n"
+    for command in "append A B C; name final; {opening_commands}; repair".split(';') {
+      expect run_command("{folder} {command}") == run_command("s {command}")
+      expect files_in("new") == files_in("s")
+    }
+
+    expect run_command("{folder} export --to new/head").exit_code == 3
+    expect run_command("{folder} export --to {folder}/draft.txt").exit_code == 0
+    expect scenarios.read_file("new/draft.txt") == score("export")
   })
 }

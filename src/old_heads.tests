@@ -47,7 +47,7 @@ pub fn put_back(backup: Files, with_log: Bool = false) {
 
 pub const prune = "prune --older-than 0"
 
-const opening_commands = "print; print final; peek 0; status; history; editions; append D; "
+pub const opening_commands = "print; print final; peek 0; status; history; editions; append D; "
   + "insert 1 D; replace 1 D; delete 1; undo; redo; goto 0; open final; name other; unname final; "
   + "delete 1-2; take 1 --state 1; diff --state 0; export; {prune}"
 
