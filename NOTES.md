@@ -29,6 +29,8 @@
 14. If an export is killed, or the disk fills, FILE is as it was before or has the whole export, and
     never a part.
 15. An export never takes the place of a score's own files.
+16. A command acts wholly on the score that it began with, or exits with 3. It never changes another
+    score's head or logs, or stops it from opening.
 
 The owner has allowed one exception to rules 5 and 6: `repair` takes a newer log with no mark if that
 replays. README.md has the warning.
@@ -56,7 +58,6 @@ replays. README.md has the warning.
   that branch, and so may get younger.
 - `init` refuses a folder that has a head or a log. Any file named like `history-7.log` is taken for
   a log, so a commit may remove it. Other files in the folder are left alone.
-- The folder may be a symbolic link, but a log that links to somewhere outside it is refused.
 - A log that's read-only stops pruning as well as edits.
 - If an old log can't be removed after a commit, the command warns and still succeeds. The next
   commit tries again.

@@ -133,6 +133,9 @@ log. It needs room for both meanwhile, and none is reserved. An ordinary command
 many moves have made the log slow to replay. A new log gets the owner and permissions of the one
 before it, and the first gets the head's. Commands take turns, by a lock on the folder.
 
+FOLDER may be a link. A command opens it once and keeps to that score, even if the link is changed or
+another folder is moved into its place meanwhile. A head or a log that's itself a link exits with 3.
+
 Surviving a power cut takes a disk that can sync a folder. On one that can't, commands give no
 warning, and a power cut can leave a head that needs `repair` or, soon after a new log was started, a
 score that won't open.
@@ -227,10 +230,6 @@ These proofs stop at the calls to the disk, so the following are only tested:
 - `prune` saves what it has pruned.
 - Every old head is noticed, and `repair` gets to the last commit.
 
-Nothing checks that FOLDER leads to the same score from one step to the next. If you move another
-score into its place, or point its link at one, while a command runs, that score can be destroyed.
-REVIEWS.md has the case.
-
 **Checked whenever a new log is started,** as well as proved: it replays to the same history, before
 the old one is given up. The comparison is proved to notice any difference.
 
@@ -243,6 +242,7 @@ the old one is given up. The comparison is proved to notice any difference.
 - An export leaves FILE as it was or whole under those simulated faults and a full disk, and as the
   built program is killed at each write, sync and rename. It spares a head or a log by many paths and
   links, and one that's stalled can't replace a later export with an earlier score.
+- Each kind of command keeps to its score if FOLDER is relinked or replaced before any file operation.
 - Two commands at once act as if they ran in turn, and six real ones at once lose no edit.
 - Generated runs of commands, with odd texts, match a model that keeps whole scores. Some have 500
   steps, and have to see a slow log replaced. That covers the command line, saving and reopening, and

@@ -117,25 +117,27 @@ test "an export never takes the place of the head or a log, however it's reached
   })
 }
 
-test "nor does it replace a file that the head or a log links to" with scenarios {
+test "a head or a log that's a link is refused, and the file that it leads to is left alone"
+    with scenarios {
   with_backup(sketched, before => {
     name = each("head", "history-0.log")
     write_file("s/moved", before["s/{name}"])
     remove_file("s/{name}")
     make_link("moved", "s/{name}")
-    check_spared("s/moved")
-    expect score("export") == "F A\nC\n"
+    for command in ["export --to s/moved", "export", "append G", prune, "repair"] {
+      expect failure(command, 3).starts_with("score: \"s/{name}\": ")
+    }
   })
 }
 
-test "nor the head by another spelling, on a disk that ignores case" with scenarios {
+test "an export spares the head by another spelling, on a disk that ignores case" with scenarios {
   with_backup(sketched, _ => {
     main_host().edit_disk(disk => { disk.ignores_case = true })
     check_spared(each("s/HEAD", "s/History-0.log"))
   })
 }
 
-test "nor another score's head or log" with scenarios {
+test "an export spares another score's head or log" with scenarios {
   with_backup(sketched, _ => {
     for command in ["init", "append A"] { expect run_command("other {command}").exit_code == 0 }
     check_spared("other/head")

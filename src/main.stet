@@ -133,6 +133,9 @@ fn run(folder: Path, command: Command) -> Text {
     command is :prune(options) and max_age == options.older_than
   }
 
+  // FOLDER is looked up only once, since it may come to lead to another score.
+  claim store.find.calls.size <= 1
+
   // Looking changes nothing.
   claim if command is :print(_)
       | :peek(_)

@@ -8,8 +8,11 @@
 //
 // Pruning commits in the same way, with a head that names a new log, and so does a commit that
 // finds the log slow to replay. The old log is removed last.
+//
+// A command opens the folder once, and reaches every file through that. The path may lead to
+// another score a moment later.
 import file_details
-import io
+import io { Folder }
 import ./history { Change, History }
 import ./layout { Head, NewerLog, Replayed }
 import ./views
@@ -22,52 +25,60 @@ pub type OldHead { later: Head }
 // An export would have taken the place of a head or a log.
 pub data ScoreFile { path: Text }
 
-fn head_path(folder: Path) -> Path { "{folder}/head" }
+const head_name = "head"
 
-fn log_path(folder: Path, head: Head) -> Path { "{folder}/{head.log_name()}" }
-
-fn log_names(folder: Path) -> List<Text> {
-  io.list_names(folder).filter(name => layout.is_log_name(name))
+fn log_names(folder: Folder) -> List<Text> {
+  folder.list_names().filter(name => layout.is_log_name(name))
 }
 
 // Starts an empty score. A log without a head may be all that's left of one, so it's refused too.
-pub fn create(folder: Path) {
+pub fn create(path: Path) {
   claim before save_head(_, _) {
-    io.exists returned false and any log_names(_) returned names { names.is_empty() }
+    Folder.exists returned false and any log_names(_) returned names { names.is_empty() }
   }
 
-  io.make_folders(folder)
-  _lock = lock(folder, shared: false)
-  if io.exists(head_path(folder)) or not log_names(folder).is_empty() { fail FolderError.occupied }
+  folder = find(path, to_edit: true) catch FolderError(_) { Folder.open_or_create(path) }
+  io.sync_parent(path)  // A folder that was there already may not be durable yet.
+  _lock = folder.lock()
+  if folder.exists(head_name) or not log_names(folder).is_empty() { fail FolderError.occupied }
   save_head(folder, Head {})
 }
 
 // Returns the history as it was last committed.
-pub fn load(folder: Path) -> History {
+pub fn load(path: Path) -> History {
   claim save_head never called
-  claim never uses files except [files.read, io.lock, io.sync]
-  claim before read_head(_) { lock returned _ }
+  claim never uses files except [find, Folder.lock, Folder.sync, Folder.read, log_names]
+  claim before read_head(_) { Folder.lock returned _ }
   claim before open(_, head) { read_head returned head }
   claim if succeeds {
     any open(_, _) returned opened { result == opened.history }
   }
 
-  _lock = lock(folder, shared: true)
+  folder = find(path, to_edit: false)
+  _lock = folder.lock(shared: true)
   settle(folder) catch _ {}  // A score can still be read from a disk that takes no writes.
   open(folder, read_head(folder)).history
 }
 
 // Saves the measures that `choose` finds in the history as plain text, and returns their count.
 // The lock is held until then, or an earlier score could be saved over a later export.
-pub fn export<E>(folder: Path, file: Path, choose: fn(History) -> List<Text> fails E) -> Size {
-  claim never uses files except [files.read, io.lock, io.sync, io.save]
-  claim before read_head(_) { lock returned _ }
+pub fn export<E>(path: Path, file: Path, choose: fn(History) -> List<Text> fails E) -> Size {
+  claim never uses files except [
+    find,
+    Folder.lock,
+    Folder.sync,
+    Folder.read,
+    log_names,
+    is_score_file,
+    io.save,
+  ]
+  claim before read_head(_) { Folder.lock returned _ }
   claim before open(_, head) { read_head returned head }
 
   // Only FILE is written, and only with the whole export.
-  claim before io.save(path, text, _) {
-    identical(path, file)
-      and is_score_file(file: path) returned false
+  claim before io.save(written, text, _) {
+    identical(written, file)
+      and is_score_file(file: written) returned false
       and any open(_, _) returned opened {
         choose(opened.history) returns measures and text == views.plain(measures).bytes
       }
@@ -75,10 +86,11 @@ pub fn export<E>(folder: Path, file: Path, choose: fn(History) -> List<Text> fai
 
   claim if succeeds { io.save returned _ }
 
-  _lock = lock(folder, shared: true)
+  folder = find(path, to_edit: false)
+  _lock = folder.lock(shared: true)
   settle(folder) catch _ {}  // A score can still be read from a disk that takes no writes.
   measures = choose(open(folder, read_head(folder)).history)
-  is_needed = is_score_file(folder, file) catch e { fail io.error(file, e.reason) }
+  is_needed = is_score_file(folder, path, file) catch e { fail io.error(file, e.reason) }
   if is_needed { fail ScoreFile { path: file.display() } }
   io.save(file, views.plain(measures))
   measures.size
@@ -86,24 +98,37 @@ pub fn export<E>(folder: Path, file: Path, choose: fn(History) -> List<Text> fai
 
 // Whether saving to `file` would replace a score's head or log, or make a file that's taken for one
 // of this score's logs. Any path may go through links, so they can't be compared by their spelling.
-fn is_score_file(folder: Path, file: Path) -> Bool {
-  for name in log_names(folder) + ["head"] {
-    if io.is_same_file(file, "{folder}/{name}") { return true }
+fn is_score_file(folder: Folder, path: Path, file: Path) -> Bool {
+  if io.stat(file) is some(found) {
+    for name in log_names(folder) + [head_name] {
+      if folder.stat(name) is some(own) and own.is_same_file(found) { return true }
+    }
   }
 
   target = file_details.resolve_link(file)
   name = target.name()?.bytes.utf8() else return false
-  if name != "head" and not layout.is_log_name(name) { return false }
-  if io.is_within(target, "{folder}/{name}") { return true }
+  if name != head_name and not layout.is_log_name(name) { return false }
+  if io.is_within(target, "{path}/{name}") { return true }
 
   // Another score's folder is outside the program's limits, so only the contents can tell.
   io.stat(target)?.kind == :file and layout.is_head_or_log(io.read(target))
 }
 
 // Commits all of the changes that `plan` asks for, or none, and returns the history after them.
-pub fn commit<E>(folder: Path, plan: fn(History) -> List<Change> fails E) -> History {
-  claim never uses files except [files.read, io.lock, io.sync, append, start_log]
-  claim before read_head(_) { lock(shared: false) returned _ and io.sync returned _ }
+pub fn commit<E>(path: Path, plan: fn(History) -> List<Change> fails E) -> History {
+  claim never uses files except [
+    find,
+    Folder.lock,
+    Folder.sync,
+    Folder.read,
+    log_names,
+    append,
+    start_log,
+  ]
+  claim before read_head(_) {
+    Folder.lock(shared: false) returned _ and Folder.sync returned _
+  }
+
   claim before open(_, head) { read_head returned head }
 
   // Damaged files aren't written over, and a refused command writes nothing.
@@ -147,7 +172,8 @@ pub fn commit<E>(folder: Path, plan: fn(History) -> List<Change> fails E) -> His
       }
   }
 
-  _lock = lock(folder, shared: false)
+  folder = find(path, to_edit: true)
+  _lock = folder.lock()
   settle(folder)
   head = read_head(folder)
   opened = open(folder, head)
@@ -176,14 +202,18 @@ pub fn commit<E>(folder: Path, plan: fn(History) -> List<Change> fails E) -> His
 }
 
 // Commits any change to the history, even one that removes some, and frees the space that it saves.
-pub fn rewrite(folder: Path, change: fn(edit History)) {
-  claim never uses files except [files.read, io.lock, io.sync, start_log]
-  claim before read_head(_) { lock(shared: false) returned _ and io.sync returned _ }
+pub fn rewrite(path: Path, change: fn(edit History)) {
+  claim never uses files except [find, Folder.lock, Folder.sync, Folder.read, log_names, start_log]
+  claim before read_head(_) {
+    Folder.lock(shared: false) returned _ and Folder.sync returned _
+  }
+
   claim before open(_, head) { read_head returned head }
   claim before start_log(_, head, _) { open(head: head) returned _ }
   claim if succeeds { start_log returned _ }
 
-  _lock = lock(folder, shared: false)
+  folder = find(path, to_edit: true)
+  _lock = folder.lock()
   settle(folder)
   head = read_head(folder)
   var changed = open(folder, head).history
@@ -192,9 +222,9 @@ pub fn rewrite(folder: Path, change: fn(edit History)) {
 }
 
 // Brings an old head up to the last commit, and returns the history that was committed then.
-pub fn repair(folder: Path) -> History {
-  claim never uses files except [files.read, io.lock, io.sync, save_head]
-  claim before read_head(_) { lock(shared: false) returned _ }
+pub fn repair(path: Path) -> History {
+  claim never uses files except [find, Folder.lock, Folder.sync, Folder.read, log_names, save_head]
+  claim before read_head(_) { Folder.lock(shared: false) returned _ }
 
   // A head is replaced only if it was refused, and only by one that opens without complaint.
   claim before save_head(_, saved) { open failed _ and open(head: saved) returned _ }
@@ -204,7 +234,8 @@ pub fn repair(folder: Path) -> History {
     }
   }
 
-  _lock = lock(folder, shared: false)
+  folder = find(path, to_edit: true)
+  _lock = folder.lock()
   settle(folder) catch _ {}  // A sound score needs no writes.
   found = read_head(folder)
   var last = found
@@ -215,7 +246,7 @@ pub fn repair(folder: Path) -> History {
     }
 
     if last != found {
-      io.sync(log_path(folder, last))  // It may only just have been restored.
+      folder.sync(last.log_name())  // It may only just have been restored.
       save_head(folder, last)
     }
 
@@ -223,20 +254,22 @@ pub fn repair(folder: Path) -> History {
   }
 }
 
-fn lock(folder: Path, shared: Bool) -> io.Lock {
-  io.lock("{folder}/", shared: shared) catch io.Error { reason: :missing, .. } {
+fn find(path: Path, to_edit: Bool) -> Folder {
+  {
+    if to_edit { Folder.open_to_edit(path) } else { Folder.open_to_read(path) }
+  } catch io.Error { reason: :missing, .. } {
     fail FolderError.no_score
   }
 }
 
 // A killed command may have replaced the head and not yet synced the folder. Without this, a power
 // cut could take back a commit that had since been shown or built on.
-fn settle(folder: Path) { io.sync(folder) }
+fn settle(folder: Folder) { folder.sync() }
 
-fn read_head(folder: Path) -> Head {
+fn read_head(folder: Folder) -> Head {
   claim if succeeds { Head.decode returned result }
 
-  file = io.read(head_path(folder)) catch io.Error { reason: :missing, .. } {
+  file = folder.read(head_name) catch io.Error { reason: :missing, .. } {
     if log_names(folder).is_empty() { fail FolderError.no_score }
     fail layout.Damage.no_head
   }
@@ -246,7 +279,7 @@ fn read_head(folder: Path) -> Head {
 
 // Replays the head's log. A commit would write over the rest of it and remove any other, so none
 // may have later work, as it would if an old copy of the head had been put back.
-fn open(folder: Path, head: Head) -> Replayed {
+fn open(folder: Folder, head: Head) -> Replayed {
   claim if succeeds {
     any layout.replay(used, _) returned replayed { used == head and result == replayed }
   }
@@ -283,21 +316,21 @@ fn open(folder: Path, head: Head) -> Replayed {
   opened
 }
 
-fn read_log(folder: Path, head: Head) -> List<u8> {
-  io.read(log_path(folder, head)) catch io.Error { reason: :missing, .. } {
+fn read_log(folder: Folder, head: Head) -> List<u8> {
+  folder.read(head.log_name()) catch io.Error { reason: :missing, .. } {
     if head.log_size > 0 { fail layout.Damage.short_log }
     []
   }
 }
 
 // Oldest first.
-fn read_newer_logs(folder: Path, head: Head) -> List<NewerLog> {
+fn read_newer_logs(folder: Folder, head: Head) -> List<NewerLog> {
   var logs = List<NewerLog>()
   for name in log_names(folder) {
     number = layout.log_generation(name) else panic("only logs were listed")
     generation = Size.of(number) else fail layout.Damage.stale_head
     if generation > head.generation {
-      logs.push(NewerLog { generation, contents: io.read("{folder}/{name}") })
+      logs.push(NewerLog { generation, contents: folder.read(name) })
     }
   }
 
@@ -308,7 +341,7 @@ fn read_newer_logs(folder: Path, head: Head) -> List<NewerLog> {
 // The first `mark_size` bytes of the records are the head's mark, which is in the log already. It's
 // never cut off, or a crash would leave the last commit unmarked. It's written again all the same,
 // since if its sync failed, it reads back but isn't on the disk.
-fn append(folder: Path, head: Head, records: [u8], mark_size: Size) {
+fn append(folder: Folder, head: Head, records: [u8], mark_size: Size) {
   // Committed bytes are never cut off or written over.
   claim before create_log(_, _, _) { head.log_size == 0 }
   claim before io.File.resize(_, size) { size == head.log_size + mark_size }
@@ -323,7 +356,7 @@ fn append(folder: Path, head: Head, records: [u8], mark_size: Size) {
 
   next = head.extended(records)
   if head.log_size == 0 { create_log(folder, head, head) }
-  log = io.open_to_write(log_path(folder, head))
+  log = folder.open_to_write(head.log_name())
   log.resize(head.log_size + mark_size)
   log.write_at(head.log_size, records + room_for_mark(next))
   log.sync()
@@ -335,13 +368,13 @@ fn append(folder: Path, head: Head, records: [u8], mark_size: Size) {
 fn room_for_mark(head: Head) -> List<u8> { List.filled(head.mark().size, u8(0)) }
 
 // Replaces the log with a snapshot of `whole`, and a mark that says which commit it followed.
-fn start_log(folder: Path, head: Head, whole: History) {
+fn start_log(folder: Folder, head: Head, whole: History) {
   // The old log is given up only for one that's on the disk, and that has been replayed.
   claim before create_log(_, _, next) { next.generation > head.generation }
-  claim before publish(_, _) { io.save returned _ and History.is_same_as returned true }
+  claim before publish(_, _) { Folder.save returned _ and History.is_same_as returned true }
   claim before publish(_, next) {
     next.generation > head.generation
-      and any io.save(_, log, _) returned _ { next.commits(log, whole) }
+      and any Folder.save(data: log) returned _ { next.commits(log, whole) }
   }
 
   claim if succeeds { publish returned _ }
@@ -351,21 +384,21 @@ fn start_log(folder: Path, head: Head, whole: History) {
   replayed = layout.replay(next, log) catch _ { panic("a new snapshot can be replayed") }
   if not replayed.history.is_same_as(whole) { panic("a new snapshot has the whole history") }
   create_log(folder, head, next)
-  io.save(log_path(folder, next), log + room_for_mark(next))
+  folder.save(next.log_name(), log + room_for_mark(next))
   publish(folder, next)
 }
 
 // Makes an empty file for the log of `next`, in place of any that a crash left. It gets the owner
 // and permissions of the log that `head` commits, or of the head if there's none, and a save or a
 // write keeps them. Either of those also makes the file's name durable.
-fn create_log(folder: Path, head: Head, next: Head) {
-  model = if head.log_size == 0 { head_path(folder) } else { log_path(folder, head) }
-  io.remove(log_path(folder, next), durable: false)
-  _ = io.create_new(log_path(folder, next), replacing: model)
+fn create_log(folder: Folder, head: Head, next: Head) {
+  model = if head.log_size == 0 { head_name } else { head.log_name() }
+  folder.remove(next.log_name(), durable: false)
+  _ = folder.create_new(next.log_name(), replacing: model)
 }
 
 // Commits by replacing the head. Any other log is then out of date, or was left by a crash.
-fn publish(folder: Path, head: Head) {
+fn publish(folder: Folder, head: Head) {
   // A crash can't leave a mark that's later than the head, and success means that there's a mark.
   claim before write_mark(_, marked) { save_head(head: marked) returned _ }
   claim if succeeds {
@@ -382,26 +415,26 @@ fn publish(folder: Path, head: Head) {
   remove_other_logs(folder, head) catch e { Log.line("score: an old log wasn't removed: {e}") }
 }
 
-fn save_head(folder: Path, head: Head) {
+fn save_head(folder: Folder, head: Head) {
   claim if succeeds {
-    any io.save(_, saved, _) returned _ { saved == head.encode() }
+    any Folder.save(data: saved) returned _ { saved == head.encode() }
   }
 
-  io.save(head_path(folder), head.encode())
+  folder.save(head_name, head.encode())
 }
 
-fn write_mark(folder: Path, head: Head) {
+fn write_mark(folder: Folder, head: Head) {
   claim before io.File.write_at(_, at, written) { at == head.log_size and written == head.mark() }
   claim before io.File.sync(_) { io.File.write_at returned _ }
   claim if succeeds { io.File.sync returned _ }
 
-  log = io.open_to_write(log_path(folder, head), create: false)
+  log = folder.open_to_write(head.log_name(), create: false)
   log.write_at(head.log_size, head.mark())
   log.sync()
 }
 
-fn remove_other_logs(folder: Path, head: Head) {
+fn remove_other_logs(folder: Folder, head: Head) {
   for name in log_names(folder) {
-    if name != head.log_name() { io.remove("{folder}/{name}") }
+    if name != head.log_name() { folder.remove(name) }
   }
 }
