@@ -1,7 +1,7 @@
 // Copies one copy of a score over another. `s` is the one that's copied over.
 import server/scenarios { CommandResult, main_host, remove_file, run_command, write_file }
 import ./folders { files_in }
-import ./old_heads { all_files, opening_commands, prune, score, with_backup }
+import ./old_heads { all_files, opening_commands, prune, put_back, score, with_backup }
 
 fn laptop(command: Str) -> Text {
   result = run_command("laptop {command}")
@@ -33,4 +33,80 @@ test "repair doesn't give up a copy's work for the log of the one that it was co
     copy_files("laptop", "s")
     check_mixed("repair; {opening_commands}", "history-0.log", "history-1.log")
   })
+}
+
+// Each is one commit. # stands for the step's number, and the two short edits are of one length.
+table Step | command: Str {
+  append   | "append C"
+  other    | "append D"
+  long     | "append {"E ".repeat(30)}"
+  leave    | "goto 0"
+  name     | "name n#"
+  prune    | prune
+}
+
+type Steps = List<Step> where it.size <= 4
+
+// Returns the history after them, and the name of its log.
+fn take_steps(folder: Str, steps: [Step], first_number: Int) -> (Text, Text) {
+  for at, step in steps {
+    expect run_command("{folder} {step.command.replace("#", "{first_number + at}")}").exit_code == 0
+  }
+
+  log = files_in(folder).keys().first_where(name => name != "head") else "history-0.log"
+  (run_command("{folder} history").stdout, log)
+}
+
+// Both copies take the shared steps and then their own, and the laptop's is copied over the desk's.
+fn check_copies(both: [Step], at_desk: [Step], on_laptop: [Step]) {
+  with_backup([], _ => {
+    (_, first_log) = take_steps("s", both, 0)
+    backup = all_files()
+    copy_files("s", "laptop")
+    (desk_history, desk_log) = take_steps("s", at_desk, both.size)
+    (laptop_history, laptop_log) = take_steps("laptop", on_laptop, both.size)
+    copy_files("laptop", "s")
+
+    // The work in the head's log counts even if the head is from before it.
+    if laptop_log == first_log and each(false, true) { put_back(backup) }
+
+    // The desk has all the laptop's work if that's none, or if it did the same and then pruned.
+    has_no_work = both.is_empty() and on_laptop.is_empty()
+    carries_on = at_desk.first_items(on_laptop.size + 1) == on_laptop + [Step.prune]
+      and not at_desk[on_laptop.size + 1..].has(:prune)
+    if has_no_work or carries_on {
+      check_repair_gives(desk_history)
+    } else if desk_log <= laptop_log {
+      check_repair_gives(laptop_history)
+    } else {
+      check_mixed("repair; status; append Z", laptop_log, desk_log)
+
+      // README.md's way to keep either version.
+      mixed = main_host().edit_disk(disk => copy disk)
+      for (unwanted, kept) in [(desk_log, laptop_history), (laptop_log, desk_history)] {
+        main_host().edit_disk(disk => { disk = copy mixed })
+        remove_file("s/{unwanted}")
+        check_repair_gives(kept)
+      }
+    }
+  })
+}
+
+fn check_repair_gives(history: Str) {
+  _ = score("repair")
+  expect score("history") == history
+}
+
+test "whatever two copies have done, repair keeps the work that was copied in or refuses" (
+  both: Steps,
+  at_desk: Steps,
+  on_laptop: Steps,
+) with scenarios {
+  set_time_limit(120s)
+  check_copies(both, at_desk, on_laptop)
+}
+
+test "so it does if they differ by one step, even of the same length" with scenarios {
+  set_time_limit(120s)
+  check_copies(each([], [Step.append]), [each(Step.all), :prune], [each(Step.all)])
 }
