@@ -31,9 +31,10 @@
 15. An export never takes the place of a score's own files.
 16. A command acts wholly on the score that it began with, or exits with 3. It never changes another
     score's head or logs, or stops it from opening.
+17. `repair` never gives up work that reported success and is still sound in the head's own log.
 
-The owner has allowed one exception to rules 5 and 6: `repair` takes a newer log with no mark if that
-replays. README.md has the warning.
+The owner has allowed one exception to rules 5, 6 and 17: `repair` takes a newer log with no mark if
+that replays. README.md has the warning.
 
 ## Other rules
 - Several measures in one `append` or `insert` are committed together, but each is its own edit, to
@@ -65,6 +66,12 @@ replays. README.md has the warning.
   it was killed. A disk whose syncs fail can still be read, but without that promise.
 - If a commit can't be marked in the log, the command exits with 3, though its change stands.
 - `repair` changes only the head. An older log stays until the next commit removes it.
+- An old copy of the head and its log, beside a newer log, is repaired if the copy was made just before
+  that log was started, or only new names came between. After any other work, it looks just like a
+  copy that went its own way, so it's refused as one.
+- A head's log that's damaged, but still has a mark, is protected from `repair` as a sound one is.
+- The log of a killed prune marks the commit that it followed, so it too has to carry on from the
+  head's log.
 - If an old head comes with other damage, a command may report either. `repair` reports the damage.
 - An export exits with 3 if FILE is the score's head or a log, by any path or link, or would be taken
   for a log in its folder. So it does for another score's head or log, if that can be read as one.

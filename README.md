@@ -140,11 +140,24 @@ Surviving a power cut takes a disk that can sync a folder. On one that can't, co
 warning, and a power cut can leave a head that needs `repair` or, soon after a new log was started, a
 score that won't open.
 
-Back up and restore the folder as a whole, by copying it. Hard links won't do, since an edit in one
-folder would damage the log that both share. If an old `head` is put back, the later marks show it
-up, and commands exit with 3 and change nothing until you run `repair`. A backup that was copied
-during a command may need that too. `repair` changes nothing on a sound score, and refuses any other
-damage, including a missing head.
+Back up the folder as a whole, by copying it. **A backup must be restored into an empty folder,** and
+so must a copy from another machine, or the logs of the two get mixed. Hard links won't do, since an
+edit in one folder would damage the log that both share.
+
+If an old `head` is put back, the later marks show it up, and commands exit with 3 and change nothing
+until you run `repair`. A backup that was copied during a command may need that too. `repair` changes
+nothing on a sound score, and refuses any other damage, including a missing head.
+
+Copying one copy over another can leave a newer log beside the head's own. `repair` goes over to it
+only if the logs' checksums show that it carries on from every commit in the head's log, or if that
+log is gone or empty. Otherwise it exits with 3, changes nothing and names both logs, as other
+commands do. Then choose a version, or copy the folder first and keep one in each:
+- To keep the version that you copied in, move the log with the higher number out of the folder, and
+  run `repair`.
+- To keep the version that was there, move the log with the lower number out, and run `repair`.
+
+If the copy that you bring in has a log with the same number or a higher one, it replaces the other
+version with no warning.
 
 Scores from the version before marks still open, and what's committed to them is protected from then
 on. That version may no longer read them afterwards. Scores from before `take` open too, and can be
@@ -160,7 +173,9 @@ warning, at once or from `repair`, and the next commit discards what came after 
   empty, and all that's lost is one command, or a prune and changes of names.
 
 A newer log with no mark has no checksum either, so `repair` can only check that it replays. Look
-over the score afterwards: it may have a damaged measure, or some from a command that was killed.
+over the score afterwards: it may have a damaged measure, or some from a command that was killed. If
+the version before marks wrote that log in another copy, it may also lack work from the head's log,
+so copy the folder before you repair it.
 
 Every command replays the whole history. A million appended measures take about 0.2 s to open, and a
 second or so to prune. Insertions near the start of a very long score cost more, and pruning doesn't
@@ -253,6 +268,8 @@ the old one is given up. The comparison is proved to notice any difference.
 - Every flipped bit and every cut in a sample head, and in a log's committed part, is reported.
 - After generated runs of commands and crashes, an old head is refused, and `repair` gives back all
   that reported success. With any byte of a sample log damaged too, it does that or refuses.
+- After generated work on two copies, and a copy of one over the other, `repair` keeps all that was
+  copied in or refuses, and then either version can be kept as described above.
 - Files that the version before marks wrote open, take commits and can be repaired.
 - Generated runs of commands leave every file with the mode, owner and group that the score had.
 - Each character of Unicode is kept as it was typed, and no kind of line break gets into a name.

@@ -1,7 +1,9 @@
 // Copies one copy of a score over another. `s` is the one that's copied over.
 import server/scenarios { CommandResult, main_host, remove_file, run_command, write_file }
 import ./folders { files_in }
-import ./old_heads { all_files, opening_commands, prune, put_back, score, with_backup }
+import ./old_heads {
+  all_files, log_before_commit, opening_commands, prune, put_back, score, with_backup,
+}
 
 fn laptop(command: Str) -> Text {
   result = run_command("laptop {command}")
@@ -14,10 +16,10 @@ fn copy_files(from: Str, to: Str) {
 }
 
 // Each command has to name both logs, and change nothing.
-fn check_mixed(commands: Str, older: Str, newer: Str) {
+pub fn check_mixed(commands: Str, older: Str, newer: Str) {
   before = all_files()
-  stderr = "score: can't open s: {newer} may not have all the work that's in {older}, "
-    + "so move the one that you don't want out of the folder, and run `score s repair`\n"
+  stderr = "score: can't open s: its head is out of date or from another copy, and {newer} may "
+    + "lack work that's in {older}, so move one away and run `score s repair`\n"
   for command in commands.split(';') {
     expect run_command("s {command}") == CommandResult { exit_code: 3, stderr }
     expect all_files() == before
@@ -109,4 +111,70 @@ test "whatever two copies have done, repair keeps the work that was copied in or
 test "so it does if they differ by one step, even of the same length" with scenarios {
   set_time_limit(120s)
   check_copies(each([], [Step.append]), [each(Step.all), :prune], [each(Step.all)])
+}
+
+test "a name that one copy removed isn't taken for one that the other added" with scenarios {
+  with_backup(["append A", "name final"], _ => {
+    copy_files("s", "laptop")
+    for command in ["unname final", prune] { _ = laptop(command) }
+    for command in [prune, "name other", prune] { _ = score(command) }
+    copy_files("laptop", "s")
+    check_mixed("repair; status", "history-1.log", "history-2.log")
+  })
+}
+
+test "a copy's work isn't given up for the log of a killed prune either" with scenarios {
+  with_backup(["append A"], _ => {
+    copy_files("s", "laptop")
+    _ = laptop("append B")
+    for command in ["append C D E", prune] { _ = score(command) }
+    write_file("s/history-1.log", log_before_commit())
+    copy_files("laptop", "s")
+    check_mixed("repair; status", "history-0.log", "history-1.log")
+  })
+}
+
+test "nor if its log came without its head, or has a damaged byte" with scenarios {
+  with_backup(["append A"], _ => {
+    copy_files("s", "laptop")
+    _ = laptop("append B")
+    _ = score("append C")
+    head = all_files()[each("s/head", "laptop/head")]
+    _ = score(prune)
+    copy_files("laptop", "s")
+    write_file("s/head", head)
+    log = all_files()["s/history-0.log"]
+    check_mixed("repair", "history-0.log", "history-1.log")
+    for at in 0..log.size {
+      var damaged = copy log
+      damaged[at] ^= 1
+      write_file("s/history-0.log", damaged)
+      check_mixed("repair", "history-0.log", "history-1.log")
+    }
+  })
+}
+
+test "repair follows old logs that were never removed, but not past a gap" with scenarios {
+  with_backup(["append A"], first => {
+    for command in [prune, "append B"] { _ = score(command) }
+    second = all_files()
+    _ = score("append C")
+    third = all_files()
+    _ = score(prune)
+    put_back(first, with_log: true)
+    check_mixed("repair", "history-0.log", "history-2.log")
+    write_file("s/history-1.log", second["s/history-1.log"])
+    check_mixed("repair", "history-0.log", "history-2.log")
+    write_file("s/history-1.log", third["s/history-1.log"])
+    expect score("repair") == "state 3, 3 measures\n"
+  })
+}
+
+test "a copy that lacks only some new names is carried on from" with scenarios {
+  with_backup(["append A", "name m"], backup => {
+    for command in ["name z", "name a", prune, "append B"] { _ = score(command) }
+    history = score("history")
+    put_back(backup, with_log: true)
+    check_repair_gives(history)
+  })
 }

@@ -233,6 +233,10 @@ fn main() -> u8 {
         storage_failed,
         "score: can't open {name}: its head is out of date, so run `score {name} repair`",
       )
+      layout.MixedLogs(mixed) => io.report(
+        storage_failed,
+        "score: can't open {name}: {mixed}, so move one away and run `score {name} repair`",
+      )
       store.ScoreFile { path } =>
         io.report(storage_failed, "score: can't export to {path}: a score needs that file")
       layout.Damage(damage) =>

@@ -3,6 +3,7 @@ import server/scenarios {
   CommandResult, check_all_or_nothing, check_concurrent, main_host, read_file_bytes, remove_file,
   run_command, write_file,
 }
+import ./copies { check_mixed }
 import ./old_heads { log_before_commit }
 
 // Runs a command on the score in the folder s. It has to succeed, and this returns what it printed.
@@ -235,7 +236,7 @@ test "damage is reported, and left as it is" with scenarios {
 }
 
 // Every command has to report the stale head, and leave the newer log for the right head to open.
-fn check_stale_head_is_reported(later: [Str], log: Str) {
+fn check_stale_head_is_reported(later: [Str], log: Str, is_carried_on: Bool = false) {
   old_files = ["s/head", "s/history-0.log"].map(path => (path, read_file_bytes(path)))
   for command in later { _ = score(command) }
   (head, work, history) = (file("s/head"), file(log), score("history"))
@@ -244,8 +245,12 @@ fn check_stale_head_is_reported(later: [Str], log: Str) {
   }
 
   for command in ["print", "status", "append Z", "prune --older-than 0"] {
-    expect run_command("s {command}")
-      == failure(3, "can't open s: its head is out of date, so run `score s repair`")
+    if read_file_bytes("s/history-0.log") is not none and not is_carried_on {
+      check_mixed(command, "history-0.log", log.trim_prefix("s/"))
+    } else {
+      expect run_command("s {command}")
+        == failure(3, "can't open s: its head is out of date, so run `score s repair`")
+    }
   }
 
   expect file(log) == work
@@ -257,7 +262,7 @@ test "a head that's put back beside a newer log is reported" with scenarios {
   prune = "prune --older-than 0"
   with_score(each([], ["append C"]), () => match each(0..3) {
     0 => check_stale_head_is_reported(["append A B", "name d", prune], "s/history-1.log")
-    1 => check_stale_head_is_reported([prune, "name d"], "s/history-1.log")
+    1 => check_stale_head_is_reported([prune, "name d"], "s/history-1.log", is_carried_on: true)
     else => check_stale_head_is_reported(["name d", prune, prune], "s/history-2.log")
   })
 }

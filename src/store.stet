@@ -296,8 +296,11 @@ fn open(folder: Folder, head: Head) -> Replayed {
   }
 
   newer_logs = read_newer_logs(folder, head)
-  for newer in newer_logs {
-    if newer.marked_commit() is some(later) { fail OldHead { later } }
+  for at, newer in reverse newer_logs {
+    later = newer.marked_commit() else continue
+    own_log = read_log(folder, head) catch layout.Damage(_) { [] }  // It's gone.
+    head.check_carried_on(own_log, newer_logs[..at + 1])
+    fail OldHead { later }
   }
 
   log = read_log(folder, head) catch layout.Damage(missing) {
@@ -309,7 +312,9 @@ fn open(folder: Folder, head: Head) -> Replayed {
 
   opened = layout.replay(head, log)
   if head.later_commit(log) is some(later) { fail OldHead { later } }
-  if newer_logs.first_where(newer => newer.is_ahead_of(head, opened)) is some(ahead) {
+  if newer_logs.find_where(newer => newer.is_ahead_of(head, opened)) is some(at) {
+    ahead = newer_logs[at]
+    if ahead.replaced_commit() is not none { head.check_carried_on(log, newer_logs[..at + 1]) }
     fail OldHead { later: ahead.unmarked_commit(opened.history) else fail layout.Damage.stale_head }
   }
 
