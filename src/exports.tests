@@ -196,3 +196,14 @@ test "an export and another command at once act as if they ran in turn" with sce
   other = each("s append G", "s {prune}", "s export --state 2 --to s/draft.txt")
   with_backup(sketched, _ => check_concurrent("s export --to s/draft.txt", other))
 }
+
+test "an export doesn't add a log to another score, or replace a damaged one" with scenarios {
+  with_backup(["append A B"], _ => {
+    for command in ["init", "append A"] { expect run_command("other {command}").exit_code == 0 }
+    var damaged = copy all_files()["other/history-0.log"]
+    damaged[0] ^= 0xff
+    write_file("other/history-0.log", damaged)
+    check_spared(each("other/history-7.log", "other/history-1.log", "other/history-0.log", "head"))
+    expect run_command("s/. export --to other/history-7.txt").stdout == "exported 2 measures\n"
+  })
+}
