@@ -207,3 +207,25 @@ test "an export doesn't add a log to another score, or replace a damaged one" wi
     expect run_command("s/. export --to other/history-7.txt").stdout == "exported 2 measures\n"
   })
 }
+
+test "only its name, or its link's, decides whether a file is refused" (number: u64)
+    with scenarios {
+  set_time_limit(120s)
+  with_backup(["append A"], _ => {
+    expect run_command("other init").exit_code == 0
+    write_file("plain/notes.txt", "")
+    folder = each("s", "other", "plain")
+    log = "history-{number}.log"
+    for name in ["head", log[..]] {
+      // In its own folder, such a file would stop the score from opening.
+      if folder != "s" and each(false, true) { write_file("{folder}/{name}", "any text") }
+      make_link("{folder}/{name}", "to_{name}")
+      make_link("plain/notes.txt", "./{name}")
+      for path in ["{folder}/{name}", "to_{name}", "{name}"] { check_spared(path) }
+    }
+
+    for name in ["head.txt", "HEAD", "{log}.txt", "history-0{number}.log"] {
+      expect score("export --to {folder}/{name}") == "exported 1 measure\n"
+    }
+  })
+}

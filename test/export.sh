@@ -31,6 +31,15 @@ for path in song/head "$PWD/song/history-0.log" parts/../song/history-1.log link
   check_refused "$path"
 done
 
+# A path in /dev is a link to whatever the shell opened.
+for name in head history-0.log; do
+  check_refused /dev/fd/3 3< "backup/$name"
+  check_refused /dev/stdin < "backup/$name"
+done
+
+score export --to /dev/fd/3 3> third > /dev/null
+cmp third whole
+
 rm song/outside
 diff -r song backup
 [ ! -e nowhere ]
