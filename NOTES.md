@@ -1,11 +1,9 @@
 # Notes
 
 ## Open questions about the spec
-- `export --to` takes "any path", but writing over a score's head or log would destroy its history,
-  against rules 2, 3 and 5. So those files are refused (rule 15). Is that what you want?
-- Should FILE be able to go through a link that leads out of the score's folder? For now it's refused,
-  as such a log is, since the program would need the right to write anywhere. The link's target can be
-  named instead.
+- If the head's own log is gone or empty, `repair` goes to the newest marked log, as you asked. So with
+  two newer logs from different copies, it gives up the work in the older of them, which rule 9 would
+  forbid. Should it refuse there too?
 
 ## Rules that must always hold
 1. Undo gives me back exactly the score that I had, and so does coming back to any state by any
@@ -28,7 +26,7 @@
 13. An export has exactly the measures of the score that I asked for.
 14. If an export is killed, or the disk fills, FILE is as it was before or has the whole export, and
     never a part.
-15. An export never takes the place of a score's own files.
+15. An export never takes the place of any score's head or log, or makes a file with such a name.
 16. A command acts wholly on the score that it began with, or exits with 3. It never changes another
     score's head or logs, or stops it from opening.
 17. `repair` never gives up work that reported success and is still sound in the head's own log.
@@ -73,9 +71,7 @@ that replays. README.md has the warning.
 - The log of a killed prune marks the commit that it followed, so it too has to carry on from the
   head's log.
 - If an old head comes with other damage, a command may report either. `repair` reports the damage.
-- An export exits with 3 if FILE is the score's head or a log, by any path or link, or would be taken
-  for a log in its folder. So it does for another score's head or log, if that can be read as one.
-  Elsewhere, `head` and `history-7.log` are names like any other.
+- An export exits with 3 if FILE is a hard link to the score's own head or log.
 - If FILE is a symbolic link, the file that it leads to is written, and the link stays. A FILE that's
   replaced keeps its permissions. One that's read-only, a folder or a named pipe exits with 3.
 - An empty FILE, or `-`, exits with 2.

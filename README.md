@@ -105,11 +105,13 @@ beside FILE and then renamed, so a kill or a full disk leaves FILE as it was or 
 A kill may leave that hidden file, which the next export to FILE removes. A path in /dev, such as
 /dev/stdout, is written directly, with no such promise.
 
-FILE may be in the score's folder, but it can't be the `head`, have a log's name there, or go through
-a link that leads out of that folder. Nor can it be another score's head or log. Those exit with 3.
-Another score's files are known by their names and contents, so a damaged one may be replaced. Nothing
-stops you from making a new file with a log's name in another score's folder, which that score then
-removes or reports as damage.
+An export exits with 3 and writes nothing if FILE, or the file that it links to, is named `head` or
+like a log, wherever it is and whatever it holds. Otherwise FILE may be in the score's folder, but
+can't go through a link that leads out of it.
+
+The same rule covers a path in /dev, such as /dev/fd/3, by the name of the file that the shell opened.
+It has two limits there: it can't see that a hard link with some other name is another score's file,
+and standard output is never checked, so `> sonata/head` destroys that head.
 
 ## Age and pruning
 At a fork, a branch carries on into the child that you used last, and each other child starts a
@@ -236,12 +238,12 @@ words to that function, and printing the answer are only tested.
 - `repair` replaces the head only after one was refused, and only with one that opens without
   complaint.
 - `export --to` saves only to FILE, and only the whole export. It does that only after the score has
-  opened, the source has been found, and FILE has passed the check for a score's own files.
+  opened, the source has been found, and FILE has passed the check for heads and logs.
 
 These proofs stop at the calls to the disk, so the following are only tested:
 - The steps add up to crash safety, and an export is all or nothing.
 - The lock keeps other commands out, and is held to the end.
-- The right files are read, written and removed, and an export's check knows a score's own files.
+- The right files are read, written and removed, and an export's check knows a head or a log.
 - `prune` saves what it has pruned.
 - Every old head is noticed, and `repair` gets to the last commit.
 

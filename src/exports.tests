@@ -50,7 +50,7 @@ test "an export takes at most one source, which has to exist" with scenarios {
 
 test "an export replaces its file, and changes no other" with scenarios {
   with_backup(sketched, before => {
-    path = each("s/draft.txt", "draft.txt", "s/history-07.log", "head", "history-0.log")
+    path = each("s/draft.txt", "draft.txt", "s/history-07.log")
     var expected = copy before
     for (source, count, text) in [
       ("", "1 measure", "F A\nC\n"),
@@ -96,7 +96,7 @@ test "nothing is written if the score can't be opened" with scenarios {
 
 fn check_spared(path: Str) {
   message = failure("export --to {path}", 3)
-  expect message.contains(path) and message.ends_with(": a score needs that file\n")
+  expect message.contains(path) and message.ends_with(": it would be a score's head or log\n")
 }
 
 test "an export never takes the place of the head or a log, however it's reached" with scenarios {
@@ -112,8 +112,9 @@ test "an export never takes the place of the head or a log, however it's reached
     expect run_command("folder export --to s/{name}").exit_code == 3
 
     // A folder inside the score's is like any other.
-    _ = score("export --to s/parts/{name}")
-    expect read_file("s/parts/{name}") == score("export")
+    check_spared("s/parts/{name}")
+    _ = score("export --to s/parts/{name}.txt")
+    expect read_file("s/parts/{name}.txt") == score("export")
   })
 }
 

@@ -88,14 +88,6 @@ pub fn Head.decode(file: [u8]) -> Head {
   bytes.try_decode<Head>(body) else fail Damage.bad_head
 }
 
-// Whether these bytes are a head, or begin with a log's record.
-pub fn is_head_or_log(file: [u8]) -> Bool {
-  var at = 0
-  if bytes.try_decode_at<Record>(file, edit at) is not none { return true }
-  _ = Head.decode(file) catch _ { return false }
-  true
-}
-
 pub proof fn head_reads_back(head: Head) { claim Head.decode(head.encode()) == head }
 
 // Whether the log has the part that this head commits, with the right checksum.

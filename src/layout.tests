@@ -105,8 +105,3 @@ test "a mark survives any flipped bit" {
     }
   }
 }
-
-test "no text, such as an earlier export, passes for a head or a log" (text: Text) {
-  expect not is_head_or_log(text)
-  expect not is_head_or_log(signature + text)
-}

@@ -237,8 +237,10 @@ fn main() -> u8 {
         storage_failed,
         "score: can't open {name}: {mixed}, so move one away and run `score {name} repair`",
       )
-      store.ScoreFile { path } =>
-        io.report(storage_failed, "score: can't export to {path}: a score needs that file")
+      store.ScoreFile { path } => io.report(
+        storage_failed,
+        "score: can't export to {path}: it would be a score's head or log",
+      )
       layout.Damage(damage) =>
         io.report(storage_failed, "score: can't open {name}: {damage.message}")
       io.Error(failure) => io.report(storage_failed, "score: {failure}")

@@ -22,7 +22,7 @@ pub type FolderError = no_score | occupied
 // The folder holds a commit that its head doesn't cover.
 pub type OldHead { later: Head }
 
-// An export would have taken the place of a head or a log.
+// An export would have replaced a head or a log, or been taken for one.
 pub data ScoreFile { path: Text }
 
 const head_name = "head"
@@ -90,28 +90,30 @@ pub fn export<E>(path: Path, file: Path, choose: fn(History) -> List<Text> fails
   _lock = folder.lock(shared: true)
   settle(folder) catch _ {}  // A score can still be read from a disk that takes no writes.
   measures = choose(open(folder, read_head(folder)).history)
-  is_needed = is_score_file(folder, path, file) catch e { fail io.error(file, e.reason) }
+  is_needed = is_score_file(folder, file) catch e { fail io.error(file, e.reason) }
   if is_needed { fail ScoreFile { path: file.display() } }
   io.save(file, views.plain(measures))
   measures.size
 }
 
-// Whether saving to `file` would replace a score's head or log, or make a file that's taken for one
-// of this score's logs. Any path may go through links, so they can't be compared by their spelling.
-fn is_score_file(folder: Folder, path: Path, file: Path) -> Bool {
-  if io.stat(file) is some(found) {
-    for name in log_names(folder) + [head_name] {
-      if folder.stat(name) is some(own) and own.is_same_file(found) { return true }
-    }
+// Whether `file`, or what it links to, has the name of a head or a log, or is one of this score's.
+fn is_score_file(folder: Folder, file: Path) -> Bool {
+  claim if has_score_name(file.display()) { succeeds and result }
+
+  if has_score_name(file.display()) { return true }
+  if has_score_name(file_details.resolve_link(file).display()) { return true }
+  found = io.stat(file) else return false
+  for name in log_names(folder) + [head_name] {
+    if folder.stat(name) is some(own) and own.is_same_file(found) { return true }
   }
 
-  target = file_details.resolve_link(file)
-  name = target.name()?.bytes.utf8() else return false
-  if name != head_name and not layout.is_log_name(name) { return false }
-  if io.is_within(target, "{path}/{name}") { return true }
+  // Only this follows a link in /dev, such as /dev/fd/3. A pipe has no path.
+  has_score_name(io.real_path(file)) catch io.Error { reason: :missing, .. } { false }
+}
 
-  // Another score's folder is outside the program's limits, so only the contents can tell.
-  io.stat(target)?.kind == :file and layout.is_head_or_log(io.read(target))
+fn has_score_name(path: Str) -> Bool {
+  name = path.cut_last('/').1 else path
+  name == head_name or layout.is_log_name(name)
 }
 
 // Commits all of the changes that `plan` asks for, or none, and returns the history after them.
