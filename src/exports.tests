@@ -230,3 +230,11 @@ test "only its name, or its link's, decides whether a file is refused" (number: 
     }
   })
 }
+
+test "an export to standard output's path is printed, with no count" with scenarios {
+  with_backup(["append A B"], before => {
+    path = each("/dev/stdout", "/dev/fd/1", "//dev/./stdout")
+    expect score("export --to {path}") == "A\nB\n"
+    expect all_files() == before
+  })
+}
