@@ -23,7 +23,7 @@
 11. A taken passage comes back exactly, even after its source has been pruned.
 12. Doing what the headings of `diff` say, from the last to the first, gives exactly the source's
     score.
-13. An export has exactly the measures of the score that I asked for.
+13. An export has exactly the measures of the score that I asked for, wherever it's sent.
 14. If an export is killed, or the disk fills, FILE is as it was before or has the whole export, and
     never a part.
 15. An export never takes the place of any score's head or log, or makes a file with such a name.

@@ -102,16 +102,20 @@ one measure. Exporting isn't a move. A million measures take about 0.3 s.
 
 `--to` replaces FILE without asking, and makes no folder for it. The export is written to a hidden file
 beside FILE and then renamed, so a kill or a full disk leaves FILE as it was or with the whole export.
-A kill may leave that hidden file, which the next export to FILE removes. A path in /dev, such as
-/dev/stdout, is written directly, with no such promise.
+A kill may leave that hidden file, which the next export to FILE removes.
 
 An export exits with 3 and writes nothing if FILE, or the file that it links to, is named `head` or
 like a log, wherever it is and whatever it holds. Otherwise FILE may be in the score's folder, but
 can't go through a link that leads out of it.
 
-The same rule covers a path in /dev, such as /dev/fd/3, by the name of the file that the shell opened.
-It has two limits there: it can't see that a hard link with some other name is another score's file,
-and standard output is never checked, so `> sonata/head` destroys that head.
+`--to /dev/stdout` and `--to /dev/fd/1` act just as if `--to` weren't given: no count is printed, and a
+slow reader holds up no other command. Paths in /dev, outside /dev/shm, have these limits:
+- They're written directly, so a kill or a full disk may leave a part of the export.
+- Standard output is never checked, so `> sonata/head` destroys that head.
+- Another descriptor, such as /dev/fd/3, is checked by the name of the file that the shell opened. So
+  if that's a hard link to another score's head or log, under some other name, it's written over.
+- With any other path the count is still printed, so `--to /dev/stderr 2>&1` gives you both together.
+- A pipe that isn't standard output or standard error, as in `--to >(cat)`, exits with 3.
 
 ## Age and pruning
 At a fork, a branch carries on into the child that you used last, and each other child starts a

@@ -62,6 +62,14 @@ Export is cli.Cli {
   edition as "--edition NAME", state as "--state STATE", to as "--to FILE"
 }
 
+// Where to save it, or none for standard output.
+fn Export.file(self) -> Path? {
+  to = try @to
+  names = to.text().split('/').filter(name => name != "" and name != ".")
+  is_stdout = to.text().starts_with("/") and names is ["dev", "stdout"] | ["dev", "fd", "1"]
+  if is_stdout { none } else { to.path() }
+}
+
 // The score that was asked for, or none if there's no such edition or state.
 spec fn Export.wanted(self, history: History) -> [Text]? {
   if @edition is none and @state is none { return history.measures }
@@ -192,8 +200,8 @@ fn commit<E>(folder: Path, plan: fn(History) -> List<Change> fails E) -> Text {
 }
 
 fn export(folder: Path, options: Export) -> Text {
-  file = options.to else return views.plain(options.measures_in(store.load(folder)))
-  count = store.export(folder, file.path(), now => options.measures_in(now))
+  file = options.file() else return views.plain(options.measures_in(store.load(folder)))
+  count = store.export(folder, file, now => options.measures_in(now))
   "exported {count.with_noun("measure", "measures")}\n"
 }
 

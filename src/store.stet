@@ -61,7 +61,8 @@ pub fn load(path: Path) -> History {
 }
 
 // Saves the measures that `choose` finds in the history as plain text, and returns their count.
-// The lock is held until then, or an earlier score could be saved over a later export.
+// The lock is held until then, or an earlier score could be saved over a later export. But a
+// pipe or a device has nothing to save over, and its reader may be waiting for the lock.
 pub fn export<E>(path: Path, file: Path, choose: fn(History) -> List<Text> fails E) -> Size {
   claim never uses files except [
     find,
@@ -70,6 +71,7 @@ pub fn export<E>(path: Path, file: Path, choose: fn(History) -> List<Text> fails
     Folder.read,
     log_names,
     is_score_file,
+    io.stat,
     io.save,
   ]
   claim before read_head(_) { Folder.lock returned _ }
@@ -87,11 +89,12 @@ pub fn export<E>(path: Path, file: Path, choose: fn(History) -> List<Text> fails
   claim if succeeds { io.save returned _ }
 
   folder = find(path, to_edit: false)
-  _lock = folder.lock(shared: true)
+  lock = folder.lock(shared: true)
   settle(folder) catch _ {}  // A score can still be read from a disk that takes no writes.
   measures = choose(open(folder, read_head(folder)).history)
   is_needed = is_score_file(folder, file) catch e { fail io.error(file, e.reason) }
   if is_needed { fail ScoreFile { path: file.display() } }
+  if io.stat(file) is some(found) and found.kind != :file { _ = take lock }
   io.save(file, views.plain(measures))
   measures.size
 }
