@@ -121,3 +121,45 @@ test "every command treats a FOLDER that ends in /. as that folder" with scenari
     expect scenarios.read_file("new/draft.txt") == score("export")
   })
 }
+
+test "an export into FOLDER doesn't go to a score that has taken its place" with scenarios {
+  with_backup(["append A"], _ => {
+    expect run_command("other init").exit_code == 0
+    scenarios.write_file("other/draft.txt", "earlier")
+    make_link("s", "current")
+    (way, second) = (each(Swap.all), files_in("other"))
+    (result, _) = sim.pause_at_file_operation(
+      each(2..10),  // as it reads the score
+      1m,
+      () => run_command("current export --to current/draft.txt"),
+      _ => way.make() catch e { panic("the swap should work: {e}") },
+    )
+
+    expect files_in(way.second) == second
+    expect result.exit_code == 3
+  })
+}
+
+test "a command doesn't change a copy of the score that's made of hard links" with scenarios {
+  with_backup(["append A"], _ => {
+    var changed = main_host().edit_disk(disk => copy disk)
+    with Fs, Disk, FileInfo, FileControl = edit changed {
+      io.make_folders("other")
+      for name in io.list_names("s") { file_details.make_hard_link("s/{name}", "other/{name}") }
+    }
+
+    main_host().edit_disk(disk => { disk = copy changed })
+    before = run_command("other history")
+    _ = score(each("append B", "undo", "name final", prune))
+    expect run_command("other history") == before
+  })
+}
+
+test "init doesn't make a folder that another score would take for a log" with scenarios {
+  with_backup(["append A"], before => {
+    folder = each("s/history-7.log", "s/history-7.log/.", "s/history-1.log/violin")
+    expect run_command("{folder} init").exit_code == 3
+    expect all_files() == before
+    expect score("status") == "state 1, 1 measure\n"
+  })
+}
