@@ -57,6 +57,7 @@ that replays. README.md has the warning.
   that branch, and so may get younger.
 - `init` refuses a folder that has a head or a log. Any file named like `history-7.log` is taken for
   a log, so a commit may remove it. Other files in the folder are left alone.
+- `init` exits with 3 if it would have to make a folder whose path has a log's name in it.
 - A log that's read-only stops pruning as well as edits.
 - If an old log can't be removed after a commit, the command warns and still succeeds. The next
   commit tries again.

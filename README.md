@@ -106,7 +106,9 @@ A kill may leave that hidden file, which the next export to FILE removes.
 
 An export exits with 3 and writes nothing if FILE, or the file that it links to, is named `head` or
 like a log, wherever it is and whatever it holds. Otherwise FILE may be in the score's folder, but
-can't go through a link that leads out of it.
+can't go through a link that leads out of it. If FILE is in FOLDER, and another folder takes FOLDER's
+place meanwhile, the export exits with 3. That's checked just before FILE is opened, so a swap in the
+instant between the two sends the export to the new folder, though never to a head or a log's name.
 
 `--to /dev/stdout` and `--to /dev/fd/1` act just as if `--to` weren't given: no count is printed, and a
 slow reader holds up no other command. Paths in /dev, outside /dev/shm, have these limits:
@@ -147,8 +149,9 @@ warning, and a power cut can leave a head that needs `repair` or, soon after a n
 score that won't open.
 
 Back up the folder as a whole, by copying it. **A backup must be restored into an empty folder,** and
-so must a copy from another machine, or the logs of the two get mixed. Hard links won't do, since an
-edit in one folder would damage the log that both share.
+so must a copy from another machine, or the logs of the two get mixed. A copy may be made of hard
+links, though not during a command: the next commit then starts a new log, and leaves the shared one
+alone.
 
 If an old `head` is put back, the later marks show it up, and commands exit with 3 and change nothing
 until you run `repair`. A backup that was copied during a command may need that too. `repair` changes
@@ -250,6 +253,7 @@ These proofs stop at the calls to the disk, so the following are only tested:
 - The right files are read, written and removed, and an export's check knows a head or a log.
 - `prune` saves what it has pruned.
 - Every old head is noticed, and `repair` gets to the last commit.
+- `repair` gives up no work in the head's own log, and no command changes another score.
 
 **Checked whenever a new log is started,** as well as proved: it replays to the same history, before
 the old one is given up. The comparison is proved to notice any difference.
@@ -263,7 +267,10 @@ the old one is given up. The comparison is proved to notice any difference.
 - An export leaves FILE as it was or whole under those simulated faults and a full disk, and as the
   built program is killed at each write, sync and rename. It spares a head or a log by many paths and
   links, and one that's stalled can't replace a later export with an earlier score.
+- The built program's export to /dev/stdout acts as a plain one does, with a pipe, a file, a full disk
+  and a slow reader.
 - Each kind of command keeps to its score if FOLDER is relinked or replaced before any file operation.
+  It leaves alone a copy that's made of hard links.
 - Two commands at once act as if they ran in turn, and six real ones at once lose no edit.
 - Generated runs of commands, with odd texts, match a model that keeps whole scores. Some have 500
   steps, and have to see a slow log replaced. That covers the command line, saving and reopening, and

@@ -237,6 +237,8 @@ fn main() -> u8 {
       store.FolderError(:no_score) => io.report(refused, "score: there's no score in {name}")
       store.FolderError(:occupied) =>
         io.report(refused, "score: {name} already has a score's files")
+      store.FolderError(:log_name) =>
+        io.report(storage_failed, "score: can't make {name}: a folder can't have a log's name")
       store.OldHead(_) => io.report(
         storage_failed,
         "score: can't open {name}: its head is out of date, so run `score {name} repair`",

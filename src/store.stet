@@ -17,7 +17,7 @@ import ./history { Change, History }
 import ./layout { Head, NewerLog, Replayed }
 import ./views
 
-pub type FolderError = no_score | occupied
+pub type FolderError = no_score | occupied | log_name
 
 // The folder holds a commit that its head doesn't cover.
 pub type OldHead { later: Head }
@@ -37,11 +37,17 @@ pub fn create(path: Path) {
     Folder.exists returned false and any log_names(_) returned names { names.is_empty() }
   }
 
-  folder = find(path, to_edit: true) catch FolderError(_) { Folder.open_or_create(path) }
+  folder = find(path, to_edit: true) catch FolderError(_) { make_folder(path) }
   io.sync_parent(path)  // A folder that was there already may not be durable yet.
   _lock = folder.lock()
   if folder.exists(head_name) or not log_names(folder).is_empty() { fail FolderError.occupied }
   save_head(folder, Head {})
+}
+
+// A score above the new folder would take one with a log's name for its own log.
+fn make_folder(path: Path) -> Folder {
+  if path.display().split('/').any(name => layout.is_log_name(name)) { fail FolderError.log_name }
+  Folder.open_or_create(path)
 }
 
 // Returns the history as it was last committed.
@@ -71,6 +77,7 @@ pub fn export<E>(path: Path, file: Path, choose: fn(History) -> List<Text> fails
     Folder.read,
     log_names,
     is_score_file,
+    is_in_replacement,
     io.stat,
     io.save,
   ]
@@ -92,10 +99,12 @@ pub fn export<E>(path: Path, file: Path, choose: fn(History) -> List<Text> fails
   lock = folder.lock(shared: true)
   settle(folder) catch _ {}  // A score can still be read from a disk that takes no writes.
   measures = choose(open(folder, read_head(folder)).history)
+  text = views.plain(measures)
   is_needed = is_score_file(folder, file) catch e { fail io.error(file, e.reason) }
   if is_needed { fail ScoreFile { path: file.display() } }
+  if is_in_replacement(folder, path, file) { fail io.error(path, :changed) }
   if io.stat(file) is some(found) and found.kind != :file { _ = take lock }
-  io.save(file, views.plain(measures))
+  io.save(file, text)
   measures.size
 }
 
@@ -119,6 +128,13 @@ fn has_score_name(path: Str) -> Bool {
   name == head_name or layout.is_log_name(name)
 }
 
+// Whether `path` now leads to some other folder than the one that was opened, and `file` is in it.
+fn is_in_replacement(folder: Folder, path: Path, file: Path) -> Bool {
+  now = io.stat(path) else return false
+  if folder.stat() is some(opened) and opened.is_same_file(now) { return false }
+  io.is_within(file, path)
+}
+
 // Commits all of the changes that `plan` asks for, or none, and returns the history after them.
 pub fn commit<E>(path: Path, plan: fn(History) -> List<Change> fails E) -> History {
   claim never uses files except [
@@ -127,6 +143,7 @@ pub fn commit<E>(path: Path, plan: fn(History) -> List<Change> fails E) -> Histo
     Folder.sync,
     Folder.read,
     log_names,
+    is_log_shared,
     append,
     start_log,
   ]
@@ -188,7 +205,7 @@ pub fn commit<E>(path: Path, plan: fn(History) -> List<Change> fails E) -> Histo
   spec before = changed
   changes = plan(changed)
   records = layout.apply_and_encode(edit changed, changes)
-  if is_snapshot_due {
+  if is_snapshot_due or is_log_shared(folder, head) {
     start_log(folder, head, changed)
   } else {
     prove every log: List<u8> {
@@ -204,6 +221,11 @@ pub fn commit<E>(path: Path, plan: fn(History) -> List<Change> fails E) -> Histo
   }
 
   changed
+}
+
+// A log that has another hard link may be another score's too, so it mustn't be added to.
+fn is_log_shared(folder: Folder, head: Head) -> Bool {
+  file_details.metadata_in(folder, head.log_name()) is some(log) and log.links > 1
 }
 
 // Commits any change to the history, even one that removes some, and frees the space that it saves.
