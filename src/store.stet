@@ -27,7 +27,7 @@ pub data ScoreFile { path: Text }
 
 const head_name = "head"
 
-fn log_names(folder: Folder) -> List<Text> {
+fn log_names(folder: Folder) -> List<Text> uses files.read {
   folder.list_names().filter(name => layout.is_log_name(name))
 }
 
@@ -109,7 +109,7 @@ pub fn export<E>(path: Path, file: Path, choose: fn(History) -> List<Text> fails
 }
 
 // Whether `file`, or what it links to, has the name of a head or a log, or is one of this score's.
-fn is_score_file(folder: Folder, file: Path) -> Bool {
+fn is_score_file(folder: Folder, file: Path) -> Bool uses files.read, file_details.resolve_link {
   claim if has_score_name(file.display()) { succeeds and result }
 
   if has_score_name(file.display()) { return true }
@@ -129,7 +129,7 @@ fn has_score_name(path: Str) -> Bool {
 }
 
 // Whether `path` now leads to some other folder than the one that was opened, and `file` is in it.
-fn is_in_replacement(folder: Folder, path: Path, file: Path) -> Bool {
+fn is_in_replacement(folder: Folder, path: Path, file: Path) -> Bool uses files.read {
   now = io.stat(path) else return false
   if folder.stat() is some(opened) and opened.is_same_file(now) { return false }
   io.is_within(file, path)
@@ -224,7 +224,7 @@ pub fn commit<E>(path: Path, plan: fn(History) -> List<Change> fails E) -> Histo
 }
 
 // A log that has another hard link may be another score's too, so it mustn't be added to.
-fn is_log_shared(folder: Folder, head: Head) -> Bool {
+fn is_log_shared(folder: Folder, head: Head) -> Bool uses files.read {
   file_details.metadata_in(folder, head.log_name()) is some(log) and log.links > 1
 }
 
@@ -282,6 +282,8 @@ pub fn repair(path: Path) -> History {
 }
 
 fn find(path: Path, to_edit: Bool) -> Folder {
+  claim never uses files except [Folder.open_to_edit, Folder.open_to_read]
+
   {
     if to_edit { Folder.open_to_edit(path) } else { Folder.open_to_read(path) }
   } catch io.Error { reason: :missing, .. } {
@@ -438,7 +440,7 @@ fn publish(folder: Folder, head: Head) {
   }
 
   // A log is removed only once a power cut can't bring back a head that names it.
-  claim before io.remove(_, _) { save_head returned _ and write_mark returned _ }
+  claim before Folder.remove(_, _, _) { save_head returned _ and write_mark returned _ }
 
   save_head(folder, head)
   write_mark(folder, head)
