@@ -1,5 +1,8 @@
 # Reviews
 
+Each describes the program at the commit that it names. Of their numbered bugs, two are still open,
+both from the second review: readers that keep an edit waiting (2), and `--to >(cat)` (part of 4).
+
 ## 2027-01-06, at 25d22df
 
 ### What I tried
