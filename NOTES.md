@@ -1,38 +1,32 @@
 # Notes
 
-## Open questions about the spec
-- If the head's own log is gone or empty, `repair` goes to the newest marked log, as you asked. So with
-  two newer logs from different copies, it gives up the work in the older of them, which rule 9 would
-  forbid. Should it refuse there too?
-
 ## Rules that must always hold
-1. Undo gives me back exactly the score that I had, and so does coming back to any state by any
-   route.
+1. An edit changes only the place that it names. One undo gives me back exactly the score that I had,
+   even after a take or a delete of many measures, and so does coming back to any state by any route.
 2. Editing after an undo never costs me the first attempt. Only pruning removes history.
-3. My editions and my current score come back exactly as they were, however much I prune.
-4. Pruning takes the old branches that nothing needs, and never part of one that I've used lately.
+3. My editions and my current score come back exactly as they were, however much I prune. So does a
+   taken passage, even after its source has been pruned.
+4. Pruning takes the old branches that nothing needs, and never part of one that I've used lately. It
+   never makes anything that it keeps older.
 5. If a command is killed, or the power fails, I get the score from before it or from after it, at
    its own place in the history, and without `repair`. A command that reported success is never lost.
 6. Damaged files are reported. They're never shown to me as my score, or written over.
 7. Two commands that run at once act as if one ran after the other.
-8. Pruning never makes anything that it keeps older.
-9. Putting back an old head never silently hides or destroys work that reported success, and `repair`
-   gives all of it back. README.md says where the files can't show that there was such work.
-10. A take changes only the place that it names, and one undo after a take or a delete gives me back
-    exactly the score that I had.
-11. A taken passage comes back exactly, even after its source has been pruned.
-12. Doing what the headings of `diff` say, from the last to the first, gives exactly the source's
-    score.
-13. An export has exactly the measures of the score that I asked for, wherever it's sent.
-14. If an export is killed, or the disk fills, FILE is as it was before or has the whole export, and
-    never a part.
-15. An export never takes the place of any score's head or log, or makes a file with such a name.
-16. A command acts wholly on the score that it began with, or exits with 3. It never changes another
-    score's head or logs, or stops it from opening.
-17. `repair` never gives up work that reported success and is still sound in the head's own log.
+8. Putting back an old head never silently hides or destroys work that reported success. `repair`
+   gives all of it back, and never gives up any that's still sound in the head's own log. README.md
+   says where the files can't show that there was such work.
+9. Doing what the headings of `diff` say, from the last to the first, gives exactly the source's
+   score.
+10. An export has exactly the measures of the score that I asked for, wherever it's sent. If it's
+    killed, or the disk fills, FILE is as it was before or has the whole export, and never a part.
+11. A command acts wholly on the score that it began with, or exits with 3. It never changes another
+    score's head or logs, or stops it from opening. An export never takes the place of any head or
+    log, even its own score's, or makes a file with such a name.
 
-The owner has allowed one exception to rules 5, 6 and 17: `repair` takes a newer log with no mark if
-that replays. README.md has the warning.
+The owner has allowed two exceptions, and README.md warns of both:
+- To rules 5, 6 and 8: `repair` takes a newer log with no mark if that replays.
+- To rule 8: with the head's log gone or empty, and newer logs from two copies, `repair` takes the
+  newest.
 
 ## Other rules
 - Several measures in one `append` or `insert` are committed together, but each is its own edit, to
