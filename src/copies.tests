@@ -1,14 +1,8 @@
 // Copies one copy of a score over another. `s` is the one that's copied over.
 import server/scenarios { CommandResult, main_host, remove_file, run_command, write_file }
-import ./folders { files_in }
-import ./old_heads {
-  all_files, log_before_commit, opening_commands, prune, put_back, score, with_backup,
-}
-
-fn laptop(command: Str) -> Text {
-  result = run_command("laptop {command}")
-  expect (result.exit_code, result.stderr) == (0, "")
-  result.stdout
+import ./helpers {
+  all_files, file, files_in, log_before_commit, opening_commands, prune, put_back, run_all, score,
+  with_score,
 }
 
 fn copy_files(from: Str, to: Str) {
@@ -28,10 +22,10 @@ pub fn check_mixed(commands: Str, older: Str, newer: Str) {
 
 test "repair doesn't give up a copy's work for the log of the one that it was copied over"
     with scenarios {
-  with_backup(["append A"], _ => {
+  with_score(["append A"], () => {
     copy_files("s", "laptop")
     _ = score("prune --older-than 100")
-    for command in ["append B C", "name final"] { _ = laptop(command) }
+    run_all(["append B C", "name final"], "laptop")
     copy_files("laptop", "s")
     check_mixed("repair; {opening_commands}", "history-0.log", "history-1.log")
   })
@@ -52,16 +46,16 @@ type Steps = List<Step> where it.size <= 4
 // Returns the history after them, and the name of its log.
 fn take_steps(folder: Str, steps: [Step], first_number: Int) -> (Text, Text) {
   for at, step in steps {
-    expect run_command("{folder} {step.command.replace("#", "{first_number + at}")}").exit_code == 0
+    _ = score(step.command.replace("#", "{first_number + at}"), folder)
   }
 
   log = files_in(folder).keys().first_where(name => name != "head") else "history-0.log"
-  (run_command("{folder} history").stdout, log)
+  (score("history", folder), log)
 }
 
 // Both copies take the shared steps and then their own, and the laptop's is copied over the desk's.
 fn check_copies(both: [Step], at_desk: [Step], on_laptop: [Step]) {
-  with_backup([], _ => {
+  with_score([], () => {
     (_, first_log) = take_steps("s", both, 0)
     backup = all_files()
     copy_files("s", "laptop")
@@ -114,20 +108,20 @@ test "so it does if they differ by one step, even of the same length" with scena
 }
 
 test "a name that one copy removed isn't taken for one that the other added" with scenarios {
-  with_backup(["append A", "name final"], _ => {
+  with_score(["append A", "name final"], () => {
     copy_files("s", "laptop")
-    for command in ["unname final", prune] { _ = laptop(command) }
-    for command in [prune, "name other", prune] { _ = score(command) }
+    run_all(["unname final", prune], "laptop")
+    run_all([prune, "name other", prune])
     copy_files("laptop", "s")
     check_mixed("repair; status", "history-1.log", "history-2.log")
   })
 }
 
 test "a copy's work isn't given up for the log of a killed prune either" with scenarios {
-  with_backup(["append A"], _ => {
+  with_score(["append A"], () => {
     copy_files("s", "laptop")
-    _ = laptop("append B")
-    for command in ["append C D E", prune] { _ = score(command) }
+    _ = score("append B", "laptop")
+    run_all(["append C D E", prune])
     write_file("s/history-1.log", log_before_commit())
     copy_files("laptop", "s")
     check_mixed("repair; status", "history-0.log", "history-1.log")
@@ -135,15 +129,15 @@ test "a copy's work isn't given up for the log of a killed prune either" with sc
 }
 
 test "nor if its log came without its head, or has a damaged byte" with scenarios {
-  with_backup(["append A"], _ => {
+  with_score(["append A"], () => {
     copy_files("s", "laptop")
-    _ = laptop("append B")
+    _ = score("append B", "laptop")
     _ = score("append C")
-    head = all_files()[each("s/head", "laptop/head")]
+    head = file(each("s/head", "laptop/head"))
     _ = score(prune)
     copy_files("laptop", "s")
     write_file("s/head", head)
-    log = all_files()["s/history-0.log"]
+    log = file("s/history-0.log")
     check_mixed("repair", "history-0.log", "history-1.log")
     for at in 0..log.size {
       var damaged = copy log
@@ -155,8 +149,9 @@ test "nor if its log came without its head, or has a damaged byte" with scenario
 }
 
 test "repair follows old logs that were never removed, but not past a gap" with scenarios {
-  with_backup(["append A"], first => {
-    for command in [prune, "append B"] { _ = score(command) }
+  with_score(["append A"], () => {
+    first = all_files()
+    run_all([prune, "append B"])
     second = all_files()
     _ = score("append C")
     third = all_files()
@@ -171,8 +166,9 @@ test "repair follows old logs that were never removed, but not past a gap" with 
 }
 
 test "a copy that lacks only some new names is carried on from" with scenarios {
-  with_backup(["append A", "name m"], backup => {
-    for command in ["name z", "name a", prune, "append B"] { _ = score(command) }
+  with_score(["append A", "name m"], () => {
+    backup = all_files()
+    run_all(["name z", "name a", prune, "append B"])
     history = score("history")
     put_back(backup, with_log: true)
     check_repair_gives(history)

@@ -1,6 +1,6 @@
 // Crashes one command, and then a different one on top of whatever the first left behind.
 import server/scenarios { main_host, read_file_bytes, run_command }
-import ./main
+import ./helpers { prune, score, start_score, with_empty_disk, with_score }
 
 // A kill leaves what wasn't synced in memory. A power cut loses all of that, or a seed's share.
 pub type Crash = kill | power_cut(seed: Int)
@@ -8,23 +8,12 @@ pub type Crash = kill | power_cut(seed: Int)
 // No command makes more writes, syncs, renames and removals than this.
 pub const max_changes = 22
 
-fn score(folder: Str, command: Str) -> Text {
-  result = run_command("{folder} {command}")
-  expect (result.exit_code, result.stderr) == (0, "")
-  result.stdout
-}
-
-fn prepare(folder: Str, commands: [Text]) {
-  _ = score(folder, "init")
-  for command in commands { _ = score(folder, command) }
-}
-
 // The history has every edit and name, and marks the current state.
-fn contents(folder: Str) -> Text { score(folder, "history") + score(folder, "print") }
+fn contents(folder: Str) -> Text { score("history", folder) + score("print", folder) }
 
 // What a score holds after these commands, when nothing goes wrong.
-fn contents_after(folder: Str, commands: [Text]) -> Text {
-  prepare(folder, commands)
+fn contents_after(folder: Str, commands: [Str]) -> Text {
+  start_score(commands, folder)
   contents(folder)
 }
 
@@ -32,7 +21,7 @@ fn contents_after(folder: Str, commands: [Text]) -> Text {
 // it. Returns true if the command had finished by then.
 pub fn crash_during(command: Str, changes: Int, crash: Crash) -> Bool {
   main_host().edit_disk(disk => { disk.snapshot_at = changes })
-  _ = score("s", command)
+  _ = score(command)
   has_finished = main_host().edit_disk(disk => {
     was_reached = disk.has_snapshot()
     if was_reached { disk = disk.at_snapshot() }
@@ -49,14 +38,14 @@ pub fn crash_during(command: Str, changes: Int, crash: Crash) -> Bool {
   has_finished
 }
 
-fn check_two_crashes(setup: List<Text>, first: Str, second: Str) {
-  scenarios.run(main.main, autostart: false, () => {
+fn check_two_crashes(setup: List<Str>, first: Str, second: Str) {
+  with_empty_disk(() => {
     neither = contents_after("neither", setup)
     only_first = contents_after("first", setup + [first])
     only_second = contents_after("second", setup + [second])
     both = contents_after("both", setup + [first, second])
 
-    prepare("s", setup)
+    start_score(setup)
     has_first_finished = crash_during(first, each(0..=max_changes), each(:kill, :power_cut(1)))
     left = main_host().edit_disk(disk => copy disk)
     between = contents("s")
@@ -85,15 +74,14 @@ fn check_two_crashes(setup: List<Text>, first: Str, second: Str) {
   })
 }
 
-const forked: List<Text> = ["append C D", "name draft", "append E", "goto 1", "append G"]
-const prune = "prune --older-than 0"
+const forked: List<Str> = ["append C D", "name draft", "append E", "goto 1", "append G"]
 
 test "a second crash loses nothing that the first one left" with scenarios {
   set_time_limit(120s)
   check_two_crashes(each([], forked), each("append A B", prune), each("append F", prune))
 }
 
-const slow: List<Text> = ["append {"C ".repeat(50)}", "goto 0", "goto 50", "goto 0"]
+const slow: List<Str> = ["append {"C ".repeat(50)}", "goto 0", "goto 50", "goto 0"]
 
 test "a second crash loses nothing while a slow log is being replaced" with scenarios {
   set_time_limit(120s)
@@ -101,18 +89,14 @@ test "a second crash loses nothing while a slow log is being replaced" with scen
 }
 
 test "that log is slow enough to be replaced" with scenarios {
-  scenarios.run(main.main, autostart: false, () => {
-    prepare("s", slow + ["append F"])
-    expect read_file_bytes("s/history-1.log") is not none
-  })
+  with_score(slow + ["append F"], () => { expect read_file_bytes("s/history-1.log") is not none })
 }
 
 // With these lengths, a block of the disk ends before the first mark, within it or after it.
 test "a failed sync doesn't cost the next commit" with scenarios {
   set_time_limit(120s)
   measure = "C".repeat(each(4000, 4060, 4080, 4100))
-  scenarios.run(main.main, autostart: false, () => {
-    prepare("s", [])
+  with_score([], () => {
     main_host().edit_disk(disk => { disk.syncs_before_failure = each(0..=5) })
     first = run_command("s append {measure}")
     has_failed = main_host().edit_disk(disk => {
@@ -121,7 +105,7 @@ test "a failed sync doesn't cost the next commit" with scenarios {
     })
 
     expect first.exit_code == if has_failed { 3 } else { 0 }
-    _ = score("s", "append D")
+    _ = score("append D")
     shown = contents("s")
     main_host().edit_disk(disk => disk.restart(0))
     expect contents("s") == shown

@@ -3,9 +3,9 @@ import server/scenarios {
   check_all_or_nothing, check_concurrent, main_host, read_file, remove_file, run_command,
   write_file,
 }
+import ./helpers { all_files, file, prune, put_back, run_all, score, start_score, with_score }
 import ./crashes { Crash, crash_during, max_changes }
 import ./folders { make_link }
-import ./old_heads { all_files, prune, put_back, score, with_backup }
 
 // The score is one measure of two lines, at state 4. The edition has three, at state 3.
 const sketched: List<Str> = ["append 'C E G' '' 'F A\nC'", "name sketch", "delete 1-2"]
@@ -20,7 +20,8 @@ fn failure(command: Str, exit_code: Int) -> Text {
 }
 
 test "an export prints each measure and a newline, and isn't a move" with scenarios {
-  with_backup(sketched, before => {
+  with_score(sketched, () => {
+    before = all_files()
     expect score("export") == "F A\nC\n"
     expect score("export --edition sketch") == "C E G\n\nF A\nC\n"
     expect score("export --state 2") == "C E G\n\n"
@@ -30,7 +31,7 @@ test "an export prints each measure and a newline, and isn't a move" with scenar
 }
 
 test "an export takes at most one source, which has to exist" with scenarios {
-  with_backup(sketched, _ => {
+  with_score(sketched, () => {
     write_file("draft.txt", "earlier")
     export = each("export", "export --to draft.txt", "export --to new.txt")
     expect failure("{export} --state 5", 1) == "score: there's no state 5\n"
@@ -49,7 +50,8 @@ test "an export takes at most one source, which has to exist" with scenarios {
 }
 
 test "an export replaces its file, and changes no other" with scenarios {
-  with_backup(sketched, before => {
+  with_score(sketched, () => {
+    before = all_files()
     path = each("s/draft.txt", "draft.txt", "s/history-07.log")
     var expected = copy before
     for (source, count, text) in [
@@ -69,7 +71,7 @@ test "an export replaces its file, and changes no other" with scenarios {
 }
 
 test "a file that can't be written is named, and left as it was" with scenarios {
-  with_backup(sketched, _ => {
+  with_score(sketched, () => {
     write_file("draft.txt", "earlier")
     main_host().edit_disk(disk => { disk.denied = ["draft.txt"] })
     for path in ["nowhere/draft.txt", "s/nowhere/draft.txt", "s/head/draft.txt", "s", "draft.txt"] {
@@ -81,7 +83,8 @@ test "a file that can't be written is named, and left as it was" with scenarios 
 }
 
 test "nothing is written if the score can't be opened" with scenarios {
-  with_backup(sketched, backup => {
+  with_score(sketched, () => {
+    backup = all_files()
     write_file("draft.txt", "earlier")
     export = "export --to {each("draft.txt", "new.txt")}"
     _ = score("undo")
@@ -100,7 +103,7 @@ fn check_spared(path: Str) {
 }
 
 test "an export never takes the place of the head or a log, however it's reached" with scenarios {
-  with_backup(each([], sketched, sketched + [prune]), _ => {
+  with_score(each([], sketched, sketched + [prune]), () => {
     name = each("head", "history-0.log", "history-1.log", "history-7.log")
     write_file("s/parts/violin.txt", "")
     make_link("s", "folder")
@@ -120,7 +123,8 @@ test "an export never takes the place of the head or a log, however it's reached
 
 test "a head or a log that's a link is refused, and the file that it leads to is left alone"
     with scenarios {
-  with_backup(sketched, before => {
+  with_score(sketched, () => {
+    before = all_files()
     name = each("head", "history-0.log")
     write_file("s/moved", before["s/{name}"])
     remove_file("s/{name}")
@@ -132,18 +136,18 @@ test "a head or a log that's a link is refused, and the file that it leads to is
 }
 
 test "an export spares the head by another spelling, on a disk that ignores case" with scenarios {
-  with_backup(sketched, _ => {
+  with_score(sketched, () => {
     main_host().edit_disk(disk => { disk.ignores_case = true })
     check_spared(each("s/HEAD", "s/History-0.log"))
   })
 }
 
 test "an export spares another score's head or log" with scenarios {
-  with_backup(sketched, _ => {
-    for command in ["init", "append A"] { expect run_command("other {command}").exit_code == 0 }
+  with_score(sketched, () => {
+    start_score(["append A"], "other")
     check_spared("other/head")
     check_spared("other/history-0.log")
-    expect run_command("other {prune}").exit_code == 0
+    _ = score(prune, "other")
     make_link("other/history-1.log", "link")
     check_spared("link")
     expect score("export --to other/draft.txt") == "exported 1 measure\n"
@@ -151,7 +155,7 @@ test "an export spares another score's head or log" with scenarios {
 }
 
 test "an export writes the file that a link leads to" with scenarios {
-  with_backup(sketched, _ => {
+  with_score(sketched, () => {
     make_link("draft.txt", "link")
     expect score("export --to link") == "exported 1 measure\n"
     expect score("export --state 1 --to link") == "exported 1 measure\n"
@@ -164,7 +168,7 @@ const long: List<Str> = ["append {"C".repeat(5000)} {"D".repeat(5000)}"]
 
 test "whatever fails, an export is all or nothing" with scenarios {
   set_time_limit(120s)
-  with_backup(long, _ => {
+  with_score(long, () => {
     path = each("draft.txt", "s/draft.txt")
     if each(false, true) { write_file(path, "earlier") }
     check_all_or_nothing("s export --to {path}")
@@ -172,7 +176,7 @@ test "whatever fails, an export is all or nothing" with scenarios {
 }
 
 test "an export that fills the disk leaves its file as it was" with scenarios {
-  with_backup(long, _ => {
+  with_score(long, () => {
     if each(false, true) { write_file("s/draft.txt", "earlier") }
     main_host().edit_disk(disk => { disk.free_bytes = each(0, 1, 5001, 10001) })
     expect failure("export --to s/draft.txt", 3).starts_with(`score: "s/draft.txt": `)
@@ -180,14 +184,14 @@ test "an export that fills the disk leaves its file as it was" with scenarios {
 }
 
 test "what a crashed export leaves in the score's folder harms no later command" with scenarios {
-  with_backup(sketched, _ => {
+  with_score(sketched, () => {
     write_file("s/draft.txt", "earlier")
     crash = each(Crash.kill, :power_cut(1))
     has_finished = crash_during("export --to s/draft.txt", each(0..=max_changes), crash)
     found = read_file("s/draft.txt")
     expect found == "F A\nC\n" or (found == "earlier" and not has_finished)
 
-    for command in ["append G", prune, "export --to s/draft.txt"] { _ = score(command) }
+    run_all(["append G", prune, "export --to s/draft.txt"])
     expect read_file("s/draft.txt") == "F A\nC\nG\n"
     expect all_files().keys().sorted() == ["s/draft.txt", "s/head", "s/history-1.log"]
   })
@@ -195,25 +199,25 @@ test "what a crashed export leaves in the score's folder harms no later command"
 
 test "an export and another command at once act as if they ran in turn" with scenarios {
   other = each("s append G", "s {prune}", "s export --state 2 --to s/draft.txt")
-  with_backup(sketched, _ => check_concurrent("s export --to s/draft.txt", other))
+  with_score(sketched, () => check_concurrent("s export --to s/draft.txt", other))
 }
 
 test "an export doesn't add a log to another score, or replace a damaged one" with scenarios {
-  with_backup(["append A B"], _ => {
-    for command in ["init", "append A"] { expect run_command("other {command}").exit_code == 0 }
-    var damaged = copy all_files()["other/history-0.log"]
+  with_score(["append A B"], () => {
+    start_score(["append A"], "other")
+    var damaged = file("other/history-0.log")
     damaged[0] ^= 0xff
     write_file("other/history-0.log", damaged)
     check_spared(each("other/history-7.log", "other/history-1.log", "other/history-0.log", "head"))
-    expect run_command("s/. export --to other/history-7.txt").stdout == "exported 2 measures\n"
+    expect score("export --to other/history-7.txt", "s/.") == "exported 2 measures\n"
   })
 }
 
 test "only its name, or its link's, decides whether a file is refused" (number: u64)
     with scenarios {
   set_time_limit(120s)
-  with_backup(["append A"], _ => {
-    expect run_command("other init").exit_code == 0
+  with_score(["append A"], () => {
+    start_score([], "other")
     write_file("plain/notes.txt", "")
     folder = each("s", "other", "plain")
     log = "history-{number}.log"
@@ -232,7 +236,8 @@ test "only its name, or its link's, decides whether a file is refused" (number: 
 }
 
 test "an export to standard output's path is printed, with no count" with scenarios {
-  with_backup(["append A B"], before => {
+  with_score(["append A B"], () => {
+    before = all_files()
     path = each("/dev/stdout", "/dev/fd/1", "//dev/./stdout")
     expect score("export --to {path}") == "A\nB\n"
     expect all_files() == before

@@ -4,8 +4,10 @@ import io
 import sim
 import system { Disk, Fs }
 import unix { FileControl, FileInfo }
-import server/scenarios { main_host, run_command }
-import ./old_heads { Files, all_files, opening_commands, prune, put_back, score, with_backup }
+import server/scenarios { main_host, read_file, run_command, write_file }
+import ./helpers {
+  all_files, files_in, opening_commands, prune, put_back, reads, score, start_score, with_score,
+}
 
 pub fn make_link(target: Str, at: Path) {
   var changed = main_host().edit_disk(disk => copy disk)
@@ -20,16 +22,6 @@ fn rename(from: Path, to: Path) {
   var changed = main_host().edit_disk(disk => copy disk)
   with Fs, Disk, FileInfo, FileControl = edit changed { io.rename(from, to) }
   main_host().edit_disk(disk => { disk = copy changed })
-}
-
-// The contents of each file in a folder, by its name.
-pub fn files_in(folder: Str) -> Files {
-  var files: Files = Map()
-  for path, contents in all_files() {
-    if path.strip_prefix("{folder}/") is some(name) { files[name] = contents }
-  }
-
-  files
 }
 
 // The ways to make the link `current` lead to `other` and not `s`, and where each is afterwards.
@@ -53,15 +45,12 @@ fn Swap.make(self) {
 
 // Swaps the folder before each of the command's file operations but the first, which finds it.
 fn check_every_swap(command: Str) {
-  for setup in ["init", "append F", prune, "name final"] {
-    expect run_command("other {setup}").exit_code == 0
-  }
-
+  start_score(["append F", prune, "name final"], "other")
   make_link("s", "current")
   before = main_host().edit_disk(disk => copy disk)
   undisturbed = run_command("current {command}")
   expect undisturbed.exit_code == 0
-  (first, second, draft) = (files_in("s"), files_in("other"), scenarios.read_file("draft.txt"))
+  (first, second, draft) = (files_in("s"), files_in("other"), read_file("draft.txt"))
   way = each(Swap.all)
   var operation = 2
   loop {
@@ -76,7 +65,7 @@ fn check_every_swap(command: Str) {
     if swapped is none { break }
     expect files_in(way.second) == second
     expect files_in(way.first) == first
-    expect result == undisturbed and scenarios.read_file("draft.txt") == draft
+    expect result == undisturbed and read_file("draft.txt") == draft
     operation += 1
   }
 
@@ -86,13 +75,14 @@ fn check_every_swap(command: Str) {
 test "a command keeps to its score, whenever another takes its place" with scenarios {
   set_time_limit(120s)
   slow: List<Str> = ["append {"C ".repeat(50)}", "goto 0", "goto 50", "goto 0"]
-  with_backup(each([], ["append A B"], slow), _ => {
+  with_score(each([], ["append A B"], slow), () => {
     check_every_swap(each("append X", prune, "history", "export --to draft.txt"))
   })
 }
 
 test "so does repair" with scenarios {
-  with_backup(["append A"], backup => {
+  with_score(["append A"], () => {
+    backup = all_files()
     _ = score(each("append B", prune))
     put_back(backup)
     check_every_swap("repair")
@@ -100,32 +90,32 @@ test "so does repair" with scenarios {
 }
 
 test "so does init" with scenarios {
-  with_backup([], _ => {
+  with_score([], () => {
     rename("s/head", "s/notes")
     check_every_swap("init")
   })
 }
 
 test "every command treats a FOLDER that ends in /. as that folder" with scenarios {
-  with_backup([], _ => {
+  with_score([], () => {
     folder = each("new/.", "new/./.", "new//.", "new/./", "/here/new/.")
     expect run_command("{folder} status").exit_code == 1
-    expect run_command("{folder} init").stdout == "state 0, 0 measures\n"
+    expect score("init", folder) == "state 0, 0 measures\n"
     for command in "append A B C; name final; {opening_commands}; repair".split(';') {
       expect run_command("{folder} {command}") == run_command("s {command}")
       expect files_in("new") == files_in("s")
     }
 
     expect run_command("{folder} export --to new/head").exit_code == 3
-    expect run_command("{folder} export --to {folder}/draft.txt").exit_code == 0
-    expect scenarios.read_file("new/draft.txt") == score("export")
+    _ = score("export --to {folder}/draft.txt", folder)
+    expect read_file("new/draft.txt") == score("export")
   })
 }
 
 test "an export into FOLDER doesn't go to a score that has taken its place" with scenarios {
-  with_backup(["append A"], _ => {
-    expect run_command("other init").exit_code == 0
-    scenarios.write_file("other/draft.txt", "earlier")
+  with_score(["append A"], () => {
+    start_score([], "other")
+    write_file("other/draft.txt", "earlier")
     make_link("s", "current")
     (way, second) = (each(Swap.all), files_in("other"))
     (result, _) = sim.pause_at_file_operation(
@@ -141,7 +131,7 @@ test "an export into FOLDER doesn't go to a score that has taken its place" with
 }
 
 test "a command doesn't change a copy of the score that's made of hard links" with scenarios {
-  with_backup(["append A"], _ => {
+  with_score(["append A"], () => {
     var changed = main_host().edit_disk(disk => copy disk)
     with Fs, Disk, FileInfo, FileControl = edit changed {
       io.make_folders("other")
@@ -149,14 +139,15 @@ test "a command doesn't change a copy of the score that's made of hard links" wi
     }
 
     main_host().edit_disk(disk => { disk = copy changed })
-    before = run_command("other history")
+    before = score("history", "other")
     _ = score(each("append B", "undo", "name final", prune))
-    expect run_command("other history") == before
+    expect score("history", "other") == before
   })
 }
 
 test "init doesn't make a folder that another score would take for a log" with scenarios {
-  with_backup(["append A"], before => {
+  with_score(["append A"], () => {
+    before = all_files()
     folder = each("s/history-7.log", "s/history-7.log/.", "s/history-1.log/violin")
     expect run_command("{folder} init").exit_code == 3
     expect all_files() == before

@@ -190,7 +190,7 @@ fn run(folder: Path, command: Command) -> Text {
     :editions => views.editions(store.load(folder))
     :status => views.status(store.load(folder))
     :history => views.tree(store.load(folder))
-    :prune(options) => prune(folder, options.older_than)
+    :prune(options) => prune_branches(folder, options.older_than)
     :repair => views.status(store.repair(folder))
   }
 }
@@ -205,7 +205,7 @@ fn export(folder: Path, options: Export) -> Text {
   "exported {count.with_noun("measure", "measures")}\n"
 }
 
-fn prune(folder: Path, max_age: Size) -> Text {
+fn prune_branches(folder: Path, max_age: Size) -> Text {
   var removed = 0
   store.rewrite(folder, (edit now) => {
     before = now.states.size

@@ -3,33 +3,14 @@ import server/scenarios {
   CommandResult, check_all_or_nothing, check_concurrent, main_host, read_file_bytes, remove_file,
   run_command, write_file,
 }
+import ./helpers {
+  file, log_before_commit, prune, reads, run_all, score, with_empty_disk, with_score,
+}
 import ./copies { check_mixed }
-import ./old_heads { log_before_commit }
-
-// Runs a command on the score in the folder s. It has to succeed, and this returns what it printed.
-fn score(command: Str) -> Text {
-  result = run_command("s {command}")
-  expect (result.exit_code, result.stderr) == (0, "")
-  result.stdout
-}
-
-// Starts a score, and runs these commands on it before the scene.
-fn with_score(setup: [Str], scene: fn()) {
-  scenarios.run(main, autostart: false, () => {
-    _ = score("init")
-    for command in setup { _ = score(command) }
-    scene()
-  })
-}
 
 fn failure(exit_code: Int, message: Str) -> CommandResult {
   CommandResult { exit_code, stderr: "score: {message}\n" }
 }
-
-fn file(path: Str) -> List<u8> { read_file_bytes(path) else panic("the file should exist") }
-
-// Together, these show all that a score holds.
-const reads: List<Text> = ["s print", "s history", "s print draft"]
 
 test "measures are inserted, replaced and deleted" with scenarios {
   with_score([], () => {
@@ -238,7 +219,7 @@ test "damage is reported, and left as it is" with scenarios {
 // Every command has to report the stale head, and leave the newer log for the right head to open.
 fn check_stale_head_is_reported(later: [Str], log: Str, is_carried_on: Bool = false) {
   old_files = ["s/head", "s/history-0.log"].map(path => (path, read_file_bytes(path)))
-  for command in later { _ = score(command) }
+  run_all(later)
   (head, work, history) = (file("s/head"), file(log), score("history"))
   for (path, contents) in old_files {
     if contents is some(kept) { write_file(path, kept) }
@@ -259,7 +240,6 @@ fn check_stale_head_is_reported(later: [Str], log: Str, is_carried_on: Bool = fa
 }
 
 test "a head that's put back beside a newer log is reported" with scenarios {
-  prune = "prune --older-than 0"
   with_score(each([], ["append C"]), () => match each(0..3) {
     0 => check_stale_head_is_reported(["append A B", "name d", prune], "s/history-1.log")
     1 => check_stale_head_is_reported([prune, "name d"], "s/history-1.log", is_carried_on: true)
@@ -280,7 +260,7 @@ test "records that were never committed are ignored, and then written over" with
 }
 
 test "whatever fails, init and the first edit are all or nothing" with scenarios {
-  scenarios.run(main, autostart: false, () => {
+  with_empty_disk(() => {
     if each(false, true) {
       _ = score("init")
       check_all_or_nothing("s append C", reads: reads)

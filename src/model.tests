@@ -3,7 +3,7 @@
 import random
 import shlex
 import server/scenarios { read_file_bytes, run_command }
-import ./main
+import ./helpers { score, with_score }
 
 type Small = Int where 0 <= it <= 7
 
@@ -101,8 +101,8 @@ fn Model.splice(edit self, at: Int, removed: Int, added: List<Text>, source: Int
   if at + removed > now.score.size { return false }
   _ = @visit(source)
   @made += 1
-  score = now.score[..at] + added + now.score[at + removed..]
-  @versions[@made] = Version { line: now.line + [@made], score }
+  measures = now.score[..at] + added + now.score[at + removed..]
+  @versions[@made] = Version { line: now.line + [@made], score: measures }
   @visit(@made)
 }
 
@@ -200,10 +200,10 @@ fn Model.step(edit self, step: Step) -> (Text, Bool) {
 }
 
 fn Model.page(self, id: Int) -> Text {
-  score = @versions[id].score
-  width = "{score.size}".size
+  measures = @versions[id].score
+  width = "{measures.size}".size
   var page = ""
-  for at, measure in score {
+  for at, measure in measures {
     indented = measure.replace("\n", "\n{" ".repeat(width)} | ")
     page.add("{"{at + 1}".pad_start(width)} | {indented}\n")
   }
@@ -215,16 +215,10 @@ fn Model.export(self, id: Int) -> Text {
   @versions[id].score.map(measure => "{measure}\n").join("")
 }
 
-fn output(command: Str) -> Text {
-  result = run_command("s {command}")
-  expect result.exit_code == 0
-  result.stdout
-}
-
 // Reads each state's age from what `history` prints.
 fn printed_ages() -> Map<Int, Int> {
   var ages = Map<Int, Int>(), age = 0
-  for line in output("history").lines() {
+  for line in score("history").lines() {
     if line.starts_with("branch") {
       age = line.words().last()?.to_int() else panic("a branch's line ends with its age")
     } else {
@@ -238,8 +232,8 @@ fn printed_ages() -> Map<Int, Int> {
 fn Model.check_step(edit self, step: Step) {
   (command, is_allowed) = @step(step)
   expect run_command("s {command}").exit_code == if is_allowed { 0 } else { 1 }
-  expect output("status").starts_with("state {@current()},")
-  expect output("print") == @page(@current())
+  expect score("status").starts_with("state {@current()},")
+  expect score("print") == @page(@current())
 }
 
 fn Model.check_ages(self) {
@@ -248,17 +242,17 @@ fn Model.check_ages(self) {
 
 fn Model.check_scores(self) {
   names = @editions.keys().sorted_by(name => name.spelling)
-  expect output("editions")
+  expect score("editions")
     == names.map(name => "{name.spelling}: state {@editions[name]}\n").join("")
-  for name, id in @editions { expect output("print '{name.spelling}'") == @page(id) }
-  for id, _ in @versions { expect output("peek {id}") == @page(id) }
+  for name, id in @editions { expect score("print '{name.spelling}'") == @page(id) }
+  for id, _ in @versions { expect score("peek {id}") == @page(id) }
 
-  expect output("export") == @export(@current())
+  expect score("export") == @export(@current())
   for name, id in @editions {
-    expect output("export --edition '{name.spelling}'") == @export(id)
+    expect score("export --edition '{name.spelling}'") == @export(id)
   }
 
-  for id, _ in @versions { expect output("export --state {id}") == @export(id) }
+  for id, _ in @versions { expect score("export --state {id}") == @export(id) }
 }
 
 test "any run of commands matches the model" (steps: Steps) with scenarios {
@@ -273,9 +267,8 @@ test "any run of commands matches the model" (steps: Steps) with scenarios {
     :replace(0, :numbered),
   ]
 
-  scenarios.run(main.main, autostart: false, () => {
+  with_score([], () => {
     var model = Model {}
-    _ = output("init")
     for step in opening + steps {
       model.check_step(step)
       model.check_ages()
@@ -300,9 +293,8 @@ test "ages match the model as editions' branches are cut back" (seed: u64) with 
   }
 
   steps += [:goto(:early(0)), :append([:numbered]), :prune(3), :prune(0), :goto(:early(1)), :redo]
-  scenarios.run(main.main, autostart: false, () => {
+  with_score([], () => {
     var model = Model {}
-    _ = output("init")
     for step in steps {
       model.check_step(step)
       if step is :prune(_) { model.check_ages() }
@@ -335,9 +327,8 @@ test "takes match the model as their sources are pruned" (seed: u64) with scenar
     ]
   }
 
-  scenarios.run(main.main, autostart: false, () => {
+  with_score([], () => {
     var model = Model {}
-    _ = output("init")
     for step in steps {
       model.check_step(step)
       model.check_ages()
@@ -372,9 +363,8 @@ fn wandering_step(edit rng: random.Rng) -> Step {
 test "a long run matches the model, as slow logs are replaced" with scenarios {
   set_time_limit(120s)
   var rng = random.new(u64(each(0..6)))
-  scenarios.run(main.main, autostart: false, () => {
+  with_score([], () => {
     var model = Model {}, generation = 0, replacements = 0
-    _ = output("init")
     for _ in 0..500 {
       step = wandering_step(edit rng)
       model.check_step(step)

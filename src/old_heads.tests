@@ -3,53 +3,10 @@ import server/scenarios {
   CommandResult, check_all_or_nothing, check_concurrent, main_host, remove_file, run_command,
   write_file,
 }
+import ./helpers {
+  all_files, opening_commands, prune, put_back, reads, run_all, saved_head, score, with_score,
+}
 import ./crashes { Crash, crash_during, max_changes }
-import ./main
-import ./layout
-
-pub fn score(command: Str) -> Text {
-  result = run_command("s {command}")
-  expect (result.exit_code, result.stderr) == (0, "")
-  result.stdout
-}
-
-fn run_all(commands: [Str]) {
-  for command in commands { _ = score(command) }
-}
-
-// The contents of each of the score's files, by its path.
-pub type Files = Map<Text, List<u8>>
-
-pub fn all_files() -> Files { main_host().edit_disk(disk => copy disk.files) }
-
-// The log as it was just before its last commit, with only zeros where the mark is now.
-pub fn log_before_commit() -> List<u8> {
-  files = all_files()
-  head = layout.Head.decode(files["s/head"]) catch _ { panic("the head should be sound") }
-  log = files["s/{head.log_name()}"]
-  log[..head.log_size] + List.filled(log.size - head.log_size, u8(0))
-}
-
-// Starts a score and runs these commands on it. The scene gets a backup of its files.
-pub fn with_backup(setup: [Str], scene: fn(Files)) {
-  scenarios.run(main.main, autostart: false, () => {
-    _ = score("init")
-    run_all(setup)
-    scene(all_files())
-  })
-}
-
-pub fn put_back(backup: Files, with_log: Bool = false) {
-  for path, contents in backup {
-    if with_log or path == "s/head" { write_file(path, contents) }
-  }
-}
-
-pub const prune = "prune --older-than 0"
-
-pub const opening_commands = "print; print final; peek 0; status; history; editions; append D; "
-  + "insert 1 D; replace 1 D; delete 1; undo; redo; goto 0; open final; name other; unname final; "
-  + "delete 1-2; take 1 --state 1; diff --state 0; export; {prune}"
 
 pub fn check_stopped(commands: Str) {
   before = all_files()
@@ -62,7 +19,8 @@ pub fn check_stopped(commands: Str) {
 }
 
 test "an old head doesn't hide later commands" with scenarios {
-  with_backup(["append A"], backup => {
+  with_score(["append A"], () => {
+    backup = all_files()
     run_all(["append B", "name final", "append C"])
     put_back(backup)
     check_stopped(opening_commands)
@@ -73,7 +31,8 @@ test "an old head doesn't hide later commands" with scenarios {
 }
 
 test "a new score's head doesn't hide its first edit" with scenarios {
-  with_backup([], backup => {
+  with_score([], () => {
+    backup = all_files()
     _ = score("append A")
     put_back(backup)
     check_stopped(opening_commands)
@@ -82,7 +41,8 @@ test "a new score's head doesn't hide its first edit" with scenarios {
 }
 
 test "an old head doesn't hide a name and a prune, with or without its log" with scenarios {
-  with_backup(["append A"], backup => {
+  with_score(["append A"], () => {
+    backup = all_files()
     run_all(["name final", prune])
     put_back(backup, with_log: each(true, false))
     check_stopped(opening_commands)
@@ -98,14 +58,14 @@ fn check_repair_changes_nothing(expected: CommandResult) {
 }
 
 test "repair leaves a sound score alone, even after a crash" with scenarios {
-  with_backup(each([], ["append A"]), _ => {
+  with_score(each([], ["append A"]), () => {
     _ = crash_during(each("append B C", prune), each(0..=max_changes), each(:kill, :power_cut(1)))
     check_repair_changes_nothing(CommandResult { stdout: score("status") })
   })
 }
 
 test "repair needs a score" with scenarios {
-  with_backup([], _ => {
+  with_score([], () => {
     expect run_command("typo repair").exit_code == 1
     remove_file("s/head")
     check_repair_changes_nothing(CommandResult {
@@ -123,7 +83,8 @@ pub fn check_repair_is_refused(reason: Str) {
 }
 
 test "repair refuses a missing or damaged head, and a missing log" with scenarios {
-  with_backup(["append A"], backup => {
+  with_score(["append A"], () => {
+    backup = all_files()
     remove_file("s/head")
     check_repair_is_refused("its head file is missing")
     write_file("s/head", "garbage")
@@ -136,11 +97,12 @@ test "repair refuses a missing or damaged head, and a missing log" with scenario
 
 test "beside an old head, no damaged byte of the log makes repair lose work" with scenarios {
   set_time_limit(120s)
-  with_backup(["append A"], backup => {
+  with_score(["append A"], () => {
+    backup = all_files()
     (middle, path) = each(("name final", "s/history-0.log"), (prune, "s/history-1.log"))
     run_all(["append B", middle, "append C"])
     (history, files) = (score("history"), all_files())
-    committed = layout.Head.decode(files["s/head"]).log_size catch _ { panic("it's sound") }
+    committed = saved_head().log_size
     for at in 0..files[path].size {
       var damaged = copy files[path]
       damaged[at] ^= 1
@@ -157,11 +119,10 @@ test "beside an old head, no damaged byte of the log makes repair lose work" wit
   })
 }
 
-pub const reads: List<Text> = ["s print", "s history"]
-
 test "whatever fails, repair is all or nothing, and can be run again" with scenarios {
   set_time_limit(120s)
-  with_backup(["append A"], backup => {
+  with_score(["append A"], () => {
+    backup = all_files()
     run_all(["append B", each("name final", prune), "append C"])
     put_back(backup)
     check_all_or_nothing("s repair", reads: reads)
@@ -169,7 +130,8 @@ test "whatever fails, repair is all or nothing, and can be run again" with scena
 }
 
 test "repair takes turns with other commands" with scenarios {
-  with_backup(["append A"], backup => {
+  with_score(["append A"], () => {
+    backup = all_files()
     run_all(["append B", "name final"])
     put_back(backup)
     other = "s {each("append C", prune, "print", "repair")}"
@@ -220,7 +182,7 @@ fn take_steps(steps: [Step], first_number: Int) -> Outcomes {
 }
 
 fn check_old_head(earlier: [Step], later: [Step]) {
-  with_backup([], _ => {
+  with_score([], () => {
     _ = take_steps(earlier, 0)
     backup = all_files()
     outcomes = take_steps(later, earlier.size)

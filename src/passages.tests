@@ -1,9 +1,7 @@
 // The commands that work on several measures at once, run by the real main on a simulated machine.
 import shlex
 import server/scenarios { CommandResult, run_command }
-import ./old_heads { all_files, score, with_backup }
-
-fn with_score(setup: [Str], scene: fn()) { with_backup(setup, _ => scene()) }
+import ./helpers { all_files, score, with_score }
 
 // The current score, on one line.
 fn measures() -> Text { score("print").lines().map(line => copy line[4..]).join(" ") }
@@ -172,7 +170,8 @@ test "two attempts are compared, and the first is taken back" with scenarios {
 }
 
 test "diff changes nothing, and needs one source that exists" with scenarios {
-  with_backup(rewritten, before => {
+  with_score(rewritten, () => {
+    before = all_files()
     expect score("diff --state 3").starts_with("take 2-3 over 2-5\n")
     expect score("diff --state 7") == ""
     check_refused("diff --state 8", "there's no state 8")

@@ -4,7 +4,7 @@ import io
 import system { Disk, Fs }
 import unix { FileControl, FileInfo }
 import server/scenarios { main_host, run_command }
-import ./main
+import ./helpers { prune, score, with_score }
 
 type Id = Int where 0 <= it <= 2000
 type OthersBits = Int where 0 <= it <= 0o77
@@ -40,7 +40,7 @@ table Step | commands: Str {
   append   | "append C"
   undo     | "append C; undo"
   name     | "name draft; unname draft"
-  prune    | "prune --older-than 0"
+  prune    | prune
   wander   | "append {"C ".repeat(60)}; name end; goto 0; open end; goto 0; open end; unname end"
 }
 
@@ -48,12 +48,11 @@ type Steps = List<Step> where it.size <= 8
 
 test "every file keeps the score's mode, owner and group" (access: Access, steps: Steps)
     with scenarios {
-  scenarios.run(main.main, autostart: false, () => {
-    expect run_command("s init").exit_code == 0
+  with_score([], () => {
     access.give_to_every_file()
     for step in steps {
       for command in step.commands.split(';') {
-        expect run_command("s {command}").exit_code == 0
+        _ = score(command)
         access.check_every_file()
       }
     }
@@ -61,15 +60,14 @@ test "every file keeps the score's mode, owner and group" (access: Access, steps
 }
 
 test "a read-only log stops pruning as well as edits" with scenarios {
-  scenarios.run(main.main, autostart: false, () => {
-    for command in ["init", "append C"] { expect run_command("s {command}").exit_code == 0 }
+  with_score(["append C"], () => {
     var changed = main_host().edit_disk(disk => copy disk)
     with Fs, Disk, FileInfo, FileControl = edit changed {
       file_details.chmod("s/history-0.log", 0o444)
     }
 
     main_host().edit_disk(disk => { disk = copy changed })
-    expect run_command("s {each("append D", "prune --older-than 0")}").exit_code == 3
-    expect run_command("s print").stdout == "1 | C\n"
+    expect run_command("s {each("append D", prune)}").exit_code == 3
+    expect score("print") == "1 | C\n"
   })
 }

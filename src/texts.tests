@@ -2,16 +2,12 @@
 import shlex
 import system
 import server/scenarios { run_command, write_file }
+import ./helpers { score, with_empty_disk, with_score }
 import ./history { History }
 import ./layout { Head }
-import ./main
 
-// A simulated machine passes arguments as they are, so this escapes them as a real one does.
-fn score(words: [Text]) -> Text {
-  result = run_command("s {system.decode_file_name(shlex.join(words))}")
-  expect (result.exit_code, result.stderr) == (0, "")
-  result.stdout
-}
+// A simulated machine passes arguments as they are, so this escapes one as a real machine does.
+fn typed(text: Text) -> Text { system.decode_file_name(shlex.join([text])) }
 
 const plane_size = 0x1_0000
 
@@ -28,23 +24,21 @@ fn plane_text(plane: Int, is_left_out: fn(Char) -> Bool) -> Text {
 test "a measure may hold any character" with scenarios {
   run_as_written()
   text = plane_text(each(0..17), char => char is '\0' | '\n')
-  scenarios.run(main.main, autostart: false, () => {
-    _ = score(["init"])
-    _ = score(["append", "C", text])
-    _ = score(["replace", "1", text])
-    _ = score(["insert", "1", text])
-    expect score(["print"]) == "1 | {text}\n2 | {text}\n3 | {text}\n"
+  with_score([], () => {
+    _ = score("append C {typed(text)}")
+    _ = score("replace 1 {typed(text)}")
+    _ = score("insert 1 {typed(text)}")
+    expect score("print") == "1 | {text}\n2 | {text}\n3 | {text}\n"
   })
 }
 
 test "a name may hold any character but a control or a line break" with scenarios {
   run_as_written()
   name = plane_text(each(0..17), char => Int(char) is 0..=0x1f | 0x85 | 0x2028 | 0x2029)
-  scenarios.run(main.main, autostart: false, () => {
-    _ = score(["init"])
-    _ = score(["name", name])
-    expect score(["editions"]) == "{name}: state 0\n"
-    for command in ["print", "open", "unname"] { _ = score([command, name]) }
+  with_score([], () => {
+    _ = score("name {typed(name)}")
+    expect score("editions") == "{name}: state 0\n"
+    for command in ["print", "open", "unname"] { _ = score("{command} {typed(name)}") }
   })
 }
 
@@ -54,10 +48,9 @@ const line_breaks = "\n\u{b}\u{c}\r\u{85}\u{2028}\u{2029}"
 test "no kind of line break gets into a name" with scenarios {
   line_break = each(line_breaks.char_list())
   name = each("{line_break}a", "a{line_break}b", "a{line_break}")
-  scenarios.run(main.main, autostart: false, () => {
-    _ = score(["init"])
+  with_score([], () => {
     expect run_command("s name '{name}'").exit_code == 2
-    expect score(["editions"]) == ""
+    expect score("editions") == ""
   })
 }
 
@@ -65,10 +58,10 @@ test "a saved edition can be used, even if its name has a line break" with scena
   name = "a\u{2028}b"
   var saved = History.new()
   log = layout.apply_and_encode(edit saved, [:name(name)])
-  scenarios.run(main.main, autostart: false, () => {
+  with_empty_disk(() => {
     write_file("s/history-0.log", log)
     write_file("s/head", Head {}.extended(log).encode())
-    for command in ["print", "open", "unname"] { _ = score([command, name]) }
-    expect score(["editions"]) == ""
+    for command in ["print", "open", "unname"] { _ = score("{command} {typed(name)}") }
+    expect score("editions") == ""
   })
 }

@@ -1,11 +1,11 @@
 // Logs with no mark of their own, as an earlier version or a crash leaves them.
 import codec
 import server/scenarios { check_all_or_nothing, run_command, write_file }
-import ./main
-import ./old_heads {
-  all_files, check_repair_is_refused, check_stopped, log_before_commit, prune, put_back, reads,
-  score, with_backup,
+import ./helpers {
+  all_files, file, log_before_commit, prune, put_back, reads, score, start_score, with_empty_disk,
+  with_score,
 }
+import ./old_heads { check_repair_is_refused, check_stopped }
 
 // The version without marks wrote these, in base64. They are from `append A`,
 const first_head = "c2NvcmUgdW5kbyB0cmVlCnS3Tk6DNgRGMmXeAAwbWzu40Q=="
@@ -24,7 +24,7 @@ fn put(name: Str, saved: Str) {
 }
 
 fn with_files(head: Str, logs: [(Int, Str)], scene: fn()) {
-  scenarios.run(main.main, autostart: false, () => {
+  with_empty_disk(() => {
     put("head", head)
     for (generation, log) in logs { put("history-{generation}.log", log) }
     scene()
@@ -89,7 +89,7 @@ test "an old head beside an earlier version's newer log is repaired" with scenar
 
 test "repair refuses such a log if it doesn't replay to its end" with scenarios {
   with_files(first_head, [(1, last_log)], () => {
-    log = all_files()["s/history-1.log"]
+    log = file("s/history-1.log")
     write_file("s/history-1.log", log[..log.size - 1])
     check_repair_is_refused("its log has a record that this version can't replay")
   })
@@ -103,7 +103,8 @@ test "repair doesn't give up a score for a file that only has a newer log's name
 
 test "a killed prune's log shows up an old head and log, but can't stand in for a lost log"
     with scenarios {
-  with_backup(["append A"], backup => {
+  with_score(["append A"], () => {
+    backup = all_files()
     _ = score("name final")
     _ = score(prune)
     write_file("s/history-1.log", log_before_commit())
@@ -119,7 +120,7 @@ test "a killed prune's log shows up an old head and log, but can't stand in for 
 
 test "an export from another score spares an earlier version's files" with scenarios {
   with_files(first_head, [(0, each(first_log[..], pruned_log[..]))], () => {
-    expect run_command("other init").exit_code == 0
+    start_score([], "other")
     before = all_files()
     expect run_command("other export --to s/{each("head", "history-0.log")}").exit_code == 3
     expect all_files() == before

@@ -1,0 +1,76 @@
+// Helpers for the tests that run the real main on a simulated machine. A score is in the folder s,
+// unless a test names another.
+import server/scenarios { main_host, read_file_bytes, run_command, write_file }
+import ./layout { Head }
+import ./main
+
+pub const prune = "prune --older-than 0"
+
+// One of each kind of command that opens a score, apart from `repair`.
+pub const opening_commands = "print; print final; peek 0; status; history; editions; append D; "
+  + "insert 1 D; replace 1 D; delete 1; undo; redo; goto 0; open final; name other; unname final; "
+  + "delete 1-2; take 1 --state 1; diff --state 0; export; {prune}"
+
+// Together, these show all that a score holds.
+pub const reads: List<Text> = ["s print", "s history", "s print draft"]
+
+// Runs a command that has to succeed, and returns what it printed.
+pub fn score(command: Str, folder: Str = "s") -> Text {
+  result = run_command("{folder} {command}")
+  expect (result.exit_code, result.stderr) == (0, "")
+  result.stdout
+}
+
+pub fn run_all(commands: [Str], folder: Str = "s") {
+  for command in commands { _ = score(command, folder) }
+}
+
+// Starts a score, and runs these commands on it.
+pub fn start_score(setup: [Str], folder: Str = "s") {
+  _ = score("init", folder)
+  run_all(setup, folder)
+}
+
+pub fn with_empty_disk(scene: fn()) { scenarios.run(main.main, autostart: false, scene) }
+
+pub fn with_score(setup: [Str], scene: fn()) {
+  with_empty_disk(() => {
+    start_score(setup)
+    scene()
+  })
+}
+
+pub type Files = Map<Text, List<u8>>
+
+// The contents of each file on the disk, by its path.
+pub fn all_files() -> Files { main_host().edit_disk(disk => copy disk.files) }
+
+// The contents of each file in a folder, by its name.
+pub fn files_in(folder: Str) -> Files {
+  var files: Files = Map()
+  for path, contents in all_files() {
+    if path.strip_prefix("{folder}/") is some(name) { files[name] = contents }
+  }
+
+  files
+}
+
+pub fn file(path: Str) -> List<u8> { read_file_bytes(path) else panic("the file should exist") }
+
+// Restores just the head from what `all_files` returned earlier, or else its log too.
+pub fn put_back(backup: Files, with_log: Bool = false) {
+  for path, contents in backup {
+    if with_log or path == "s/head" { write_file(path, contents) }
+  }
+}
+
+pub fn saved_head() -> Head {
+  Head.decode(file("s/head")) catch _ { panic("the head should be sound") }
+}
+
+// The log as it was just before its last commit, with only zeros where the mark is now.
+pub fn log_before_commit() -> List<u8> {
+  head = saved_head()
+  log = file("s/{head.log_name()}")
+  log[..head.log_size] + List.filled(log.size - head.log_size, u8(0))
+}
