@@ -1,23 +1,12 @@
 // Copies one copy of a score over another. `s` is the one that's copied over.
-import server/scenarios { CommandResult, main_host, remove_file, run_command, write_file }
+import server/scenarios { main_host, remove_file, write_file }
 import ./helpers {
-  all_files, file, files_in, log_before_commit, opening_commands, prune, put_back, run_all, score,
-  with_score,
+  all_files, check_cant_open, file, files_in, log_before_commit, mixed_logs, opening_commands,
+  prune, put_back, run_all, saved_head, score, with_score,
 }
 
 fn copy_files(from: Str, to: Str) {
   for name, contents in files_in(from) { write_file("{to}/{name}", contents) }
-}
-
-// Each command has to name both logs, and change nothing.
-pub fn check_mixed(commands: Str, older: Str, newer: Str) {
-  before = all_files()
-  stderr = "score: can't open s: its head is out of date or from another copy, and {newer} may "
-    + "lack work that's in {older}, so move one away and run `score s repair`\n"
-  for command in commands.split(';') {
-    expect run_command("s {command}") == CommandResult { exit_code: 3, stderr }
-    expect all_files() == before
-  }
 }
 
 test "repair doesn't give up a copy's work for the log of the one that it was copied over"
@@ -27,7 +16,7 @@ test "repair doesn't give up a copy's work for the log of the one that it was co
     _ = score("prune --older-than 100")
     run_all(["append B C", "name final"], "laptop")
     copy_files("laptop", "s")
-    check_mixed("repair; {opening_commands}", "history-0.log", "history-1.log")
+    check_cant_open(["repair"] + opening_commands, mixed_logs(0, 1))
   })
 }
 
@@ -43,14 +32,13 @@ table Step | command: Str {
 
 type Steps = List<Step> where it.size <= 4
 
-// Returns the history after them, and the name of its log.
-fn take_steps(folder: Str, steps: [Step], first_number: Int) -> (Text, Text) {
+// Returns the history after them, and the number of its log.
+fn take_steps(folder: Str, steps: [Step], first_number: Int) -> (Text, Int) {
   for at, step in steps {
     _ = score(step.command.replace("#", "{first_number + at}"), folder)
   }
 
-  log = files_in(folder).keys().first_where(name => name != "head") else "history-0.log"
-  (score("history", folder), log)
+  (score("history", folder), saved_head(folder).generation)
 }
 
 // Both copies take the shared steps and then their own, and the laptop's is copied over the desk's.
@@ -75,13 +63,13 @@ fn check_copies(both: [Step], at_desk: [Step], on_laptop: [Step]) {
     } else if desk_log <= laptop_log {
       check_repair_gives(laptop_history)
     } else {
-      check_mixed("repair; status; append Z", laptop_log, desk_log)
+      check_cant_open(["repair", "status", "append Z"], mixed_logs(laptop_log, desk_log))
 
       // README.md's way to keep either version.
       mixed = main_host().edit_disk(disk => copy disk)
       for (unwanted, kept) in [(desk_log, laptop_history), (laptop_log, desk_history)] {
         main_host().edit_disk(disk => { disk = copy mixed })
-        remove_file("s/{unwanted}")
+        remove_file("s/history-{unwanted}.log")
         check_repair_gives(kept)
       }
     }
@@ -113,7 +101,7 @@ test "a name that one copy removed isn't taken for one that the other added" wit
     run_all(["unname final", prune], "laptop")
     run_all([prune, "name other", prune])
     copy_files("laptop", "s")
-    check_mixed("repair; status", "history-1.log", "history-2.log")
+    check_cant_open(["repair", "status"], mixed_logs(1, 2))
   })
 }
 
@@ -124,7 +112,7 @@ test "a copy's work isn't given up for the log of a killed prune either" with sc
     run_all(["append C D E", prune])
     write_file("s/history-1.log", log_before_commit())
     copy_files("laptop", "s")
-    check_mixed("repair; status", "history-0.log", "history-1.log")
+    check_cant_open(["repair", "status"], mixed_logs(0, 1))
   })
 }
 
@@ -138,12 +126,12 @@ test "nor if its log came without its head, or has a damaged byte" with scenario
     copy_files("laptop", "s")
     write_file("s/head", head)
     log = file("s/history-0.log")
-    check_mixed("repair", "history-0.log", "history-1.log")
+    check_cant_open(["repair"], mixed_logs(0, 1))
     for at in 0..log.size {
       var damaged = copy log
       damaged[at] ^= 1
       write_file("s/history-0.log", damaged)
-      check_mixed("repair", "history-0.log", "history-1.log")
+      check_cant_open(["repair"], mixed_logs(0, 1))
     }
   })
 }
@@ -157,9 +145,9 @@ test "repair follows old logs that were never removed, but not past a gap" with 
     third = all_files()
     _ = score(prune)
     put_back(first, with_log: true)
-    check_mixed("repair", "history-0.log", "history-2.log")
+    check_cant_open(["repair"], mixed_logs(0, 2))
     write_file("s/history-1.log", second["s/history-1.log"])
-    check_mixed("repair", "history-0.log", "history-2.log")
+    check_cant_open(["repair"], mixed_logs(0, 2))
     write_file("s/history-1.log", third["s/history-1.log"])
     expect score("repair") == "state 3, 3 measures\n"
   })

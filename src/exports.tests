@@ -1,23 +1,15 @@
 // Exports, run by the real main on a simulated machine.
 import server/scenarios {
-  check_all_or_nothing, check_concurrent, main_host, read_file, remove_file, run_command,
-  write_file,
+  check_all_or_nothing, check_concurrent, main_host, read_file, remove_file, write_file,
 }
-import ./helpers { all_files, file, prune, put_back, run_all, score, start_score, with_score }
+import ./helpers {
+  all_files, failure, file, prune, put_back, run_all, score, start_score, with_score,
+}
 import ./crashes { Crash, crash_during, max_changes }
 import ./folders { make_link }
 
 // The score is one measure of two lines, at state 4. The edition has three, at state 3.
 const sketched: List<Str> = ["append 'C E G' '' 'F A\nC'", "name sketch", "delete 1-2"]
-
-// The command has to fail, and leave every file as it was. Returns its message.
-fn failure(command: Str, exit_code: Int) -> Text {
-  before = all_files()
-  result = run_command("s {command}")
-  expect (result.exit_code, result.stdout) == (exit_code, "")
-  expect all_files() == before
-  result.stderr
-}
 
 test "an export prints each measure and a newline, and isn't a move" with scenarios {
   with_score(sketched, () => {
@@ -34,8 +26,8 @@ test "an export takes at most one source, which has to exist" with scenarios {
   with_score(sketched, () => {
     write_file("draft.txt", "earlier")
     export = each("export", "export --to draft.txt", "export --to new.txt")
-    expect failure("{export} --state 5", 1) == "score: there's no state 5\n"
-    expect failure("{export} --edition 3", 1) == "score: there's no edition named 3\n"
+    expect failure("{export} --state 5", 1) == "there's no state 5"
+    expect failure("{export} --edition 3", 1) == "there's no edition named 3"
     for source in [
       "sketch",
       "--state x",
@@ -75,7 +67,7 @@ test "a file that can't be written is named, and left as it was" with scenarios 
     write_file("draft.txt", "earlier")
     main_host().edit_disk(disk => { disk.denied = ["draft.txt"] })
     for path in ["nowhere/draft.txt", "s/nowhere/draft.txt", "s/head/draft.txt", "s", "draft.txt"] {
-      expect failure("export --to {path}", 3).starts_with("score: \"{path}\": ")
+      expect failure("export --to {path}", 3).starts_with("\"{path}\": ")
     }
 
     expect not main_host().edit_disk(disk => disk.is_folder("nowhere"))
@@ -93,13 +85,13 @@ test "nothing is written if the score can't be opened" with scenarios {
     remove_file("s/history-0.log")
     expect failure(export, 3).contains("part of its log is missing")
     remove_file("s/head")
-    expect failure(export, 1) == "score: there's no score in s\n"
+    expect failure(export, 1) == "there's no score in s"
   })
 }
 
 fn check_spared(path: Str) {
   message = failure("export --to {path}", 3)
-  expect message.contains(path) and message.ends_with(": it would be a score's head or log\n")
+  expect message.contains(path) and message.ends_with(": it would be a score's head or log")
 }
 
 test "an export never takes the place of the head or a log, however it's reached" with scenarios {
@@ -112,7 +104,7 @@ test "an export never takes the place of the head or a log, however it's reached
     make_link(name, "s/draft.txt")
     for folder in ["s", "/here/s", "s/parts/..", "folder"] { check_spared("{folder}/{name}") }
     for link in ["link", "second_link", "s/draft.txt"] { check_spared(link) }
-    expect run_command("folder export --to s/{name}").exit_code == 3
+    _ = failure("export --to s/{name}", 3, "folder")
 
     // A folder inside the score's is like any other.
     check_spared("s/parts/{name}")
@@ -130,7 +122,7 @@ test "a head or a log that's a link is refused, and the file that it leads to is
     remove_file("s/{name}")
     make_link("moved", "s/{name}")
     for command in ["export --to s/moved", "export", "append G", prune, "repair"] {
-      expect failure(command, 3).starts_with("score: \"s/{name}\": ")
+      expect failure(command, 3).starts_with("\"s/{name}\": ")
     }
   })
 }
@@ -179,7 +171,7 @@ test "an export that fills the disk leaves its file as it was" with scenarios {
   with_score(long, () => {
     if each(false, true) { write_file("s/draft.txt", "earlier") }
     main_host().edit_disk(disk => { disk.free_bytes = each(0, 1, 5001, 10001) })
-    expect failure("export --to s/draft.txt", 3).starts_with(`score: "s/draft.txt": `)
+    expect failure("export --to s/draft.txt", 3).starts_with(`"s/draft.txt": `)
   })
 }
 

@@ -6,7 +6,8 @@ import system { Disk, Fs }
 import unix { FileControl, FileInfo }
 import server/scenarios { main_host, read_file, run_command, write_file }
 import ./helpers {
-  all_files, files_in, opening_commands, prune, put_back, reads, score, start_score, with_score,
+  all_files, failure, files_in, opening_commands, prune, put_back, reads, score, start_score,
+  with_score,
 }
 
 pub fn make_link(target: Str, at: Path) {
@@ -99,14 +100,14 @@ test "so does init" with scenarios {
 test "every command treats a FOLDER that ends in /. as that folder" with scenarios {
   with_score([], () => {
     folder = each("new/.", "new/./.", "new//.", "new/./", "/here/new/.")
-    expect run_command("{folder} status").exit_code == 1
+    _ = failure("status", 1, folder)
     expect score("init", folder) == "state 0, 0 measures\n"
-    for command in "append A B C; name final; {opening_commands}; repair".split(';') {
+    for command in ["append A B C", "name final"] + opening_commands + ["repair"] {
       expect run_command("{folder} {command}") == run_command("s {command}")
       expect files_in("new") == files_in("s")
     }
 
-    expect run_command("{folder} export --to new/head").exit_code == 3
+    _ = failure("export --to new/head", 3, folder)
     _ = score("export --to {folder}/draft.txt", folder)
     expect read_file("new/draft.txt") == score("export")
   })
@@ -147,10 +148,8 @@ test "a command doesn't change a copy of the score that's made of hard links" wi
 
 test "init doesn't make a folder that another score would take for a log" with scenarios {
   with_score(["append A"], () => {
-    before = all_files()
     folder = each("s/history-7.log", "s/history-7.log/.", "s/history-1.log/violin")
-    expect run_command("{folder} init").exit_code == 3
-    expect all_files() == before
+    _ = failure("init", 3, folder)
     expect score("status") == "state 1, 1 measure\n"
   })
 }

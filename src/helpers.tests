@@ -7,9 +7,29 @@ import ./main
 pub const prune = "prune --older-than 0"
 
 // One of each kind of command that opens a score, apart from `repair`.
-pub const opening_commands = "print; print final; peek 0; status; history; editions; append D; "
-  + "insert 1 D; replace 1 D; delete 1; undo; redo; goto 0; open final; name other; unname final; "
-  + "delete 1-2; take 1 --state 1; diff --state 0; export; {prune}"
+pub const opening_commands: List<Str> = [
+  "print",
+  "print final",
+  "peek 0",
+  "status",
+  "history",
+  "editions",
+  "append D",
+  "insert 1 D",
+  "replace 1 D",
+  "delete 1",
+  "undo",
+  "redo",
+  "goto 0",
+  "open final",
+  "name other",
+  "unname final",
+  "delete 1-2",
+  "take 1 --state 1",
+  "diff --state 0",
+  "export",
+  prune,
+]
 
 // Together, these show all that a score holds.
 pub const reads: List<Text> = ["s print", "s history", "s print draft"]
@@ -23,6 +43,29 @@ pub fn score(command: Str, folder: Str = "s") -> Text {
 
 pub fn run_all(commands: [Str], folder: Str = "s") {
   for command in commands { _ = score(command, folder) }
+}
+
+// Runs a command that has to fail, print nothing and change no file. Returns its message.
+pub fn failure(command: Str, exit_code: Int, folder: Str = "s") -> Text {
+  before = all_files()
+  result = run_command("{folder} {command}")
+  expect (result.exit_code, result.stdout) == (exit_code, "")
+  expect all_files() == before
+  message = result.stderr.strip_prefix("score: ")?.strip_suffix("\n")
+  message else panic("a message names the program, and ends its line")
+}
+
+// Each of these commands has to refuse the score's files for this reason.
+pub fn check_cant_open(commands: [Str], reason: Str) {
+  for command in commands { expect failure(command, 3) == "can't open s: {reason}" }
+}
+
+pub const out_of_date = "its head is out of date, so run `score s repair`"
+
+// The reason for refusing the logs with these two numbers.
+pub fn mixed_logs(older: Int, newer: Int) -> Text {
+  "its head is out of date or from another copy, and history-{newer}.log may lack work that's in "
+    + "history-{older}.log, so move one away and run `score s repair`"
 }
 
 // Starts a score, and runs these commands on it.
@@ -64,8 +107,8 @@ pub fn put_back(backup: Files, with_log: Bool = false) {
   }
 }
 
-pub fn saved_head() -> Head {
-  Head.decode(file("s/head")) catch _ { panic("the head should be sound") }
+pub fn saved_head(folder: Str = "s") -> Head {
+  Head.decode(file("{folder}/head")) catch _ { panic("the head should be sound") }
 }
 
 // The log as it was just before its last commit, with only zeros where the mark is now.

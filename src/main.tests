@@ -4,12 +4,8 @@ import server/scenarios {
   run_command, write_file,
 }
 import ./helpers {
-  file, log_before_commit, prune, reads, run_all, score, with_empty_disk, with_score,
-}
-import ./copies { check_mixed }
-
-fn failure(exit_code: Int, message: Str) -> CommandResult {
-  CommandResult { exit_code, stderr: "score: {message}\n" }
+  check_cant_open, failure, file, log_before_commit, mixed_logs, out_of_date, prune, reads, run_all,
+  score, with_empty_disk, with_score,
 }
 
 test "measures are inserted, replaced and deleted" with scenarios {
@@ -26,12 +22,12 @@ test "measures are inserted, replaced and deleted" with scenarios {
 
 test "a measure that isn't there is refused" with scenarios {
   with_score(["append C"], () => {
-    expect run_command("s insert 3 D") == failure(1, "there's no measure 3: the score has 1")
-    expect run_command("s replace 2 D") == failure(1, "there's no measure 2: the score has 1")
-    expect run_command("s delete 9223372036854775807")
-      == failure(1, "there's no measure 9223372036854775807: the score has 1")
-    expect run_command("s delete 0").exit_code == 2
-    expect run_command("s append").exit_code == 2
+    expect failure("insert 3 D", 1) == "there's no measure 3: the score has 1"
+    expect failure("replace 2 D", 1) == "there's no measure 2: the score has 1"
+    expect failure("delete 9223372036854775807", 1)
+      == "there's no measure 9223372036854775807: the score has 1"
+    _ = failure("delete 0", 2)
+    _ = failure("append", 2)
     expect score("status") == "state 1, 1 measure\n"
   })
 }
@@ -59,12 +55,12 @@ test "editing after an undo keeps the first attempt, and redo can choose either"
 
 test "a move that leads nowhere is refused" with scenarios {
   with_score([], () => {
-    expect run_command("s undo") == failure(1, "there's nothing to undo")
+    expect failure("undo", 1) == "there's nothing to undo"
     _ = score("append C D")
-    expect run_command("s redo") == failure(1, "there's nothing to redo")
-    expect run_command("s redo 1")
-      == failure(1, "state 1 doesn't follow from the current state, but goto can reach it")
-    expect run_command(each("s redo 3", "s goto 3")) == failure(1, "there's no state 3")
+    expect failure("redo", 1) == "there's nothing to redo"
+    expect failure("redo 1", 1)
+      == "state 1 doesn't follow from the current state, but goto can reach it"
+    expect failure(each("redo 3", "goto 3"), 1) == "there's no state 3"
   })
 }
 
@@ -85,12 +81,11 @@ test "an edition keeps its score while the work goes on" with scenarios {
 
 test "a name has to exist to be used, and be free to be given" with scenarios {
   with_score(["name blank", "append C"], () => {
-    expect run_command("s name blank") == failure(1, "there's already an edition named blank")
-    expect run_command("s {each("print", "open", "unname")} final")
-      == failure(1, "there's no edition named final")
-    expect run_command("s name ' '").exit_code == 2
-    expect run_command("s name 'a\nb'").exit_code == 2
-    expect run_command("s name 'a\u{2028}b'").exit_code == 2
+    expect failure("name blank", 1) == "there's already an edition named blank"
+    expect failure("{each("print", "open", "unname")} final", 1) == "there's no edition named final"
+    _ = failure("name ' '", 2)
+    _ = failure("name 'a\nb'", 2)
+    _ = failure("name 'a\u{2028}b'", 2)
   })
 }
 
@@ -103,7 +98,7 @@ test "pruning frees an old branch's space, and keeps editions and the current sc
     expect score("prune --older-than 1") == "removed 1 state\n"
     expect score("print") == "1 | C\n2 | G\n"
     expect score("print draft") == "1 | C\n2 | D\n"
-    expect run_command("s goto 3") == failure(1, "there's no state 3")
+    expect failure("goto 3", 1) == "there's no state 3"
 
     expect read_file_bytes("s/history-{each(0, 1)}.log") is none
     expect not file("s/history-2.log").contains("abandoned")
@@ -185,17 +180,17 @@ test "a killed prune's log isn't taken for newer work, even after more edits" wi
 test "a score can be read from a disk that can't sync, but not changed" with scenarios {
   with_score(["append C"], () => {
     main_host().edit_disk(disk => { disk.syncs_before_failure = 0 })
-    expect run_command("s append D").exit_code == 3
+    _ = failure("append D", 3)
     expect score("print") == "1 | C\n"
   })
 }
 
 test "only init starts a score, and never over another" with scenarios {
   with_score(["append C"], () => {
-    expect run_command("typo append C") == failure(1, "there's no score in typo")
-    expect run_command("s init") == failure(1, "s already has a score's files")
+    expect failure("append C", 1, "typo") == "there's no score in typo"
+    expect failure("init", 1) == "s already has a score's files"
     remove_file("s/head")
-    expect run_command("s init") == failure(1, "s already has a score's files")
+    expect failure("init", 1) == "s already has a score's files"
   })
 }
 
@@ -203,21 +198,21 @@ test "damage is reported, and left as it is" with scenarios {
   with_score(["append C D"], () => {
     damaged = file("s/history-0.log").replace("D", "E")
     write_file("s/history-0.log", damaged)
-    expect run_command(each("s print", "s append F"))
-      == failure(3, "can't open s: its log doesn't match its checksum")
+    check_cant_open(["print", "append F"], "its log doesn't match its checksum")
     expect file("s/history-0.log") == damaged
 
     remove_file("s/history-0.log")
-    expect run_command("s print") == failure(3, "can't open s: part of its log is missing")
+    check_cant_open(["print"], "part of its log is missing")
 
     write_file("s/history-0.log", damaged)
     remove_file("s/head")
-    expect run_command("s print") == failure(3, "can't open s: its head file is missing")
+    check_cant_open(["print"], "its head file is missing")
   })
 }
 
 // Every command has to report the stale head, and leave the newer log for the right head to open.
-fn check_stale_head_is_reported(later: [Str], log: Str, is_carried_on: Bool = false) {
+fn check_stale_head_is_reported(later: [Str], generation: Int, is_carried_on: Bool = false) {
+  log = "s/history-{generation}.log"
   old_files = ["s/head", "s/history-0.log"].map(path => (path, read_file_bytes(path)))
   run_all(later)
   (head, work, history) = (file("s/head"), file(log), score("history"))
@@ -225,15 +220,9 @@ fn check_stale_head_is_reported(later: [Str], log: Str, is_carried_on: Bool = fa
     if contents is some(kept) { write_file(path, kept) }
   }
 
-  for command in ["print", "status", "append Z", "prune --older-than 0"] {
-    if read_file_bytes("s/history-0.log") is not none and not is_carried_on {
-      check_mixed(command, "history-0.log", log.trim_prefix("s/"))
-    } else {
-      expect run_command("s {command}")
-        == failure(3, "can't open s: its head is out of date, so run `score s repair`")
-    }
-  }
-
+  is_mixed = read_file_bytes("s/history-0.log") is not none and not is_carried_on
+  reason: Text = if is_mixed { mixed_logs(0, generation) } else { out_of_date }
+  check_cant_open(["print", "status", "append Z", prune], reason)
   expect file(log) == work
   write_file("s/head", head)
   expect score("history") == history
@@ -241,9 +230,9 @@ fn check_stale_head_is_reported(later: [Str], log: Str, is_carried_on: Bool = fa
 
 test "a head that's put back beside a newer log is reported" with scenarios {
   with_score(each([], ["append C"]), () => match each(0..3) {
-    0 => check_stale_head_is_reported(["append A B", "name d", prune], "s/history-1.log")
-    1 => check_stale_head_is_reported([prune, "name d"], "s/history-1.log", is_carried_on: true)
-    else => check_stale_head_is_reported(["name d", prune, prune], "s/history-2.log")
+    0 => check_stale_head_is_reported(["append A B", "name d", prune], 1)
+    1 => check_stale_head_is_reported([prune, "name d"], 1, is_carried_on: true)
+    else => check_stale_head_is_reported(["name d", prune, prune], 2)
   })
 }
 

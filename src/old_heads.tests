@@ -1,29 +1,19 @@
 // Puts back an old copy of the head, as a partial restore would.
 import server/scenarios {
-  CommandResult, check_all_or_nothing, check_concurrent, main_host, remove_file, run_command,
-  write_file,
+  check_all_or_nothing, check_concurrent, main_host, remove_file, write_file,
 }
 import ./helpers {
-  all_files, opening_commands, prune, put_back, reads, run_all, saved_head, score, with_score,
+  all_files, check_cant_open, failure, opening_commands, out_of_date, prune, put_back, reads,
+  run_all, saved_head, score, with_score,
 }
 import ./crashes { Crash, crash_during, max_changes }
-
-pub fn check_stopped(commands: Str) {
-  before = all_files()
-  for command in commands.split(';') {
-    result = run_command("s {command}")
-    expect (result.exit_code, result.stdout) == (3, "")
-    expect result.stderr.contains("head is out of date") and result.stderr.contains("repair")
-    expect all_files() == before
-  }
-}
 
 test "an old head doesn't hide later commands" with scenarios {
   with_score(["append A"], () => {
     backup = all_files()
     run_all(["append B", "name final", "append C"])
     put_back(backup)
-    check_stopped(opening_commands)
+    check_cant_open(opening_commands, out_of_date)
     expect score("repair") == "state 3, 3 measures\n"
     expect score("repair") == "state 3, 3 measures\n"
     expect score("print final") == "1 | A\n2 | B\n"
@@ -35,7 +25,7 @@ test "a new score's head doesn't hide its first edit" with scenarios {
     backup = all_files()
     _ = score("append A")
     put_back(backup)
-    check_stopped(opening_commands)
+    check_cant_open(opening_commands, out_of_date)
     expect score("repair") == "state 1, 1 measure\n"
   })
 }
@@ -45,40 +35,26 @@ test "an old head doesn't hide a name and a prune, with or without its log" with
     backup = all_files()
     run_all(["name final", prune])
     put_back(backup, with_log: each(true, false))
-    check_stopped(opening_commands)
+    check_cant_open(opening_commands, out_of_date)
     expect score("repair") == "state 1, 1 measure\n"
     expect score("editions") == "final: state 1\n"
   })
 }
 
-fn check_repair_changes_nothing(expected: CommandResult) {
-  before = all_files()
-  expect run_command("s repair") == expected
-  expect all_files() == before
-}
-
 test "repair leaves a sound score alone, even after a crash" with scenarios {
   with_score(each([], ["append A"]), () => {
     _ = crash_during(each("append B C", prune), each(0..=max_changes), each(:kill, :power_cut(1)))
-    check_repair_changes_nothing(CommandResult { stdout: score("status") })
+    (status, before) = (score("status"), all_files())
+    expect score("repair") == status
+    expect all_files() == before
   })
 }
 
 test "repair needs a score" with scenarios {
   with_score([], () => {
-    expect run_command("typo repair").exit_code == 1
+    expect failure("repair", 1, "typo") == "there's no score in typo"
     remove_file("s/head")
-    check_repair_changes_nothing(CommandResult {
-      exit_code: 1,
-      stderr: "score: there's no score in s\n",
-    })
-  })
-}
-
-pub fn check_repair_is_refused(reason: Str) {
-  check_repair_changes_nothing(CommandResult {
-    exit_code: 3,
-    stderr: "score: can't open s: {reason}\n",
+    expect failure("repair", 1) == "there's no score in s"
   })
 }
 
@@ -86,12 +62,12 @@ test "repair refuses a missing or damaged head, and a missing log" with scenario
   with_score(["append A"], () => {
     backup = all_files()
     remove_file("s/head")
-    check_repair_is_refused("its head file is missing")
+    check_cant_open(["repair"], "its head file is missing")
     write_file("s/head", "garbage")
-    check_repair_is_refused("its head file is damaged, or is from another program")
+    check_cant_open(["repair"], "its head file is damaged, or is from another program")
     put_back(backup)
     remove_file("s/history-0.log")
-    check_repair_is_refused("part of its log is missing")
+    check_cant_open(["repair"], "part of its log is missing")
   })
 }
 
@@ -108,9 +84,9 @@ test "beside an old head, no damaged byte of the log makes repair lose work" wit
       damaged[at] ^= 1
       write_file(path, damaged)
       put_back(backup)
-      expect run_command("s print").exit_code == 3
+      _ = failure("print", 3)
       if at < committed {
-        check_repair_is_refused("its log doesn't match its checksum")
+        check_cant_open(["repair"], "its log doesn't match its checksum")
       } else {
         _ = score("repair")
         expect score("history") == history
@@ -188,7 +164,7 @@ fn check_old_head(earlier: [Step], later: [Step]) {
     outcomes = take_steps(later, earlier.size)
     main_host().edit_disk(disk => disk.restart(0))
     put_back(backup)
-    if outcomes.has_succeeded { check_stopped("print; append D; {prune}") }
+    if outcomes.has_succeeded { check_cant_open(["print", "append D", prune], out_of_date) }
     expect score("repair") == score("status")
     expect outcomes.histories.has(score("history"))
 
@@ -196,7 +172,7 @@ fn check_old_head(earlier: [Step], later: [Step]) {
     _ = score("append F")
     history = score("history")
     put_back(backup)
-    check_stopped("print")
+    check_cant_open(["print"], out_of_date)
     _ = score("repair")
     expect score("history") == history
   })

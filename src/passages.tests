@@ -1,22 +1,10 @@
 // The commands that work on several measures at once, run by the real main on a simulated machine.
 import shlex
-import server/scenarios { CommandResult, run_command }
-import ./helpers { all_files, score, with_score }
+import server/scenarios
+import ./helpers { all_files, failure, score, with_score }
 
 // The current score, on one line.
 fn measures() -> Text { score("print").lines().map(line => copy line[4..]).join(" ") }
-
-fn check_refused(command: Str, message: Str) {
-  before = all_files()
-  expect run_command("s {command}") == CommandResult { exit_code: 1, stderr: "score: {message}\n" }
-  expect all_files() == before
-}
-
-fn check_malformed(command: Str) {
-  before = all_files()
-  expect run_command("s {command}").exit_code == 2
-  expect all_files() == before
-}
 
 test "deleting a range is one edit and one move" with scenarios {
   with_score(["append A B C D E", "undo"], () => {
@@ -37,8 +25,8 @@ test "deleting one measure shows its text, however it's typed" with scenarios {
 
 test "a range has to be well formed, and in the score, to be deleted" with scenarios {
   with_score(["append A B C"], () => {
-    check_refused("delete 3-4", "there's no measure 4: the score has 3")
-    for range in ["3-2", "0-1", "1-", "x", "1 2", ""] { check_malformed("delete {range}") }
+    expect failure("delete 3-4", 1) == "there's no measure 4: the score has 3"
+    for range in ["3-2", "0-1", "1-", "x", "1 2", ""] { _ = failure("delete {range}", 2) }
   })
 }
 
@@ -63,8 +51,8 @@ test "a take visits its source, and outlasts it" with scenarios {
     _ = score("redo")
     expect measures() == "A B C Z W"
     expect has_line("* 8: take 2-3 from state 3 over 2-3")
-    check_refused("take 1 --state 3", "there's no state 3")
-    check_refused("diff --state 3", "there's no state 3")
+    expect failure("take 1 --state 3", 1) == "there's no state 3"
+    expect failure("diff --state 3", 1) == "there's no state 3"
   })
 }
 
@@ -101,32 +89,33 @@ test "a take's visit decides which child was used last" with scenarios {
 
 test "a take that's refused changes nothing, and visits nothing" with scenarios {
   with_score(rewritten, () => {
-    check_refused("take 2-4 --edition 1887", "there's no measure 4: state 3 has 3")
-    check_refused("take 1 --state 0", "there's no measure 1: state 0 has 0")
-    check_refused("take 1 --state 1887", "there's no state 1887")
-    check_refused("take 1 --edition 3", "there's no edition named 3")
+    expect failure("take 2-4 --edition 1887", 1) == "there's no measure 4: state 3 has 3"
+    expect failure("take 1 --state 0", 1) == "there's no measure 1: state 0 has 0"
+    expect failure("take 1 --state 1887", 1) == "there's no state 1887"
+    expect failure("take 1 --edition 3", 1) == "there's no edition named 3"
     for number in [7, Int.max_value()] {
       for place in ["--before {number}", "--over {number}", "--over 5-{number}"] {
-        check_refused("take 1 --state 3 {place}", "there's no measure {number}: the score has 5")
+        expect failure("take 1 --state 3 {place}", 1)
+          == "there's no measure {number}: the score has 5"
       }
     }
 
-    check_refused("take 1 --state 3 --over 6", "there's no measure 6: the score has 5")
-    check_refused("delete 5-6", "there's no measure 6: the score has 5")
-    check_malformed("take 1")
-    for range in ["3-2", "0", "1-", ""] { check_malformed("take {range} --state 3") }
+    expect failure("take 1 --state 3 --over 6", 1) == "there's no measure 6: the score has 5"
+    expect failure("delete 5-6", 1) == "there's no measure 6: the score has 5"
+    _ = failure("take 1", 2)
+    for range in ["3-2", "0", "1-", ""] { _ = failure("take {range} --state 3", 2) }
     for extra in ["--edition 1887", "--state 2", "--over 1 --before 1", "--over 1 --over 2"] {
-      check_malformed("take 1 --state 3 {extra}")
+      _ = failure("take 1 --state 3 {extra}", 2)
     }
 
     for place in ["--over 2-1", "--over 0", "--before 0", "--before 1-2"] {
-      check_malformed("take 1 --state 3 {place}")
+      _ = failure("take 1 --state 3 {place}", 2)
     }
 
     expect has_line("branch 3, from state 1, age 5")
 
     _ = score("open 1887")
-    check_refused("take 3-4 --state 7", "there's no measure 4: the score has 3")
+    expect failure("take 3-4 --state 7", 1) == "there's no measure 4: the score has 3"
   })
 }
 
@@ -174,10 +163,10 @@ test "diff changes nothing, and needs one source that exists" with scenarios {
     before = all_files()
     expect score("diff --state 3").starts_with("take 2-3 over 2-5\n")
     expect score("diff --state 7") == ""
-    check_refused("diff --state 8", "there's no state 8")
-    check_refused("diff --edition 3", "there's no edition named 3")
+    expect failure("diff --state 8", 1) == "there's no state 8"
+    expect failure("diff --edition 3", 1) == "there's no edition named 3"
     for source in ["", "3", "--state x", "--state 3 --edition 1887", "--state 3 --state 7"] {
-      check_malformed("diff {source}")
+      _ = failure("diff {source}", 2)
     }
 
     expect all_files() == before

@@ -67,6 +67,8 @@ test "a read-only log stops pruning as well as edits" with scenarios {
     }
 
     main_host().edit_disk(disk => { disk = copy changed })
+
+    // The prune leaves an empty next log, as a crash might, so this doesn't use `failure`.
     expect run_command("s {each("append D", prune)}").exit_code == 3
     expect score("print") == "1 | C\n"
   })

@@ -1,8 +1,8 @@
 // Every character that an argument can hold is kept as it was typed.
 import shlex
 import system
-import server/scenarios { run_command, write_file }
-import ./helpers { score, with_empty_disk, with_score }
+import server/scenarios { write_file }
+import ./helpers { failure, score, with_empty_disk, with_score }
 import ./history { History }
 import ./layout { Head }
 
@@ -49,7 +49,7 @@ test "no kind of line break gets into a name" with scenarios {
   line_break = each(line_breaks.char_list())
   name = each("{line_break}a", "a{line_break}b", "a{line_break}")
   with_score([], () => {
-    expect run_command("s name '{name}'").exit_code == 2
+    _ = failure("name '{name}'", 2)
     expect score("editions") == ""
   })
 }

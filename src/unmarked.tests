@@ -1,11 +1,10 @@
 // Logs with no mark of their own, as an earlier version or a crash leaves them.
 import codec
-import server/scenarios { check_all_or_nothing, run_command, write_file }
+import server/scenarios { check_all_or_nothing, write_file }
 import ./helpers {
-  all_files, file, log_before_commit, prune, put_back, reads, score, start_score, with_empty_disk,
-  with_score,
+  all_files, check_cant_open, failure, file, log_before_commit, out_of_date, prune, put_back, reads,
+  score, start_score, with_empty_disk, with_score,
 }
-import ./old_heads { check_repair_is_refused, check_stopped }
 
 // The version without marks wrote these, in base64. They are from `append A`,
 const first_head = "c2NvcmUgdW5kbyB0cmVlCnS3Tk6DNgRGMmXeAAwbWzu40Q=="
@@ -44,7 +43,7 @@ test "an earlier version's score opens, and what's committed to it is protected"
     _ = score(each("append C", "name other", prune))
     history = score("history")
     put("head", head)
-    check_stopped("print; append D; {prune}")
+    check_cant_open(["print", "append D", prune], out_of_date)
     _ = score("repair")
     expect score("history") == history
   })
@@ -81,7 +80,7 @@ test "an old head beside an earlier version's newer log is repaired" with scenar
 
   (logs, status) = each(cases)
   with_files(first_head, logs, () => {
-    check_stopped("print; append D; {prune}")
+    check_cant_open(["print", "append D", prune], out_of_date)
     expect score("repair") == status
     expect score("editions") == "final: state 1\n"
   })
@@ -91,13 +90,13 @@ test "repair refuses such a log if it doesn't replay to its end" with scenarios 
   with_files(first_head, [(1, last_log)], () => {
     log = file("s/history-1.log")
     write_file("s/history-1.log", log[..log.size - 1])
-    check_repair_is_refused("its log has a record that this version can't replay")
+    check_cant_open(["repair"], "its log has a record that this version can't replay")
   })
 }
 
 test "repair doesn't give up a score for a file that only has a newer log's name" with scenarios {
   with_files(last_head, [(1, last_log), (7, each("", first_log, pruned_log[..]))], () => {
-    check_repair_is_refused("its head file is older than one of its logs")
+    check_cant_open(["repair"], "its head file is older than one of its logs")
   })
 }
 
@@ -109,10 +108,10 @@ test "a killed prune's log shows up an old head and log, but can't stand in for 
     _ = score(prune)
     write_file("s/history-1.log", log_before_commit())
     put_back(backup)
-    check_repair_is_refused("part of its log is missing")
+    check_cant_open(["repair"], "part of its log is missing")
 
     put_back(backup, with_log: true)
-    check_stopped("print")
+    check_cant_open(["print"], out_of_date)
     _ = score("repair")
     expect score("editions") == "final: state 1\n"
   })
@@ -121,8 +120,6 @@ test "a killed prune's log shows up an old head and log, but can't stand in for 
 test "an export from another score spares an earlier version's files" with scenarios {
   with_files(first_head, [(0, each(first_log[..], pruned_log[..]))], () => {
     start_score([], "other")
-    before = all_files()
-    expect run_command("other export --to s/{each("head", "history-0.log")}").exit_code == 3
-    expect all_files() == before
+    _ = failure("export --to s/{each("head", "history-0.log")}", 3, "other")
   })
 }
