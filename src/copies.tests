@@ -1,8 +1,8 @@
 // Copies one copy of a score over another. `s` is the one that's copied over.
-import server/scenarios { main_host, remove_file, write_file }
+import server/scenarios { remove_file, write_file }
 import ./helpers {
-  all_files, check_cant_open, file, files_in, log_before_commit, mixed_logs, opening_commands,
-  prune, put_back, run_all, saved_head, score, with_score,
+  all_files, check_cant_open, copy_disk, file, files_in, log_before_commit, mixed_logs,
+  opening_commands, prune, put_back, restore_disk, run_all, saved_head, score, with_score,
 }
 
 fn copy_files(from: Str, to: Str) {
@@ -66,9 +66,9 @@ fn check_copies(both: [Step], at_desk: [Step], on_laptop: [Step]) {
       check_cant_open(["repair", "status", "append Z"], mixed_logs(laptop_log, desk_log))
 
       // README.md's way to keep either version.
-      mixed = main_host().edit_disk(disk => copy disk)
+      mixed = copy_disk()
       for (unwanted, kept) in [(desk_log, laptop_history), (laptop_log, desk_history)] {
-        main_host().edit_disk(disk => { disk = copy mixed })
+        restore_disk(mixed)
         remove_file("s/history-{unwanted}.log")
         check_repair_gives(kept)
       }

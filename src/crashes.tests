@@ -1,12 +1,9 @@
 // Crashes one command, and then a different one on top of whatever the first left behind.
-import server/scenarios { main_host, read_file_bytes, run_command }
-import ./helpers { prune, score, start_score, with_empty_disk, with_score }
-
-// A kill leaves what wasn't synced in memory. A power cut loses all of that, or a seed's share.
-pub type Crash = kill | power_cut(seed: Int)
-
-// No command makes more writes, syncs, renames and removals than this.
-pub const max_changes = 22
+import server/scenarios { main_host, run_command }
+import ./helpers {
+  Crash, copy_disk, crash_during, cut_power, max_changes, prune, restore_disk, score, slow_log,
+  start_score, with_empty_disk, with_score,
+}
 
 // The history has every edit and name, and marks the current state.
 fn contents(folder: Str) -> Text { score("history", folder) + score("print", folder) }
@@ -15,27 +12,6 @@ fn contents(folder: Str) -> Text { score("history", folder) + score("print", fol
 fn contents_after(folder: Str, commands: [Str]) -> Text {
   start_score(commands, folder)
   contents(folder)
-}
-
-// Runs a command on s, and takes the disk back to how a crash after `changes` changes would leave
-// it. Returns true if the command had finished by then.
-pub fn crash_during(command: Str, changes: Int, crash: Crash) -> Bool {
-  main_host().edit_disk(disk => { disk.snapshot_at = changes })
-  _ = score(command)
-  has_finished = main_host().edit_disk(disk => {
-    was_reached = disk.has_snapshot()
-    if was_reached { disk = disk.at_snapshot() }
-    disk.snapshot_at = -1
-    match crash {
-      :kill => disk.kill_process()
-      :power_cut(seed) => disk.restart(seed)
-    }
-
-    not was_reached
-  })
-
-  if changes == max_changes { expect has_finished }
-  has_finished
 }
 
 fn check_two_crashes(setup: List<Str>, first: Str, second: Str) {
@@ -47,18 +23,18 @@ fn check_two_crashes(setup: List<Str>, first: Str, second: Str) {
 
     start_score(setup)
     has_first_finished = crash_during(first, each(0..=max_changes), each(:kill, :power_cut(1)))
-    left = main_host().edit_disk(disk => copy disk)
+    left = copy_disk()
     between = contents("s")
     expect between == only_first or (between == neither and not has_first_finished)
 
     // What has been shown stays, even if the command that wrote it was killed before it synced.
-    main_host().edit_disk(disk => disk.restart(0))
+    cut_power()
     expect contents("s") == between
 
     finished = if between == neither { only_second } else { both }
     for crash in [Crash.kill, :power_cut(0), :power_cut(2)] {
       for changes in 0..=max_changes {
-        main_host().edit_disk(disk => { disk = copy left })
+        restore_disk(left)
         has_second_finished = crash_during(second, changes, crash)
         found = contents("s")
         if has_second_finished {
@@ -81,15 +57,9 @@ test "a second crash loses nothing that the first one left" with scenarios {
   check_two_crashes(each([], forked), each("append A B", prune), each("append F", prune))
 }
 
-const slow: List<Str> = ["append {"C ".repeat(50)}", "goto 0", "goto 50", "goto 0"]
-
 test "a second crash loses nothing while a slow log is being replaced" with scenarios {
   set_time_limit(120s)
-  check_two_crashes(slow, "append A B", "append F")
-}
-
-test "that log is slow enough to be replaced" with scenarios {
-  with_score(slow + ["append F"], () => { expect read_file_bytes("s/history-1.log") is not none })
+  check_two_crashes(slow_log, "append A B", "append F")
 }
 
 // With these lengths, a block of the disk ends before the first mark, within it or after it.
@@ -107,7 +77,7 @@ test "a failed sync doesn't cost the next commit" with scenarios {
     expect first.exit_code == if has_failed { 3 } else { 0 }
     _ = score("append D")
     shown = contents("s")
-    main_host().edit_disk(disk => disk.restart(0))
+    cut_power()
     expect contents("s") == shown
   })
 }

@@ -3,10 +3,9 @@ import server/scenarios {
   check_all_or_nothing, check_concurrent, main_host, read_file, remove_file, write_file,
 }
 import ./helpers {
-  all_files, failure, file, prune, put_back, run_all, score, start_score, with_score,
+  Crash, all_files, crash_during, failure, file, make_link, max_changes, prune, put_back, run_all,
+  score, start_score, with_score,
 }
-import ./crashes { Crash, crash_during, max_changes }
-import ./folders { make_link }
 
 // The score is one measure of two lines, at state 4. The edition has three, at state 3.
 const sketched: List<Str> = ["append 'C E G' '' 'F A\nC'", "name sketch", "delete 1-2"]

@@ -1,28 +1,9 @@
 // However FOLDER is reached, a command keeps to one score.
-import file_details
-import io
 import sim
-import system { Disk, Fs }
-import unix { FileControl, FileInfo }
-import server/scenarios { main_host, read_file, run_command, write_file }
+import server/scenarios { read_file, run_command, write_file }
 import ./helpers {
-  all_files, failure, files_in, opening_commands, prune, put_back, reads, score, start_score,
-  with_score,
-}
-
-pub fn make_link(target: Str, at: Path) {
-  var changed = main_host().edit_disk(disk => copy disk)
-  with Fs, Disk, FileInfo, FileControl = edit changed {
-    file_details.make_symlink(system.any_path(target), at)
-  }
-
-  main_host().edit_disk(disk => { disk = copy changed })
-}
-
-fn rename(from: Path, to: Path) {
-  var changed = main_host().edit_disk(disk => copy disk)
-  with Fs, Disk, FileInfo, FileControl = edit changed { io.rename(from, to) }
-  main_host().edit_disk(disk => { disk = copy changed })
+  all_files, change_disk, copy_disk, failure, files_in, make_link, opening_commands, prune,
+  put_back, restore_disk, score, slow_log, start_score, with_score,
 }
 
 // The ways to make the link `current` lead to `other` and not `s`, and where each is afterwards.
@@ -35,11 +16,11 @@ fn Swap.make(self) {
   match self {
     :relink => {
       make_link("other", "next")
-      rename("next", "current")
+      change_disk(:rename("next", "current"))
     }
     :move => {
-      rename("s", "moved")
-      rename("other", "s")
+      change_disk(:rename("s", "moved"))
+      change_disk(:rename("other", "s"))
     }
   }
 }
@@ -48,14 +29,14 @@ fn Swap.make(self) {
 fn check_every_swap(command: Str) {
   start_score(["append F", prune, "name final"], "other")
   make_link("s", "current")
-  before = main_host().edit_disk(disk => copy disk)
+  before = copy_disk()
   undisturbed = run_command("current {command}")
   expect undisturbed.exit_code == 0
   (first, second, draft) = (files_in("s"), files_in("other"), read_file("draft.txt"))
   way = each(Swap.all)
   var operation = 2
   loop {
-    main_host().edit_disk(disk => { disk = copy before })
+    restore_disk(before)
     (result, swapped) = sim.pause_at_file_operation(
       operation,
       1m,
@@ -75,8 +56,7 @@ fn check_every_swap(command: Str) {
 
 test "a command keeps to its score, whenever another takes its place" with scenarios {
   set_time_limit(120s)
-  slow: List<Str> = ["append {"C ".repeat(50)}", "goto 0", "goto 50", "goto 0"]
-  with_score(each([], ["append A B"], slow), () => {
+  with_score(each([], ["append A B"], slow_log), () => {
     check_every_swap(each("append X", prune, "history", "export --to draft.txt"))
   })
 }
@@ -92,7 +72,7 @@ test "so does repair" with scenarios {
 
 test "so does init" with scenarios {
   with_score([], () => {
-    rename("s/head", "s/notes")
+    change_disk(:rename("s/head", "s/notes"))
     check_every_swap("init")
   })
 }
@@ -133,13 +113,8 @@ test "an export into FOLDER doesn't go to a score that has taken its place" with
 
 test "a command doesn't change a copy of the score that's made of hard links" with scenarios {
   with_score(["append A"], () => {
-    var changed = main_host().edit_disk(disk => copy disk)
-    with Fs, Disk, FileInfo, FileControl = edit changed {
-      io.make_folders("other")
-      for name in io.list_names("s") { file_details.make_hard_link("s/{name}", "other/{name}") }
-    }
-
-    main_host().edit_disk(disk => { disk = copy changed })
+    change_disk(:make_folder("other"))
+    for name, _ in files_in("s") { change_disk(:hard_link("s/{name}", "other/{name}")) }
     before = score("history", "other")
     _ = score(each("append B", "undo", "name final", prune))
     expect score("history", "other") == before

@@ -1,5 +1,9 @@
 // Helpers for the tests that run the real main on a simulated machine. A score is in the folder s,
 // unless a test names another.
+import file_details
+import io
+import system { Disk, FakeDisk, Fs }
+import unix { FileControl, FileInfo }
 import server/scenarios { main_host, read_file_bytes, run_command, write_file }
 import ./layout { Head }
 import ./main
@@ -30,6 +34,20 @@ pub const opening_commands: List<Str> = [
   "export",
   prune,
 ]
+
+// After these, the next commit starts a new log. That's due once the moves have walked 100 more
+// measures than the history has. Going to the start and back walks each one twice, so about 100
+// would do, and the other 20 allow for branches that were made earlier.
+pub const slow_log: List<Str> = [
+  "append {"C ".repeat(120)}",
+  "name draft",
+  "append D",
+  "goto 0",
+  "open draft",
+]
+
+// The last of these starts a new log, and they can be run again.
+pub const replace_slow_log: List<Str> = slow_log + ["unname draft"]
 
 // Together, these show all that a score holds.
 pub const reads: List<Text> = ["s print", "s history", "s print draft"]
@@ -116,4 +134,76 @@ pub fn log_before_commit() -> List<u8> {
   head = saved_head()
   log = file("s/{head.log_name()}")
   log[..head.log_size] + List.filled(log.size - head.log_size, u8(0))
+}
+
+pub fn copy_disk() -> FakeDisk { main_host().edit_disk(disk => copy disk) }
+
+pub fn restore_disk(saved: FakeDisk) {
+  main_host().edit_disk(disk => { disk = copy saved })
+}
+
+// The changes that a scenario has no call for. They're cases, since a `with` in `change_disk`
+// wouldn't apply to a caller's closure.
+pub type DiskChange =
+  | make_folder(Path)
+  | rename(from: Path, to: Path)
+  | link(target: Path, at: Path)
+  | hard_link(target: Path, at: Path)
+  | set_mode(path: Path, mode: Int)
+  | set_owner(path: Path, user: Int, group: Int)
+
+pub fn change_disk(change: DiskChange) {
+  var changed = copy_disk()
+  with Fs, Disk, FileInfo, FileControl = edit changed {
+    match change {
+      :make_folder(path) => io.make_folders(path)
+      :rename(from, to) => io.rename(from, to)
+      :link(target, at) => file_details.make_symlink(target, at)
+      :hard_link(target, at) => file_details.make_hard_link(target, at)
+      :set_mode(path, mode) => file_details.chmod(path, mode)
+      :set_owner(path, user, group) => file_details.chown(path, user, group)
+    }
+  }
+
+  restore_disk(changed)
+}
+
+pub fn make_link(target: Str, at: Path) { change_disk(:link(system.any_path(target), at)) }
+
+// Loses all that wasn't synced.
+pub fn cut_power() { main_host().edit_disk(disk => disk.restart(0)) }
+
+// A kill leaves what wasn't synced in memory. A power cut loses all of that, or a seed's share.
+pub type Crash = kill | power_cut(seed: Int)
+
+// No command makes more writes, syncs, renames and removals than this.
+pub const max_changes = 22
+
+// Runs a command on s, and takes the disk back to how a crash after `changes` changes would leave
+// it. Returns true if the command had finished by then.
+pub fn crash_during(command: Str, changes: Int, crash: Crash) -> Bool {
+  main_host().edit_disk(disk => { disk.snapshot_at = changes })
+  _ = score(command)
+  has_finished = main_host().edit_disk(disk => {
+    was_reached = disk.has_snapshot()
+    if was_reached { disk = disk.at_snapshot() }
+    disk.snapshot_at = -1
+    match crash {
+      :kill => disk.kill_process()
+      :power_cut(seed) => disk.restart(seed)
+    }
+
+    not was_reached
+  })
+
+  if changes == max_changes { expect has_finished }
+  has_finished
+}
+
+test "a slow log is replaced by the next commit, and no sooner" with scenarios {
+  with_score(slow_log, () => {
+    expect saved_head().generation == 0
+    _ = score(each("append F", "unname draft"))
+    expect files_in("s").keys().sorted() == ["head", "history-1.log"]
+  })
 }

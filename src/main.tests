@@ -5,7 +5,7 @@ import server/scenarios {
 }
 import ./helpers {
   check_cant_open, failure, file, log_before_commit, mixed_logs, out_of_date, prune, reads, run_all,
-  score, with_empty_disk, with_score,
+  score, slow_log, with_empty_disk, with_score,
 }
 
 test "measures are inserted, replaced and deleted" with scenarios {
@@ -281,26 +281,18 @@ test "whatever fails, pruning is all or nothing" with scenarios {
   })
 }
 
-// After these, the next commit starts a new log.
-fn with_slow_log(scene: fn()) {
-  with_score(
-    ["append {"C ".repeat(40)}", "name draft", "goto 0", "goto 40", "goto 0", "goto 39"],
-    scene,
-  )
-}
-
 test "a log that's slow to replay is replaced, and no history is lost" with scenarios {
-  with_slow_log(() => {
+  with_score(slow_log, () => {
     before = score("history")
     _ = score("name final")
     expect read_file_bytes("s/history-0.log") is none
-    expect score("history").replace(" [final]", "") == before
+    expect score("history") == before.replace("[draft]", "[draft, final]")
   })
 }
 
 test "whatever fails, a command that replaces the log is all or nothing" with scenarios {
   set_time_limit(120s)
-  with_slow_log(() => check_all_or_nothing("s delete 1", reads: reads))
+  with_score(slow_log, () => check_all_or_nothing("s delete 1", reads: reads))
 }
 
 test "two commands at once act as if one ran after the other" with scenarios {

@@ -1,12 +1,10 @@
 // Puts back an old copy of the head, as a partial restore would.
-import server/scenarios {
-  check_all_or_nothing, check_concurrent, main_host, remove_file, write_file,
-}
+import server/scenarios { check_all_or_nothing, check_concurrent, remove_file, write_file }
 import ./helpers {
-  all_files, check_cant_open, failure, opening_commands, out_of_date, prune, put_back, reads,
-  run_all, saved_head, score, with_score,
+  Crash, all_files, check_cant_open, crash_during, cut_power, failure, max_changes,
+  opening_commands, out_of_date, prune, put_back, reads, replace_slow_log, run_all, saved_head,
+  score, with_score,
 }
-import ./crashes { Crash, crash_during, max_changes }
 
 test "an old head doesn't hide later commands" with scenarios {
   with_score(["append A"], () => {
@@ -116,16 +114,16 @@ test "repair takes turns with other commands" with scenarios {
   })
 }
 
-// # stands for a number that no other step has. `wander` ends by replacing a slow log.
-table Work | commands: Str {
-  append   | "append C D"
-  long     | "append {"C".repeat(400)} {"D".repeat(400)}"
-  undo     | "append C; undo"
-  leave    | "goto 0; append E"
-  name     | "name n#"
-  unname   | "name n#; unname n#"
-  prune    | prune
-  wander   | "append {"C ".repeat(120)}; name n#; goto 0; open n#; unname n#"
+// # stands for a number that no other step has.
+table Work | commands: List<Str> {
+  append   | ["append C D"]
+  long     | ["append {"C".repeat(400)} {"D".repeat(400)}"]
+  undo     | ["append C", "undo"]
+  leave    | ["goto 0", "append E"]
+  name     | ["name n#"]
+  unname   | ["name n#", "unname n#"]
+  prune    | [prune]
+  wander   | replace_slow_log
 }
 
 type Changes = Int where 0 <= it <= max_changes
@@ -140,7 +138,7 @@ type Outcomes { histories: List<Text>, has_succeeded: Bool = false }
 fn take_steps(steps: [Step], first_number: Int) -> Outcomes {
   var outcomes = Outcomes { histories: [score("history")] }
   for number, step in steps {
-    commands = step.work.commands.replace("#", "{first_number + number}").split_text("; ")
+    commands = step.work.commands.map(command => command.replace("#", "{first_number + number}"))
     for at, command in commands {
       has_finished = if at == commands.size - 1 and step.crash is some((changes, crash)) {
         crash_during(command, changes, crash)
@@ -162,7 +160,7 @@ fn check_old_head(earlier: [Step], later: [Step]) {
     _ = take_steps(earlier, 0)
     backup = all_files()
     outcomes = take_steps(later, earlier.size)
-    main_host().edit_disk(disk => disk.restart(0))
+    cut_power()
     put_back(backup)
     if outcomes.has_succeeded { check_cant_open(["print", "append D", prune], out_of_date) }
     expect score("repair") == score("status")

@@ -3,8 +3,8 @@ import file_details
 import io
 import system { Disk, Fs }
 import unix { FileControl, FileInfo }
-import server/scenarios { main_host, run_command }
-import ./helpers { prune, score, with_score }
+import server/scenarios { run_command }
+import ./helpers { change_disk, copy_disk, files_in, prune, replace_slow_log, score, with_score }
 
 type Id = Int where 0 <= it <= 2000
 type OthersBits = Int where 0 <= it <= 0o77
@@ -15,19 +15,14 @@ data Access { others: OthersBits, user: Id, group: Id }
 fn Access.mode(self) -> Int { 0o600 + @others }
 
 fn Access.give_to_every_file(self) {
-  var changed = main_host().edit_disk(disk => copy disk)
-  with Fs, Disk, FileInfo, FileControl = edit changed {
-    for name in io.list_names("s") {
-      file_details.chown("s/{name}", @user, @group)
-      file_details.chmod("s/{name}", @mode())
-    }
+  for name, _ in files_in("s") {
+    change_disk(:set_owner("s/{name}", @user, @group))
+    change_disk(:set_mode("s/{name}", @mode()))
   }
-
-  main_host().edit_disk(disk => { disk = copy changed })
 }
 
 fn Access.check_every_file(self) {
-  with Fs, Disk, FileInfo, FileControl = main_host().edit_disk(disk => copy disk) {
+  with Fs, Disk, FileInfo, FileControl = copy_disk() {
     for name in io.list_names("s") {
       found = file_details.metadata("s/{name}", follow: false) else panic("it was just listed")
       expect (name, found.mode, found.user, found.group) == (name, @mode(), @user, @group)
@@ -35,13 +30,12 @@ fn Access.check_every_file(self) {
   }
 }
 
-// `wander` makes the log so slow to replay that it's replaced.
-table Step | commands: Str {
-  append   | "append C"
-  undo     | "append C; undo"
-  name     | "name draft; unname draft"
-  prune    | prune
-  wander   | "append {"C ".repeat(60)}; name end; goto 0; open end; goto 0; open end; unname end"
+table Step | commands: List<Str> {
+  append   | ["append C"]
+  undo     | ["append C", "undo"]
+  name     | ["name draft", "unname draft"]
+  prune    | [prune]
+  wander   | replace_slow_log
 }
 
 type Steps = List<Step> where it.size <= 8
@@ -51,7 +45,7 @@ test "every file keeps the score's mode, owner and group" (access: Access, steps
   with_score([], () => {
     access.give_to_every_file()
     for step in steps {
-      for command in step.commands.split(';') {
+      for command in step.commands {
         _ = score(command)
         access.check_every_file()
       }
@@ -61,12 +55,7 @@ test "every file keeps the score's mode, owner and group" (access: Access, steps
 
 test "a read-only log stops pruning as well as edits" with scenarios {
   with_score(["append C"], () => {
-    var changed = main_host().edit_disk(disk => copy disk)
-    with Fs, Disk, FileInfo, FileControl = edit changed {
-      file_details.chmod("s/history-0.log", 0o444)
-    }
-
-    main_host().edit_disk(disk => { disk = copy changed })
+    change_disk(:set_mode("s/history-0.log", 0o444))
 
     // The prune leaves an empty next log, as a crash might, so this doesn't use `failure`.
     expect run_command("s {each("append D", prune)}").exit_code == 3
