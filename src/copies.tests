@@ -90,7 +90,7 @@ test "whatever two copies have done, repair keeps the work that was copied in or
   check_copies(both, at_desk, on_laptop)
 }
 
-test "so it does if they differ by one step, even of the same length" with scenarios {
+test "repair tells apart copies that differ by one step, even of the same length" with scenarios {
   set_time_limit(120s)
   check_copies(each([], [Step.append]), [each(Step.all), :prune], [each(Step.all)])
 }
@@ -105,7 +105,7 @@ test "a name that one copy removed isn't taken for one that the other added" wit
   })
 }
 
-test "a copy's work isn't given up for the log of a killed prune either" with scenarios {
+test "a copy's work isn't given up for the log of a killed prune" with scenarios {
   with_score(["append A"], () => {
     copy_files("s", "laptop")
     _ = score("append B", "laptop")
@@ -116,7 +116,7 @@ test "a copy's work isn't given up for the log of a killed prune either" with sc
   })
 }
 
-test "nor if its log came without its head, or has a damaged byte" with scenarios {
+test "a copy's work is kept even if its log came without its head, or is damaged" with scenarios {
   with_score(["append A"], () => {
     copy_files("s", "laptop")
     _ = score("append B", "laptop")

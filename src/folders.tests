@@ -61,7 +61,7 @@ test "a command keeps to its score, whenever another takes its place" with scena
   })
 }
 
-test "so does repair" with scenarios {
+test "repair keeps to its score, whenever another takes its place" with scenarios {
   with_score(["append A"], () => {
     backup = all_files()
     _ = score(each("append B", prune))
@@ -70,7 +70,7 @@ test "so does repair" with scenarios {
   })
 }
 
-test "so does init" with scenarios {
+test "init keeps to its folder, whenever a score takes its place" with scenarios {
   with_score([], () => {
     change_disk(:rename("s/head", "s/notes"))
     check_every_swap("init")

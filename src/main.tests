@@ -4,8 +4,8 @@ import server/scenarios {
   run_command, write_file,
 }
 import ./helpers {
-  check_cant_open, failure, file, log_before_commit, mixed_logs, out_of_date, prune, reads, run_all,
-  score, slow_log, with_empty_disk, with_score,
+  check_cant_open, failure, file, log_before_commit, prune, reads, score, slow_log, with_empty_disk,
+  with_score,
 }
 
 test "measures are inserted, replaced and deleted" with scenarios {
@@ -107,6 +107,13 @@ test "pruning frees an old branch's space, and keeps editions and the current sc
   })
 }
 
+test "prune goes by the last of its limits" with scenarios {
+  with_score(["append A B C", "name 1887", "goto 1", "append X Y Z W", "unname 1887"], () => {
+    expect score("prune --older-than 0 --older-than 5") == "removed 0 states\n"
+    expect score("prune --older-than 5 --older-than 0") == "removed 2 states\n"
+  })
+}
+
 test "what's left of a pruned branch keeps its age" with scenarios {
   with_score(["append A", "name sketch", "append B C D", "goto 0", "append X"], () => {
     expect score("prune --older-than 1") == "removed 3 states\n"
@@ -126,15 +133,15 @@ test "what's left of a pruned branch keeps its age" with scenarios {
 test "a pruned visit still decides which child of a fork was used last" with scenarios {
   fork: List<Str> = ["append A B", "name b", "append C", "goto 1", "append D", "name d"]
   with_score(fork + ["goto 3", "goto 0", "append X"], () => {
-    expect score("prune --older-than 0") == "removed 1 state\n"
-    expect score("prune --older-than 0") == "removed 0 states\n"
+    expect score(prune) == "removed 1 state\n"
+    expect score(prune) == "removed 0 states\n"
     expect score("history").lines().filter(line => line.starts_with("branch"))
       == ["branch 5, age 0", "branch 2, from state 0, age 2", "branch 4, from state 1, age 3"]
   })
 }
 
 test "the next commit removes a log that a killed prune left behind" with scenarios {
-  with_score(["append C", "prune --older-than 0"], () => {
+  with_score(["append C", prune], () => {
     left = "s/history-{each(0, 2)}.log"
     write_file(left, "not committed")
     expect score("append D") == "state 2, 2 measures\n"
@@ -144,7 +151,7 @@ test "the next commit removes a log that a killed prune left behind" with scenar
 
 test "a log that can't be removed gets a warning, and the next commit tries again" with scenarios {
   with_score(["append C"], () => {
-    _ = score("prune --older-than 0")
+    _ = score(prune)
     old_log = "s/history-0.log"
     write_file(old_log, "out of date")
     main_host().edit_disk(disk => { disk.denied = [old_log] })
@@ -157,23 +164,6 @@ test "a log that can't be removed gets a warning, and the next commit tries agai
     expect read_file_bytes(old_log) is not none
     _ = score("name draft")
     expect read_file_bytes(old_log) is none
-  })
-}
-
-test "a killed prune's log isn't taken for newer work, even after more edits" with scenarios {
-  with_score(["append C", "name draft"], () => {
-    (head, log) = (file("s/head"), file("s/history-0.log"))
-    _ = score("prune --older-than 0")
-    left = log_before_commit()
-    write_file("s/head", head)
-    write_file("s/history-0.log", log)
-    write_file("s/history-1.log", left)
-    for command in ["unname draft", "append D", "undo"] {
-      _ = score(command)
-      write_file("s/history-1.log", left)  // as if it couldn't be removed
-    }
-
-    expect score("print") == "1 | C\n"
   })
 }
 
@@ -207,32 +197,6 @@ test "damage is reported, and left as it is" with scenarios {
     write_file("s/history-0.log", damaged)
     remove_file("s/head")
     check_cant_open(["print"], "its head file is missing")
-  })
-}
-
-// Every command has to report the stale head, and leave the newer log for the right head to open.
-fn check_stale_head_is_reported(later: [Str], generation: Int, is_carried_on: Bool = false) {
-  log = "s/history-{generation}.log"
-  old_files = ["s/head", "s/history-0.log"].map(path => (path, read_file_bytes(path)))
-  run_all(later)
-  (head, work, history) = (file("s/head"), file(log), score("history"))
-  for (path, contents) in old_files {
-    if contents is some(kept) { write_file(path, kept) }
-  }
-
-  is_mixed = read_file_bytes("s/history-0.log") is not none and not is_carried_on
-  reason: Text = if is_mixed { mixed_logs(0, generation) } else { out_of_date }
-  check_cant_open(["print", "status", "append Z", prune], reason)
-  expect file(log) == work
-  write_file("s/head", head)
-  expect score("history") == history
-}
-
-test "a head that's put back beside a newer log is reported" with scenarios {
-  with_score(each([], ["append C"]), () => match each(0..3) {
-    0 => check_stale_head_is_reported(["append A B", "name d", prune], 1)
-    1 => check_stale_head_is_reported([prune, "name d"], 1, is_carried_on: true)
-    else => check_stale_head_is_reported(["name d", prune, prune], 2)
   })
 }
 
@@ -277,7 +241,7 @@ test "whatever fails, pruning is all or nothing" with scenarios {
   set_time_limit(120s)
   with_score(prepared, () => {
     if each(false, true) { _ = score("prune --older-than 100") }
-    check_all_or_nothing("s prune --older-than 0", reads: reads)
+    check_all_or_nothing("s {prune}", reads: reads)
   })
 }
 
@@ -296,8 +260,7 @@ test "whatever fails, a command that replaces the log is all or nothing" with sc
 }
 
 test "two commands at once act as if one ran after the other" with scenarios {
-  first =
-    each("append E", "take 3 --state 3 --over 1", "name final", "prune --older-than 0", "print")
-  second = each("delete 1", "goto 3", "prune --older-than 0", "print")
+  first = each("append E", "take 3 --state 3 --over 1", "name final", prune, "print")
+  second = each("delete 1", "goto 3", prune, "print")
   with_score(prepared, () => check_concurrent("s {first}", "s {second}", reads: reads))
 }

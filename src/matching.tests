@@ -51,14 +51,14 @@ fn random_score(edit rng: random.Rng, size: Int, variety: Int) -> List<Text> {
   List.filled_by(size, _ => "m{rng.below(variety)}")
 }
 
-test "so do longer scores, of any two sizes" (seed: u64) {
+test "longer scores of any two sizes get as many matches as can be" (seed: u64) {
   var rng = random.new(seed)
   current = random_score(edit rng, rng.below(100), 1 + rng.below(30))
   source = random_score(edit rng, rng.below(100), 1 + rng.below(30))
   check_longest(current, source)
 }
 
-test "so do scores with over 1,000 differences" {
+test "scores with over 1,000 differences get as many matches as can be" {
   var rng = random.new(1)
   variety = each(8, 1000)
   current = random_score(edit rng, 1500, variety)

@@ -1,9 +1,11 @@
 // Puts back an old copy of the head, as a partial restore would.
-import server/scenarios { check_all_or_nothing, check_concurrent, remove_file, write_file }
+import server/scenarios {
+  check_all_or_nothing, check_concurrent, read_file_bytes, remove_file, write_file,
+}
 import ./helpers {
-  Crash, all_files, check_cant_open, crash_during, cut_power, failure, max_changes,
-  opening_commands, out_of_date, prune, put_back, reads, replace_slow_log, run_all, saved_head,
-  score, with_score,
+  Crash, all_files, check_cant_open, crash_during, cut_power, failure, file, max_changes,
+  mixed_logs, opening_commands, out_of_date, prune, put_back, reads, replace_slow_log, run_all,
+  saved_head, score, with_score,
 }
 
 test "an old head doesn't hide later commands" with scenarios {
@@ -36,6 +38,32 @@ test "an old head doesn't hide a name and a prune, with or without its log" with
     check_cant_open(opening_commands, out_of_date)
     expect score("repair") == "state 1, 1 measure\n"
     expect score("editions") == "final: state 1\n"
+  })
+}
+
+// Every command has to report the old head, and leave the newer log for the right head to open.
+fn check_old_head_is_reported(later: [Str], generation: Int, is_carried_on: Bool = false) {
+  log = "s/history-{generation}.log"
+  old_files = ["s/head", "s/history-0.log"].map(path => (path, read_file_bytes(path)))
+  run_all(later)
+  (head, work, history) = (file("s/head"), file(log), score("history"))
+  for (path, contents) in old_files {
+    if contents is some(kept) { write_file(path, kept) }
+  }
+
+  is_mixed = read_file_bytes("s/history-0.log") is not none and not is_carried_on
+  reason: Text = if is_mixed { mixed_logs(0, generation) } else { out_of_date }
+  check_cant_open(["print", "status", "append Z", prune], reason)
+  expect file(log) == work
+  write_file("s/head", head)
+  expect score("history") == history
+}
+
+test "a head that's put back beside a newer log is reported" with scenarios {
+  with_score(each([], ["append C"]), () => match each(0..3) {
+    0 => check_old_head_is_reported(["append A B", "name d", prune], 1)
+    1 => check_old_head_is_reported([prune, "name d"], 1, is_carried_on: true)
+    else => check_old_head_is_reported(["name d", prune, prune], 2)
   })
 }
 

@@ -119,12 +119,6 @@ test "a take that's refused changes nothing, and visits nothing" with scenarios 
   })
 }
 
-test "prune still goes by the last of its limits" with scenarios {
-  with_score(rewritten, () => {
-    expect score("prune --older-than 0 --older-than 5") == "removed 0 states\n"
-  })
-}
-
 test "two attempts are compared, and the first is taken back" with scenarios {
   with_score(["append A B C D E F"], () => {
     expect score("delete 2-3") == "state 7, 4 measures\n"

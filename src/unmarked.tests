@@ -56,7 +56,8 @@ test "an earlier version's score can be taken from" with scenarios {
   })
 }
 
-test "whatever fails, the first commit to such a score is all or nothing" with scenarios {
+test "whatever fails, the first commit to an earlier version's score is all or nothing"
+    with scenarios {
   set_time_limit(120s)
   with_files(last_head, [(1, last_log)], () => {
     check_all_or_nothing("s {each("append C D", prune)}", reads: reads)
@@ -86,7 +87,7 @@ test "an old head beside an earlier version's newer log is repaired" with scenar
   })
 }
 
-test "repair refuses such a log if it doesn't replay to its end" with scenarios {
+test "repair refuses an earlier version's newer log that doesn't replay to its end" with scenarios {
   with_files(first_head, [(1, last_log)], () => {
     log = file("s/history-1.log")
     write_file("s/history-1.log", log[..log.size - 1])
@@ -97,6 +98,23 @@ test "repair refuses such a log if it doesn't replay to its end" with scenarios 
 test "repair doesn't give up a score for a file that only has a newer log's name" with scenarios {
   with_files(last_head, [(1, last_log), (7, each("", first_log, pruned_log[..]))], () => {
     check_cant_open(["repair"], "its head file is older than one of its logs")
+  })
+}
+
+test "a killed prune's log isn't taken for newer work, even after more edits" with scenarios {
+  with_score(["append C", "name draft"], () => {
+    (head, log) = (file("s/head"), file("s/history-0.log"))
+    _ = score(prune)
+    left = log_before_commit()
+    write_file("s/head", head)
+    write_file("s/history-0.log", log)
+    write_file("s/history-1.log", left)
+    for command in ["unname draft", "append D", "undo"] {
+      _ = score(command)
+      write_file("s/history-1.log", left)  // as if it couldn't be removed
+    }
+
+    expect score("print") == "1 | C\n"
   })
 }
 
