@@ -1,6 +1,7 @@
 #!/bin/sh
 # Exports a long score with the built program, which is killed, stalled and refused as it writes.
 set -eu
+. "$(dirname "$0")/helpers.sh"
 
 score() { "$PROGRAM" song "$@"; }
 check_refused() {
@@ -44,22 +45,14 @@ rm song/outside
 diff -r song backup
 [ ! -e nowhere ]
 
-if ! strace true 2> /dev/null; then
-  echo "strace can't run here, so no export was killed or stalled" > "$SKIP_FILE"
-  exit 0
-fi
+has_strace "no export was killed or stalled" || exit 0
+
+put_back_draft() { cp earlier song/draft.txt; }
+check_draft() { cmp -s song/draft.txt earlier || cmp song/draft.txt whole; }
 
 for call in pwrite64 fsync renameat; do
-  count=0 code=137
-  while [ "$code" = 137 ]; do
-    count=$((count + 1)) code=0
-    cp earlier song/draft.txt
-    strace -f -e "inject=$call:signal=KILL:when=$count" "$PROGRAM" song export --to song/draft.txt \
-      > /dev/null 2>&1 || code=$?
-    cmp -s song/draft.txt earlier || cmp song/draft.txt whole
-  done
-
-  [ "$code" = 0 ] && [ "$count" -gt 1 ] || { echo "$call $count gave $code"; exit 1; }
+  kill_at_each "$call" put_back_draft check_draft song export --to song/draft.txt
+  expect_some_kills
   cmp song/draft.txt whole
   [ "$(ls -A song | wc -l)" = 3 ] || { echo "$call: left $(ls -A song)"; exit 1; }
 done

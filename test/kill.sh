@@ -1,6 +1,7 @@
 #!/bin/sh
 # Kills the built program while it prunes and edits, and checks what reopening finds.
 set -eu
+. "$(dirname "$0")/helpers.sh"
 
 show() {
   "$PROGRAM" "$1" history
@@ -19,14 +20,13 @@ show() {
 } > /dev/null
 show start > before
 
-# Runs a command line on a fresh copy of the score, and checks what it leaves. Sets `code` to its
-# exit code, and counts the kills that came between its first write and its exit.
-run_and_check() {
-  rm -rf song && cp -r start song
-  code=0
-  "$@" > /dev/null 2>&1 || code=$?
+copy_start() { rm -rf song && cp -r start song; }
+
+# Checks what $command left, given its exit code, and counts the kills that came between its first
+# write and its exit.
+check_song() {
   show song > found
-  case $code in
+  case $1 in
     0) cmp after found ;;
     137)
       if ! cmp -s before found; then
@@ -36,29 +36,28 @@ run_and_check() {
         kills_while_writing=$((kills_while_writing + 1))
       fi
       ;;
-    *) echo "$*: exit code $code"; exit 1 ;;
+    *) echo "$command: exit code $1"; exit 1 ;;
   esac
 
   # The score still takes commits, and a prune leaves just the head and one log.
   "$PROGRAM" song prune --older-than 0 > /dev/null
-  [ "$(ls -A song | wc -l)" = 2 ] || { echo "$*: left $(ls -A song)"; exit 1; }
+  [ "$(ls -A song | wc -l)" = 2 ] || { echo "$command: left $(ls -A song)"; exit 1; }
 }
 
 # A timed kill can land inside a system call, but may as well miss the writing altogether.
 kill_at_many_moments() {
   for delay in $(seq 0.001 0.001 0.040); do
-    run_and_check timeout -s KILL "$delay" "$PROGRAM" song "$@"
+    copy_start
+    code=0
+    timeout -s KILL "$delay" "$PROGRAM" song "$@" > /dev/null 2>&1 || code=$?
+    check_song "$code"
   done
 }
 
 # So strace also kills the command as it begins each call that changes the disk.
 kill_at_each_change() {
   for call in ftruncate pwrite64 fsync renameat unlinkat; do
-    count=0 code=137
-    while [ "$code" = 137 ]; do
-      count=$((count + 1))
-      run_and_check strace -f -e "inject=$call:signal=KILL:when=$count" "$PROGRAM" song "$@"
-    done
+    kill_at_each "$call" copy_start check_song song "$@"
   done
 
   [ "$kills_while_writing" -gt 0 ] || { echo "$*: was never killed while writing"; exit 1; }
@@ -66,18 +65,14 @@ kill_at_each_change() {
 }
 
 check_kills() {
-  rm -rf song && cp -r start song
+  command=$*
+  copy_start
   "$PROGRAM" song "$@" > /dev/null
   show song > after
   if cmp -s before after; then echo "$*: changed nothing"; exit 1; fi
 
   kills_while_writing=0 kills_after_commit=0
-  if strace true 2> /dev/null; then
-    kill_at_each_change "$@"
-  else
-    echo "strace can't run here, so no kill was sure to land during a write" > "$SKIP_FILE"
-  fi
-
+  if has_strace "no kill was sure to land during a write"; then kill_at_each_change "$@"; fi
   kill_at_many_moments "$@"
 }
 
@@ -86,20 +81,16 @@ check_kills replace 1 changed
 check_kills take 2001-8000 --state 8000 --over 2001-3000
 
 # A killed repair leaves the old head or the right one, and can be run again.
-"$PROGRAM" empty init > /dev/null
-if strace true 2> /dev/null; then
-  for call in pwrite64 fsync renameat; do
-    count=0 code=137
-    while [ "$code" = 137 ]; do
-      count=$((count + 1)) code=0
-      rm -rf song && cp -r start song && cp empty/head song/head
-      strace -f -e "inject=$call:signal=KILL:when=$count" "$PROGRAM" song repair \
-        > /dev/null 2>&1 || code=$?
-      cmp -s song/head empty/head || cmp song/head start/head
-      "$PROGRAM" song repair > /dev/null
-      show song | cmp - before
-    done
+copy_with_old_head() { copy_start && cp empty/head song/head; }
+check_repair() {
+  cmp -s song/head empty/head || cmp song/head start/head
+  "$PROGRAM" song repair > /dev/null
+  show song | cmp - before
+}
 
-    [ "$code" = 0 ] && [ "$count" -gt 1 ] || { echo "repair: $call $count gave $code"; exit 1; }
-  done
-fi
+has_strace "no kill was sure to land during a write" || exit 0
+"$PROGRAM" empty init > /dev/null
+for call in pwrite64 fsync renameat; do
+  kill_at_each "$call" copy_with_old_head check_repair song repair
+  expect_some_kills
+done

@@ -1,11 +1,9 @@
 #!/bin/sh
 # Points FOLDER at another score while the built program is stalled in the middle of a command.
 set -eu
+. "$(dirname "$0")/helpers.sh"
 
-if ! strace true 2> /dev/null; then
-  echo "strace can't run here, so no folder was swapped" > "$SKIP_FILE"
-  exit 0
-fi
+has_strace "no folder was swapped" || exit 0
 
 # The swap comes as the command begins its first write.
 check_swap() {
