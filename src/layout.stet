@@ -50,10 +50,11 @@ pub spec fn holds(log: [u8], whole: History) -> Bool {
   any story: Story { story.saves(log, whole) }
 }
 
+// What `repair` can't mend. A stray log is a newer one that can't have followed the head's.
 pub table Damage | message: LogLine {
   no_head        | "its head file is missing"
   bad_head       | "its head file is damaged, or is from another program"
-  stale_head     | "its head file is older than one of its logs"
+  stray_log      | "its head file is older than one of its logs"
   short_log      | "part of its log is missing"
   bad_checksum   | "its log doesn't match its checksum"
   bad_record     | "its log has a record that this version can't replay"
@@ -93,6 +94,12 @@ pub proof fn head_reads_back(head: Head) { claim Head.decode(head.encode()) == h
 // Whether the log has the part that this head commits, with the right checksum.
 pub spec fn Head.matches(self, log: [u8]) -> Bool {
   @log_size <= log.size and crc.crc32c_of(0, log[..@log_size]) == @log_checksum
+}
+
+pub fn Head.is_of(self, log: [u8]) -> Bool {
+  claim result == @matches(log)
+
+  log.slice(0, @log_size) is some(committed) and crc.crc32c(0, committed) == @log_checksum
 }
 
 // Whether a folder with this head and this log holds that history.
@@ -165,6 +172,13 @@ pub fn apply_and_encode(edit whole: History, changes: [Change]) -> List<u8> {
   records
 }
 
+// The head after a `name` command that adds to this head's log. It has to agree with what
+// `store.commit` writes: the last commit's mark, and then the record. If it didn't, `repair` would
+// refuse a copy that lacks only new names.
+pub fn Head.after_naming(self, name: Str) -> Head {
+  @extended(@mark() + bytes.encode(Record.change(:name(name))))
+}
+
 pub fn encode_snapshot(whole: History) -> List<u8> {
   claim holds(result, whole)
 
@@ -173,6 +187,13 @@ pub fn encode_snapshot(whole: History) -> List<u8> {
   proof empty_log_holds_new_history(History.new())
   proof record_extends_log([], History.new(), record, whole)
   log
+}
+
+// The snapshot that a log starts with, and that record's size.
+pub fn first_snapshot(log: [u8]) -> (Snapshot, Int)? {
+  var at = 0
+  some(:snapshot(saved)) = bytes.try_decode_at<Record>(log, edit at) else return none
+  (saved, at)
 }
 
 pub data Replayed {

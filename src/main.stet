@@ -7,6 +7,7 @@ import ./history { Change, History, StateId, is_state, score_of }
 import ./layout
 import ./pruning
 import ./ranges { MeasureNumber, Place, Range }
+import ./recovery
 import ./store
 import ./views
 
@@ -243,7 +244,7 @@ fn main() -> u8 {
         storage_failed,
         "score: can't open {name}: its head is out of date, so run `score {name} repair`",
       )
-      layout.MixedLogs(mixed) => io.report(
+      recovery.MixedLogs(mixed) => io.report(
         storage_failed,
         "score: can't open {name}: {mixed}, so move one away and run `score {name} repair`",
       )

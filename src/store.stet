@@ -14,12 +14,13 @@
 import file_details
 import io { Folder }
 import ./history { Change, History }
-import ./layout { Head, NewerLog, Replayed }
+import ./layout { Head, Replayed }
+import ./recovery { NewerLog }
 import ./views
 
 pub type FolderError = no_score | occupied | log_name
 
-// The folder holds a commit that its head doesn't cover.
+// The folder holds a commit that its head doesn't cover. Unlike damage, this can be repaired.
 pub type OldHead { later: Head }
 
 // An export would have replaced a head or a log, or been taken for one.
@@ -217,6 +218,7 @@ pub fn commit<E>(path: Path, plan: fn(History) -> List<Change> fails E) -> Histo
       prove layout.holds(log[..head.log_size] + mark + records, changed)
     }
 
+    // `Head.after_naming` works out these same bytes.
     append(folder, head, mark + records, mark.size)
   }
 
@@ -325,34 +327,16 @@ fn open(folder: Folder, head: Head) -> Replayed {
   }
 
   newer_logs = read_newer_logs(folder, head)
-  for at, newer in reverse newer_logs {
-    later = newer.marked_commit() else continue
-    own_log = read_log(folder, head) catch layout.Damage(_) { [] }  // It's gone.
-    head.check_carried_on(own_log, newer_logs[..at + 1])
-    fail OldHead { later }
+  match recovery.judge(head, read_log(folder, head), newer_logs) {
+    :up_to_date(replayed) => replayed
+    :behind(later) => fail OldHead { later }
   }
-
-  log = read_log(folder, head) catch layout.Damage(missing) {
-    // Only a version without marks would have removed it for a log that isn't marked.
-    newer = newer_logs.first() else fail missing
-    if newer.replaced_commit() is not none { fail missing }
-    fail OldHead { later: newer.unmarked_commit(History.new()) else fail missing }
-  }
-
-  opened = layout.replay(head, log)
-  if head.later_commit(log) is some(later) { fail OldHead { later } }
-  if newer_logs.find_where(newer => newer.is_ahead_of(head, opened)) is some(at) {
-    ahead = newer_logs[at]
-    if ahead.replaced_commit() is not none { head.check_carried_on(log, newer_logs[..at + 1]) }
-    fail OldHead { later: ahead.unmarked_commit(opened.history) else fail layout.Damage.stale_head }
-  }
-
-  opened
 }
 
-fn read_log(folder: Folder, head: Head) -> List<u8> {
+// The head's log, or none if it's gone. A new score's is empty, and needn't exist.
+fn read_log(folder: Folder, head: Head) -> List<u8>? {
   folder.read(head.log_name()) catch io.Error { reason: :missing, .. } {
-    if head.log_size > 0 { fail layout.Damage.short_log }
+    if head.log_size > 0 { return none }
     []
   }
 }
@@ -362,7 +346,7 @@ fn read_newer_logs(folder: Folder, head: Head) -> List<NewerLog> {
   var logs = List<NewerLog>()
   for name in log_names(folder) {
     number = layout.log_generation(name) else panic("only logs were listed")
-    generation = Size.of(number) else fail layout.Damage.stale_head
+    generation = Size.of(number) else fail layout.Damage.stray_log
     if generation > head.generation {
       logs.push(NewerLog { generation, contents: folder.read(name) })
     }
