@@ -1,10 +1,11 @@
 // Keeps a history in a folder, so that it survives a crash at any moment.
 //
 // A commit first makes its records durable in the log, where nothing refers to them yet, and then
-// replaces the head by a rename. That rename is the commit. Recovery has nothing to repair: it
-// replays what the head covers, and the next commit writes over the rest.
+// replaces the head by a rename. That rename is the commit. Opening replays what the head covers,
+// and the next commit writes over whatever a crash left after that.
 //
-// A commit is then marked in the log, which shows up an old head if one is ever put back.
+// A commit is then marked in the log, which shows up an old head if one is ever put back. Commands
+// refuse such a head until `repair` has brought it up to date. A crash never calls for that.
 //
 // Pruning commits in the same way, with a head that names a new log, and so does a commit that
 // finds the log slow to replay. The old log is removed last.
@@ -32,6 +33,53 @@ fn log_names(folder: Folder) -> List<Text> uses files.read {
   folder.list_names().filter(name => layout.is_log_name(name))
 }
 
+// A command's hold on a score. It keeps the lock until it's dropped.
+type LockedScore { folder: Folder, lock: io.Lock, head: Head }
+
+type Purpose = reading | repairing | committing
+
+// Finds a score, waits for its turn and reads its head.
+fn lock_score(path: Path, purpose: Purpose) -> LockedScore {
+  claim never uses files except [find, Folder.lock, Folder.sync, Folder.read, log_names]
+  claim before read_head(_) {
+    Folder.lock returned _
+      and (purpose == :reading or Folder.lock(shared: false) returned _)
+      and (purpose != :committing or Folder.sync returned _)
+  }
+
+  folder = find(path, to_edit: purpose != :reading)
+  lock = folder.lock(shared: purpose == :reading)
+
+  // A killed command may have replaced the head and not yet synced the folder. Without this, a
+  // power cut could take back a commit that had since been shown or built on. But a sound score can
+  // still be read, or found to need no repair, on a disk that takes no writes.
+  folder.sync() catch e {
+    if purpose == :committing { fail e }
+  }
+
+  head = read_head(folder)
+  LockedScore { folder, lock, head }
+}
+
+// Lets other commands go ahead before this one has ended. Taking the score is what drops its lock.
+fn LockedScore.unlock(take self) {}
+
+// How every command begins, apart from `init` and `repair`.
+fn lock_and_open(path: Path, purpose: Purpose) -> (LockedScore, Replayed) {
+  claim never uses files except [lock_score, Folder.read, log_names]
+  claim before lock_score(_, asked) { asked == purpose }
+  claim before open(_, head) { read_head returned head }
+
+  score = lock_score(path, purpose)
+  opened = open(score.folder, score.head)
+  (score, opened)
+}
+
+// Whether the score is locked for a commit, and its files have opened with this head.
+spec fn is_ready_to_commit(head: Head) -> Bool {
+  lock_score(purpose: :committing) returned _ and open(head: head) returned _
+}
+
 // Starts an empty score. A log without a head may be all that's left of one, so it's refused too.
 pub fn create(path: Path) {
   claim before save_head(_, _) {
@@ -54,36 +102,20 @@ fn make_folder(path: Path) -> Folder {
 // Returns the history as it was last committed.
 pub fn load(path: Path) -> History {
   claim save_head never called
-  claim never uses files except [find, Folder.lock, Folder.sync, Folder.read, log_names]
-  claim before read_head(_) { Folder.lock returned _ }
-  claim before open(_, head) { read_head returned head }
+  claim never uses files except [lock_and_open]
   claim if succeeds {
     any open(_, _) returned opened { result == opened.history }
   }
 
-  folder = find(path, to_edit: false)
-  _lock = folder.lock(shared: true)
-  settle(folder) catch _ {}  // A score can still be read from a disk that takes no writes.
-  open(folder, read_head(folder)).history
+  (_, opened) = lock_and_open(path, :reading)
+  opened.history
 }
 
 // Saves the measures that `choose` finds in the history as plain text, and returns their count.
 // The lock is held until then, or an earlier score could be saved over a later export. But a
 // pipe or a device has nothing to save over, and its reader may be waiting for the lock.
 pub fn export<E>(path: Path, file: Path, choose: fn(History) -> List<Text> fails E) -> Size {
-  claim never uses files except [
-    find,
-    Folder.lock,
-    Folder.sync,
-    Folder.read,
-    log_names,
-    is_score_file,
-    is_in_replacement,
-    io.stat,
-    io.save,
-  ]
-  claim before read_head(_) { Folder.lock returned _ }
-  claim before open(_, head) { read_head returned head }
+  claim never uses files except [lock_and_open, is_score_file, is_in_replacement, io.stat, io.save]
 
   // Only FILE is written, and only with the whole export.
   claim before io.save(written, text, _) {
@@ -96,15 +128,13 @@ pub fn export<E>(path: Path, file: Path, choose: fn(History) -> List<Text> fails
 
   claim if succeeds { io.save returned _ }
 
-  folder = find(path, to_edit: false)
-  lock = folder.lock(shared: true)
-  settle(folder) catch _ {}  // A score can still be read from a disk that takes no writes.
-  measures = choose(open(folder, read_head(folder)).history)
+  (score, opened) = lock_and_open(path, :reading)
+  measures = choose(opened.history)
   text = views.plain(measures)
-  is_needed = is_score_file(folder, file) catch e { fail io.error(file, e.reason) }
+  is_needed = is_score_file(score.folder, file) catch e { fail io.error(file, e.reason) }
   if is_needed { fail ScoreFile { path: file.display() } }
-  if is_in_replacement(folder, path, file) { fail io.error(path, :changed) }
-  if io.stat(file) is some(found) and found.kind != :file { _ = take lock }
+  if is_in_replacement(score.folder, path, file) { fail io.error(path, :changed) }
+  if io.stat(file) is some(found) and found.kind != :file { score.unlock() }
   io.save(file, text)
   measures.size
 }
@@ -138,29 +168,15 @@ fn is_in_replacement(folder: Folder, path: Path, file: Path) -> Bool uses files.
 
 // Commits all of the changes that `plan` asks for, or none, and returns the history after them.
 pub fn commit<E>(path: Path, plan: fn(History) -> List<Change> fails E) -> History {
-  claim never uses files except [
-    find,
-    Folder.lock,
-    Folder.sync,
-    Folder.read,
-    log_names,
-    is_log_shared,
-    append,
-    start_log,
-  ]
-  claim before read_head(_) {
-    Folder.lock(shared: false) returned _ and Folder.sync returned _
-  }
-
-  claim before open(_, head) { read_head returned head }
+  claim never uses files except [lock_and_open, is_log_shared, append, start_log]
 
   // Damaged files aren't written over, and a refused command writes nothing.
   claim before append(_, head, _, _) {
-    open(head: head) returned _ and layout.apply_and_encode returned _
+    is_ready_to_commit(head) and layout.apply_and_encode returned _
   }
 
   claim before start_log(_, head, _) {
-    open(head: head) returned _ and layout.apply_and_encode returned _
+    is_ready_to_commit(head) and layout.apply_and_encode returned _
   }
 
   // The last commit's mark stays.
@@ -195,19 +211,16 @@ pub fn commit<E>(path: Path, plan: fn(History) -> List<Change> fails E) -> Histo
       }
   }
 
-  folder = find(path, to_edit: true)
-  _lock = folder.lock()
-  settle(folder)
-  head = read_head(folder)
-  opened = open(folder, head)
+  (score, opened) = lock_and_open(path, :committing)
+  head = score.head
   is_snapshot_due = opened.is_snapshot_due()
   mark: List<u8> = if opened.is_marked { head.mark() } else { [] }
   var changed = opened.history
   spec before = changed
   changes = plan(changed)
   records = layout.apply_and_encode(edit changed, changes)
-  if is_snapshot_due or is_log_shared(folder, head) {
-    start_log(folder, head, changed)
+  if is_snapshot_due or is_log_shared(score.folder, head) {
+    start_log(score.folder, head, changed)
   } else {
     prove every log: List<u8> {
       if head.commits(log, before) {
@@ -219,7 +232,7 @@ pub fn commit<E>(path: Path, plan: fn(History) -> List<Change> fails E) -> Histo
     }
 
     // `Head.after_naming` works out these same bytes.
-    append(folder, head, mark + records, mark.size)
+    append(score.folder, head, mark + records, mark.size)
   }
 
   changed
@@ -232,27 +245,19 @@ fn is_log_shared(folder: Folder, head: Head) -> Bool uses files.read {
 
 // Commits any change to the history, even one that removes some, and frees the space that it saves.
 pub fn rewrite(path: Path, change: fn(edit History)) {
-  claim never uses files except [find, Folder.lock, Folder.sync, Folder.read, log_names, start_log]
-  claim before read_head(_) {
-    Folder.lock(shared: false) returned _ and Folder.sync returned _
-  }
-
-  claim before open(_, head) { read_head returned head }
-  claim before start_log(_, head, _) { open(head: head) returned _ }
+  claim never uses files except [lock_and_open, start_log]
+  claim before start_log(_, head, _) { is_ready_to_commit(head) }
   claim if succeeds { start_log returned _ }
 
-  folder = find(path, to_edit: true)
-  _lock = folder.lock()
-  settle(folder)
-  head = read_head(folder)
-  var changed = open(folder, head).history
+  (score, opened) = lock_and_open(path, :committing)
+  var changed = opened.history
   change(edit changed)
-  start_log(folder, head, changed)
+  start_log(score.folder, score.head, changed)
 }
 
 // Brings an old head up to the last commit, and returns the history that was committed then.
 pub fn repair(path: Path) -> History {
-  claim never uses files except [find, Folder.lock, Folder.sync, Folder.read, log_names, save_head]
+  claim never uses files except [lock_score, Folder.sync, Folder.read, log_names, save_head]
   claim before read_head(_) { Folder.lock(shared: false) returned _ }
 
   // A head is replaced only if it was refused, and only by one that opens without complaint.
@@ -263,20 +268,17 @@ pub fn repair(path: Path) -> History {
     }
   }
 
-  folder = find(path, to_edit: true)
-  _lock = folder.lock()
-  settle(folder) catch _ {}  // A sound score needs no writes.
-  found = read_head(folder)
-  var last = found
+  score = lock_score(path, :repairing)
+  var last = score.head
   loop {
-    opened = open(folder, last) catch OldHead { later } {
+    opened = open(score.folder, last) catch OldHead { later } {
       last = later
       continue
     }
 
-    if last != found {
-      folder.sync(last.log_name())  // It may only just have been restored.
-      save_head(folder, last)
+    if last != score.head {
+      score.folder.sync(last.log_name())  // It may only just have been restored.
+      save_head(score.folder, last)
     }
 
     return opened.history
@@ -292,10 +294,6 @@ fn find(path: Path, to_edit: Bool) -> Folder {
     fail FolderError.no_score
   }
 }
-
-// A killed command may have replaced the head and not yet synced the folder. Without this, a power
-// cut could take back a commit that had since been shown or built on.
-fn settle(folder: Folder) { folder.sync() }
 
 fn read_head(folder: Folder) -> Head {
   claim if succeeds { Head.decode returned result }
