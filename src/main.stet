@@ -3,6 +3,7 @@ import cli
 import io
 import system
 import ./commands
+import ./exports
 import ./history { Change, History, StateId, is_state, score_of }
 import ./layout
 import ./pruning
@@ -61,14 +62,6 @@ data Export {
 
 Export is cli.Cli {
   edition as "--edition NAME", state as "--state STATE", to as "--to FILE"
-}
-
-// Where to save it, or none for standard output.
-fn Export.file(self) -> Path? {
-  to = try @to
-  names = to.text().split('/').filter(name => name != "" and name != ".")
-  is_stdout = to.text().starts_with("/") and names is ["dev", "stdout"] | ["dev", "fd", "1"]
-  if is_stdout { none } else { to.path() }
 }
 
 // The score that was asked for, or none if there's no such edition or state.
@@ -201,8 +194,9 @@ fn commit<E>(folder: Path, plan: fn(History) -> List<Change> fails E) -> Text {
 }
 
 fn export(folder: Path, options: Export) -> Text {
-  file = options.file() else return views.plain(options.measures_in(store.load(folder)))
-  count = store.export(folder, file, now => options.measures_in(now))
+  file =
+    exports.file_for(options.to) else return views.plain(options.measures_in(store.load(folder)))
+  count = exports.save(folder, file, now => options.measures_in(now))
   "exported {count.with_noun("measure", "measures")}\n"
 }
 
@@ -248,7 +242,7 @@ fn main() -> u8 {
         storage_failed,
         "score: can't open {name}: {mixed}, so move one away and run `score {name} repair`",
       )
-      store.ScoreFile { path } => io.report(
+      exports.ScoreFile { path } => io.report(
         storage_failed,
         "score: can't export to {path}: it would be a score's head or log",
       )

@@ -11,32 +11,28 @@
 // finds the log slow to replay. The old log is removed last.
 //
 // A command opens the folder once, and reaches every file through that. The path may lead to
-// another score a moment later.
+// another score a moment later. An export opens the score here too, and exports.stet writes FILE.
 import file_details
 import io { Folder }
 import ./history { Change, History }
 import ./layout { Head, Replayed }
 import ./recovery { NewerLog }
-import ./views
 
 pub type FolderError = no_score | occupied | log_name
 
 // The folder holds a commit that its head doesn't cover. Unlike damage, this can be repaired.
 pub type OldHead { later: Head }
 
-// An export would have replaced a head or a log, or been taken for one.
-pub data ScoreFile { path: Text }
+pub const head_name = "head"
 
-const head_name = "head"
-
-fn log_names(folder: Folder) -> List<Text> uses files.read {
+pub fn log_names(folder: Folder) -> List<Text> uses files.read {
   folder.list_names().filter(name => layout.is_log_name(name))
 }
 
 // A command's hold on a score. It keeps the lock until it's dropped.
-type LockedScore { folder: Folder, lock: io.Lock, head: Head }
+pub type LockedScore { pub readonly folder: Folder, lock: io.Lock, head: Head }
 
-type Purpose = reading | repairing | committing
+pub type Purpose = reading | repairing | committing
 
 // Finds a score, waits for its turn and reads its head.
 fn lock_score(path: Path, purpose: Purpose) -> LockedScore {
@@ -62,10 +58,10 @@ fn lock_score(path: Path, purpose: Purpose) -> LockedScore {
 }
 
 // Lets other commands go ahead before this one has ended. Taking the score is what drops its lock.
-fn LockedScore.unlock(take self) {}
+pub fn LockedScore.unlock(take self) {}
 
 // How every command begins, apart from `init` and `repair`.
-fn lock_and_open(path: Path, purpose: Purpose) -> (LockedScore, Replayed) {
+pub fn lock_and_open(path: Path, purpose: Purpose) -> (LockedScore, Replayed) {
   claim never uses files except [lock_score, Folder.read, log_names]
   claim before lock_score(_, asked) { asked == purpose }
   claim before open(_, head) { read_head returned head }
@@ -109,61 +105,6 @@ pub fn load(path: Path) -> History {
 
   (_, opened) = lock_and_open(path, :reading)
   opened.history
-}
-
-// Saves the measures that `choose` finds in the history as plain text, and returns their count.
-// The lock is held until then, or an earlier score could be saved over a later export. But a
-// pipe or a device has nothing to save over, and its reader may be waiting for the lock.
-pub fn export<E>(path: Path, file: Path, choose: fn(History) -> List<Text> fails E) -> Size {
-  claim never uses files except [lock_and_open, is_score_file, is_in_replacement, io.stat, io.save]
-
-  // Only FILE is written, and only with the whole export.
-  claim before io.save(written, text, _) {
-    identical(written, file)
-      and is_score_file(file: written) returned false
-      and any open(_, _) returned opened {
-        choose(opened.history) returns measures and text == views.plain(measures).bytes
-      }
-  }
-
-  claim if succeeds { io.save returned _ }
-
-  (score, opened) = lock_and_open(path, :reading)
-  measures = choose(opened.history)
-  text = views.plain(measures)
-  is_needed = is_score_file(score.folder, file) catch e { fail io.error(file, e.reason) }
-  if is_needed { fail ScoreFile { path: file.display() } }
-  if is_in_replacement(score.folder, path, file) { fail io.error(path, :changed) }
-  if io.stat(file) is some(found) and found.kind != :file { score.unlock() }
-  io.save(file, text)
-  measures.size
-}
-
-// Whether `file`, or what it links to, has the name of a head or a log, or is one of this score's.
-fn is_score_file(folder: Folder, file: Path) -> Bool uses files.read, file_details.resolve_link {
-  claim if has_score_name(file.display()) { succeeds and result }
-
-  if has_score_name(file.display()) { return true }
-  if has_score_name(file_details.resolve_link(file).display()) { return true }
-  found = io.stat(file) else return false
-  for name in log_names(folder) + [head_name] {
-    if folder.stat(name) is some(own) and own.is_same_file(found) { return true }
-  }
-
-  // Only this follows a link in /dev, such as /dev/fd/3. A pipe has no path.
-  has_score_name(io.real_path(file)) catch io.Error { reason: :missing, .. } { false }
-}
-
-fn has_score_name(path: Str) -> Bool {
-  name = path.cut_last('/').1 else path
-  name == head_name or layout.is_log_name(name)
-}
-
-// Whether `path` now leads to some other folder than the one that was opened, and `file` is in it.
-fn is_in_replacement(folder: Folder, path: Path, file: Path) -> Bool uses files.read {
-  now = io.stat(path) else return false
-  if folder.stat() is some(opened) and opened.is_same_file(now) { return false }
-  io.is_within(file, path)
 }
 
 // Commits all of the changes that `plan` asks for, or none, and returns the history after them.
