@@ -2,8 +2,8 @@
 import cli
 import file_details
 import io { Folder }
-import ./history { History }
 import ./layout
+import ./sources { Source }
 import ./store
 import ./views
 
@@ -18,8 +18,8 @@ pub fn file_for(to: cli.File?) -> Path? {
   if is_stdout { none } else { file.path() }
 }
 
-// Saves the measures that `choose` finds in the history as plain text, and returns their count.
-pub fn save<E>(path: Path, file: Path, choose: fn(History) -> List<Text> fails E) -> Size {
+// Saves the source's measures as plain text, and returns their count.
+pub fn save(path: Path, file: Path, source: Source) -> Size {
   claim never uses files except [
     store.lock_and_open,
     is_score_file,
@@ -33,14 +33,14 @@ pub fn save<E>(path: Path, file: Path, choose: fn(History) -> List<Text> fails E
     identical(written, file)
       and is_score_file(file: written) returned false
       and any store.open(_, _) returned opened {
-        choose(opened.history) returns measures and text == views.plain(measures).bytes
+        source.measures_in(opened.history) returns measures and text == views.plain(measures).bytes
       }
   }
 
   claim if succeeds { io.save returned _ }
 
   (score, opened) = store.lock_and_open(path, :reading)
-  measures = choose(opened.history)
+  measures = source.measures_in(opened.history)
   text = views.plain(measures)
   is_refused = is_score_file(score.folder, file) catch e { fail io.error(file, e.reason) }
   if is_refused { fail ScoreFile { path: file.display() } }

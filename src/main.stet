@@ -4,11 +4,12 @@ import io
 import system
 import ./commands
 import ./exports
-import ./history { Change, History, StateId, is_state, score_of }
+import ./history { Change, History, StateId }
 import ./layout
 import ./pruning
 import ./ranges { MeasureNumber, Place, Range }
 import ./recovery
+import ./sources { Source }
 import ./store
 import ./views
 
@@ -18,65 +19,64 @@ data Options { folder: cli.File, command: Command }
 Options is cli.Cli { folder as "FOLDER", command as "COMMAND" }
 
 type Command =
-  | init  // start an empty score
-  | append(text: Measures)  // add measures at the end
+  | init                                            // start an empty score
+  | append(text: Measures)                          // add measures at the end
   | insert(measure: MeasureNumber, text: Measures)  // add measures before this one
-  | replace(measure: MeasureNumber, text: Typed)  // change a measure's text
-  | delete(range: Range)  // remove a measure, or a range such as 9-16
-  | take_passage(range: Range, Source, Destination)  // copy measures from an edition or any state
-  | undo  // take back the last edit
+  | replace(measure: MeasureNumber, text: Typed)    // change a measure's text
+  | delete(range: Range)                            // remove a measure, or a range such as 9-16
+  // copy measures from an edition or any state
+  | take_passage(range: Range, SourceOptions, Destination)
+  | undo                    // take back the last edit
   | redo(toward: StateId?)  // redo an edit, along the latest branch or the one with this state
-  | goto(state: StateId)  // move to any state
+  | goto(state: StateId)    // move to any state
   | name(edition: NewName)  // name the current state as an edition
   | unname(edition: Typed)  // remove an edition's name
-  | open(edition: Typed)  // move to an edition's state
+  | open(edition: Typed)    // move to an edition's state
   | print(edition: Typed?)  // print the current score, or an edition
-  | peek(state: StateId)  // print any state's score, without moving
-  | diff(Source)  // list where the current score differs from an edition or any state
-  | export(Export)  // give the current score, an edition or any state as plain text
-  | editions  // list the editions
-  | status  // print the place in the history
-  | history  // list the branches and their states
-  | prune(Prune)  // remove old branches
-  | repair  // bring a head that's out of date up to the last commit
+  | peek(state: StateId)    // print any state's score, without moving
+  | diff(SourceOptions)     // list where the current score differs from an edition or any state
+  | export(ExportOptions)   // give the current score, an edition or any state as plain text
+  | editions                // list the editions
+  | status                  // print the place in the history
+  | history                 // list the branches and their states
+  | prune(PruneOptions)     // remove old branches
+  | repair                  // bring a head that's out of date up to the last commit
 
 Command is cli.Cli { take_passage as "take" }
 
-data Source {
+data SourceOptions {
   edition: Typed?,  // the source is this edition,
   state: StateId?,  // or else this state
 } where (edition is none) != (state is none), "give either --edition or --state"
 
-Source is cli.Cli { edition as "--edition NAME", state as "--state STATE" }
+SourceOptions is cli.Cli { edition as "--edition NAME", state as "--state STATE" }
 
-fn Source.state_in(self, history: History) -> StateId {
-  if @edition is some(name) { return history.edition(name.value) }
-  @state else panic("a source has an edition or a state")
-}
+fn SourceOptions.source(self) -> Source { source_of(@edition, @state) }
 
-data Export {
+// An export declares these two options again, since it may have neither, and its help says so.
+data ExportOptions {
   edition: Typed?,  // export this edition, and not the current score
   state: StateId?,  // or else this state
   to: cli.File?,    // write it to this file, in place of any that's there
 } where edition is none or state is none, "give --edition or --state, but not both"
 
-Export is cli.Cli {
+ExportOptions is cli.Cli {
   edition as "--edition NAME", state as "--state STATE", to as "--to FILE"
 }
 
-// The score that was asked for, or none if there's no such edition or state.
-spec fn Export.wanted(self, history: History) -> [Text]? {
-  if @edition is none and @state is none { return history.measures }
-  named = if @edition is some(name) { history.editions.get(name.value) } else { @state }
-  id = try named
-  if is_state(history.states, id) { score_of(history.states, id) } else { none }
+fn ExportOptions.source(self) -> Source {
+  claim match result {
+    :current => @edition is none and @state is none
+    :edition(name) => @edition?.value == name
+    :state(id) => @state == id
+  }
+
+  source_of(@edition, @state)
 }
 
-fn Export.measures_in(self, history: History) -> List<Text> {
-  claim if succeeds { @wanted(history) == result } else { @wanted(history) is none }
-
-  if @edition is some(name) { return history.score_at(history.edition(name.value)) }
-  history.score_at(@state else history.current)
+fn source_of(edition: Typed?, state: StateId?) -> Source {
+  if edition is some(name) { return :edition(name.value) }
+  if state is some(id) { :state(id) } else { :current }
 }
 
 data Destination {
@@ -90,11 +90,11 @@ fn Destination.place_for(self, range: Range) -> Place {
   if @before is some(number) { :before(number) } else { :over(@over else range) }
 }
 
-data Prune {
+data PruneOptions {
   older_than: Size,  // remove branches whose age, as `history` shows it, is above this
 }
 
-Prune is cli.Cli { older_than as "--older-than MOVES" }
+PruneOptions is cli.Cli { older_than as "--older-than MOVES" }
 
 // An argument's text, as it was typed. It arrives with escapes, for stray bytes and for the
 // characters that serve as those escapes.
@@ -160,8 +160,9 @@ fn run(folder: Path, command: Command) -> Text {
     :replace(number, text) =>
       commit(folder, now => [commands.replace_measure(now, number, text.value)])
     :delete(range) => commit(folder, now => [commands.delete(now, range)])
-    :take_passage(range, source, destination) => commit(folder, now => {
-      [commands.take_passage(now, range, source.state_in(now), destination.place_for(range))]
+    :take_passage(range, options, destination) => commit(folder, now => {
+      source = options.source().state_in(now)
+      [commands.take_passage(now, range, source, destination.place_for(range))]
     })
     :undo => commit(folder, now => [commands.undo(now)])
     :redo(none) => commit(folder, now => [commands.redo(now)])
@@ -170,16 +171,10 @@ fn run(folder: Path, command: Command) -> Text {
     :name(name) => commit(folder, _ => [:name(name.value)])
     :unname(name) => commit(folder, _ => [:unname(name.value)])
     :open(name) => commit(folder, now => [:go_to(now.edition(name.value))])
-    :print(none) => views.score(store.load(folder).measures)
-    :print(some(name)) => {
-      now = store.load(folder)
-      views.score(now.score_at(now.edition(name.value)))
-    }
-    :peek(state) => views.score(store.load(folder).score_at(state))
-    :diff(source) => {
-      now = store.load(folder)
-      views.comparison(now.measures, now.score_at(source.state_in(now)))
-    }
+    :print(none) => views.score(store.load(folder).measures)  // `print` would copy them first.
+    :print(some(name)) => print(folder, :edition(name.value))
+    :peek(state) => print(folder, :state(state))
+    :diff(options) => diff(folder, options.source())
     :export(options) => export(folder, options)
     :editions => views.editions(store.load(folder))
     :status => views.status(store.load(folder))
@@ -193,10 +188,21 @@ fn commit<E>(folder: Path, plan: fn(History) -> List<Change> fails E) -> Text {
   views.status(store.commit(folder, plan))
 }
 
-fn export(folder: Path, options: Export) -> Text {
+fn print(folder: Path, source: Source) -> Text {
+  views.score(source.measures_in(store.load(folder)))
+}
+
+fn diff(folder: Path, source: Source) -> Text {
+  now = store.load(folder)
+  views.comparison(now.measures, source.measures_in(now))
+}
+
+fn export(folder: Path, options: ExportOptions) -> Text {
+  source = options.source()
   file =
-    exports.file_for(options.to) else return views.plain(options.measures_in(store.load(folder)))
-  count = exports.save(folder, file, now => options.measures_in(now))
+    exports.file_for(options.to) else return views.plain(source.measures_in(store.load(folder)))
+
+  count = exports.save(folder, file, source)
   "exported {count.with_noun("measure", "measures")}\n"
 }
 
