@@ -1,128 +1,16 @@
-// score FOLDER COMMAND
+// Carries out `score FOLDER COMMAND`, and turns its outcome into output and an exit code.
 import cli
 import io
-import system
+import ./arguments { Command, ExportOptions, texts }
 import ./commands
 import ./exports
-import ./history { Change, History, StateId }
+import ./history { Change, History }
 import ./layout
 import ./pruning
-import ./ranges { MeasureNumber, Place, Range }
 import ./recovery
 import ./sources { Source }
 import ./store
 import ./views
-
-// Keeps a musical score in FOLDER, with a branching undo history.
-data Options { folder: cli.File, command: Command }
-
-Options is cli.Cli { folder as "FOLDER", command as "COMMAND" }
-
-type Command =
-  | init                                            // start an empty score
-  | append(text: Measures)                          // add measures at the end
-  | insert(measure: MeasureNumber, text: Measures)  // add measures before this one
-  | replace(measure: MeasureNumber, text: Typed)    // change a measure's text
-  | delete(range: Range)                            // remove a measure, or a range such as 9-16
-  // copy measures from an edition or any state
-  | take_passage(range: Range, SourceOptions, Destination)
-  | undo                    // take back the last edit
-  | redo(toward: StateId?)  // redo an edit, along the latest branch or the one with this state
-  | goto(state: StateId)    // move to any state
-  | name(edition: NewName)  // name the current state as an edition
-  | unname(edition: Typed)  // remove an edition's name
-  | open(edition: Typed)    // move to an edition's state
-  | print(edition: Typed?)  // print the current score, or an edition
-  | peek(state: StateId)    // print any state's score, without moving
-  | diff(SourceOptions)     // list where the current score differs from an edition or any state
-  | export(ExportOptions)   // give the current score, an edition or any state as plain text
-  | editions                // list the editions
-  | status                  // print the place in the history
-  | history                 // list the branches and their states
-  | prune(PruneOptions)     // remove old branches
-  | repair                  // bring a head that's out of date up to the last commit
-
-Command is cli.Cli { take_passage as "take" }
-
-data SourceOptions {
-  edition: Typed?,  // the source is this edition,
-  state: StateId?,  // or else this state
-} where (edition is none) != (state is none), "give either --edition or --state"
-
-SourceOptions is cli.Cli { edition as "--edition NAME", state as "--state STATE" }
-
-fn SourceOptions.source(self) -> Source { source_of(@edition, @state) }
-
-// An export declares these two options again, since it may have neither, and its help says so.
-data ExportOptions {
-  edition: Typed?,  // export this edition, and not the current score
-  state: StateId?,  // or else this state
-  to: cli.File?,    // write it to this file, in place of any that's there
-} where edition is none or state is none, "give --edition or --state, but not both"
-
-ExportOptions is cli.Cli {
-  edition as "--edition NAME", state as "--state STATE", to as "--to FILE"
-}
-
-fn ExportOptions.source(self) -> Source {
-  claim match result {
-    :current => @edition is none and @state is none
-    :edition(name) => @edition?.value == name
-    :state(id) => @state == id
-  }
-
-  source_of(@edition, @state)
-}
-
-fn source_of(edition: Typed?, state: StateId?) -> Source {
-  if edition is some(name) { return :edition(name.value) }
-  if state is some(id) { :state(id) } else { :current }
-}
-
-data Destination {
-  over: Range?,            // replace these measures, and not those with the same numbers
-  before: MeasureNumber?,  // insert before this measure, and replace none
-} where over is none or before is none, "give --over or --before, but not both"
-
-Destination is cli.Cli { over as "--over RANGE", before as "--before MEASURE" }
-
-fn Destination.place_for(self, range: Range) -> Place {
-  if @before is some(number) { :before(number) } else { :over(@over else range) }
-}
-
-data PruneOptions {
-  older_than: Size,  // remove branches whose age, as `history` shows it, is above this
-}
-
-PruneOptions is cli.Cli { older_than as "--older-than MOVES" }
-
-// An argument's text, as it was typed. It arrives with escapes, for stray bytes and for the
-// characters that serve as those escapes.
-type Typed { value: Text }
-
-Typed is Shown {
-  fn text(self) -> Text { system.decode_file_name(@value) }
-}
-
-Typed is FromText {
-  misfit = "has to be UTF-8 text"
-
-  fn read(argument: Str) -> Typed? {
-    Typed { value: try system.raw_name_bytes(argument).into_text() }
-  }
-}
-
-type Measures = List<Typed> where it.size > 0
-
-// A saved edition may have a name that this rules out, so any text can be looked up.
-type NewName = Typed where is_name(it.value), "has to be one line of text that isn't blank"
-
-fn is_name(text: Str) -> Bool {
-  not text.is_blank()
-    and not text.chars.any(char => char < ' ' or char is '\u{85}' | '\u{2028}' | '\u{2029}')
-}
-
-fn texts(measures: Measures) -> List<Text> { measures.map(measure => measure.value) }
 
 // Carries out the command, and returns what to print.
 fn run(folder: Path, command: Command) -> Text {
@@ -217,19 +105,12 @@ fn prune_branches(folder: Path, max_age: Size) -> Text {
   "removed {removed.with_noun("state", "states")}\n"
 }
 
-// A second `--state` is a second source, so it's refused. `prune` goes by its last `--older-than`.
-fn read_options() -> Options {
-  options = cli.read<Options>("score")
-  if options.command is :prune(_) { return options }
-  cli.read<Options>("score", reject_repeats: true)
-}
-
 const refused: u8 = 1
 const storage_failed: u8 = 3
 const output_lost: u8 = 4
 
 fn main() -> u8 {
-  options = read_options() catch e { return cli.report(e) }
+  options = arguments.read_options() catch e { return cli.report(e) }
   name = options.folder.text()
   output = run(options.folder.path(), options.command) catch e {
     return match e {

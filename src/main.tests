@@ -32,6 +32,14 @@ test "a measure that isn't there is refused" with scenarios {
   })
 }
 
+test "a repeated option is refused, but any other mistake is reported first" with scenarios {
+  with_score([], () => {
+    expect failure("diff --state 0 --state 0", 2) == "--state was given twice (see --help)"
+    expect failure("diff --state 0 --state 0 --edition draft", 2)
+      == "give either --edition or --state (see --help)"
+  })
+}
+
 test "editing after an undo keeps the first attempt, and redo can choose either" with scenarios {
   with_score(["append C D E", "undo", "undo", "replace 1 Cm", "delete 1", "goto 1"], () => {
     expect score("history") == """
