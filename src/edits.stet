@@ -29,8 +29,8 @@ pub fn Edit.weight(self) -> Int {
 }
 
 // Whether the edit names a place in this score, and is right about the text that it takes out.
-pub spec fn fits(change: Edit, score: [Text]) -> Bool {
-  match change {
+pub spec fn fits(made: Edit, score: [Text]) -> Bool {
+  match made {
     :insert(at, _) => at <= score.size
     :replace(at, was, _) | :delete(at, was) => at < score.size and score[at] == was
     :delete_range(at, was) => at + was.size <= score.size and score[at..at + was.size] == was
@@ -40,9 +40,9 @@ pub spec fn fits(change: Edit, score: [Text]) -> Bool {
 }
 
 // The score after an edit.
-pub spec fn edited(change: Edit, score: [Text]) -> [Text] {
-  if not fits(change, score) { return score }
-  match change {
+pub spec fn edited(made: Edit, score: [Text]) -> [Text] {
+  if not fits(made, score) { return score }
+  match made {
     :insert(at, text) => score[..at] + [text] + score[at..]
     :replace(at, _, text) => score[..at] + [text] + score[at + 1..]
     :delete(at, _) => score[..at] + score[at + 1..]

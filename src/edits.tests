@@ -1,9 +1,9 @@
-fn check_both_ways(change: Edit, before: List<Text>, after: List<Text>) {
+fn check_both_ways(made: Edit, before: List<Text>, after: List<Text>) {
   var score = copy before
-  if not change.can_apply(score) { panic("the edit should fit") }
-  change.apply(edit score)
+  if not made.can_apply(score) { panic("the edit should fit") }
+  made.apply(edit score)
   expect score == after
-  change.revert(edit score, proof_only(before))
+  made.revert(edit score, proof_only(before))
   expect score == before
 }
 

@@ -11,7 +11,7 @@ pub const root: StateId = 0
 
 pub type State {
   pub readonly parent: StateId,
-  pub readonly change: Edit,  // what turned the parent's score into this one
+  pub readonly made_by: Edit,  // what turned the parent's score into this one
 
   // The clock when this last became the current state. Pruning passes a removed state's visit on to
   // its nearest kept ancestor, so it may be the time of one of those.
@@ -39,8 +39,8 @@ pub spec fn is_tree(states: States) -> Bool {
   every id, state in states {
     state.parent < id
       and is_state(states, state.parent)
-      and fits(state.change, score_of(states, state.parent))
-      and state.score == edited(state.change, score_of(states, state.parent))
+      and fits(state.made_by, score_of(states, state.parent))
+      and state.score == edited(state.made_by, score_of(states, state.parent))
   }
 }
 
@@ -73,7 +73,7 @@ pub spec fn is_part_after_move(part: States, whole: States, moved_to: Int) -> Bo
   every id, state in part {
     whole.get(id) is some(same)
       and same.parent == state.parent
-      and same.change == state.change
+      and same.made_by == state.made_by
       and same.score == state.score
       and (same.visited == state.visited or id == moved_to)
   }
@@ -84,7 +84,7 @@ pub spec fn is_subtree(part: States, whole: States) -> Bool {
   every id, state in part {
     whole.get(id) is some(same)
       and same.parent == state.parent
-      and same.change == state.change
+      and same.made_by == state.made_by
       and same.score == state.score
   }
 }
@@ -140,14 +140,14 @@ pub spec fn allows(history: History, change: Change) -> Bool {
   }
 }
 
-spec fn can_make(history: History, change: Edit) -> Bool {
-  fits(change, history.measures)
-    and if change.source() is some(source) { is_state(history.states, source) }
+spec fn can_make(history: History, made: Edit) -> Bool {
+  fits(made, history.measures)
+    and if made.source() is some(source) { is_state(history.states, source) }
 }
 
 // An edit is one move. A take visits its source first, and no other state that was there.
-spec fn counts_moves(before: History, change: Edit, after: History) -> Bool {
-  if change.source() is some(source) {
+spec fn counts_moves(before: History, made: Edit, after: History) -> Bool {
+  if made.source() is some(source) {
     after.clock == before.clock + 2
       and is_part_after_move(before.states, after.states, source)
       and if after.states.get(source) is some(state) { state.visited == before.clock + 1 }
@@ -169,7 +169,7 @@ pub spec fn is_outcome(before: History, change: Change, after: History) -> Bool 
     :make(made) => after.current == before.next_id
       and after.states.get(after.current) is some(state)
       and state.parent == before.current
-      and state.change == made
+      and state.made_by == made
       and after.next_id == before.next_id + 1
       and after.editions == before.editions
     :go_to(target) => after.current == target
@@ -251,7 +251,7 @@ pub fn History.apply(edit self, change: Change) {
 // The weight of all the edits.
 pub fn History.weight(self) -> Int {
   var weight = 0
-  for _, state in @states { weight += state.change.weight() }
+  for _, state in @states { weight += state.made_by.weight() }
   weight
 }
 
@@ -266,18 +266,18 @@ pub fn History.distance_to(self, target: StateId) -> Int? {
     edit later = if here > there { here } else { there }
     state = try @states.get(later)
     later = state.parent
-    weight += state.change.weight()
+    weight += state.made_by.weight()
   }
 
   weight
 }
 
 // Makes an edit, as a new child of the current state. Its other children stay as branches.
-pub fn History.make(edit self, change: Edit) {
-  claim succeeds == can_make(old self, change)
+pub fn History.make(edit self, made: Edit) {
+  claim succeeds == can_make(old self, made)
   claim if fails { identical(self, old self) }
-  claim if succeeds { @measures == edited(change, old @measures) }
-  claim if succeeds { counts_moves(old self, change, self) }
+  claim if succeeds { @measures == edited(made, old @measures) }
+  claim if succeeds { counts_moves(old self, made, self) }
   claim if succeeds {
     @current == old @next_id
       and not (old @states).has(@current)
@@ -285,18 +285,18 @@ pub fn History.make(edit self, change: Edit) {
       and @states[@current].parent == old @current
   }
 
-  if not change.can_apply(@measures) { fail Refusal.misfit }
-  if change.source() is some(source) {
+  if not made.can_apply(@measures) { fail Refusal.misfit }
+  if made.source() is some(source) {
     if not @has(source) { fail Refusal.no_state(source) }
     @clock += 1
     if edit @states.get(source) is some(state) { state.visited = @clock }
   }
 
-  change.apply(edit @measures)
+  made.apply(edit @measures)
   @clock += 1
   @states[@next_id] = State {
     parent: @current,
-    change,
+    made_by: made,
     visited: @clock,
     score: proof_only(@measures),
   }
@@ -373,7 +373,7 @@ fn walk(states: States, edit score: List<Text>, from: StateId, to: StateId) {
     // The higher number can't be the other's ancestor, so it's still below the fork.
     if here > there {
       state = states[here]
-      state.change.revert(edit score, proof_only(score_of(states, state.parent)))
+      state.made_by.revert(edit score, proof_only(score_of(states, state.parent)))
       here = state.parent
     } else {
       descent.push(there)
@@ -384,7 +384,7 @@ fn walk(states: States, edit score: List<Text>, from: StateId, to: StateId) {
   while descent.pop() is some(next) {
     invariant score == score_of(states, here) and leads_down(states, descent, here, to)
 
-    states[next].change.apply(edit score)
+    states[next].made_by.apply(edit score)
     here = next
   }
 }

@@ -4,6 +4,8 @@ part of history
 
 // Each number is saved as its difference from the one in the state before. Along a branch that
 // takes a byte, so a snapshot is smaller than the records that it replaces.
+//
+// `change` is the state's `made_by`. Its name is part of the saved format.
 pub data SavedState { id_step: Int, parent_step: Int, visited_step: Int, change: Edit }
 
 data Numbers { id: StateId = 0, parent: StateId = 0, visited: Size = 0 }
@@ -36,7 +38,7 @@ spec fn is_listing(saved: [SavedState], states: States) -> Bool {
     and states.get(id) is some(state)
     and state.parent == saved.sum(entry => entry.parent_step)
     and state.visited == saved.sum(entry => entry.visited_step)
-    and state.change == last.change
+    and state.made_by == last.change
     and not listed_ids(earlier).has(id)
     and (state.parent == root or listed_ids(earlier).has(state.parent))
 }
@@ -89,7 +91,7 @@ pub fn History.snapshot(self) -> Snapshot {
         id_step: id - last.id,
         parent_step: state.parent - last.parent,
         visited_step: state.visited - last.visited,
-        change: state.change,
+        change: state.made_by,
       })
 
       last = Numbers { id, parent: state.parent, visited: state.visited }
@@ -134,14 +136,14 @@ pub fn restore(take snapshot: Snapshot) -> History {
 
     last = last.advanced(saved) else fail Inconsistent {}
     Numbers { id, parent, visited } = last
-    change = take saved.change
+    made = take saved.change
     if not parent < id < next_id or states.has(id) or visited > clock { fail Inconsistent {} }
     if (visited == clock) != (id == current) { fail Inconsistent {} }
     if not has_state(states, parent) { fail Inconsistent {} }
     walk(states, edit measures, here, parent)
-    if not change.can_apply(measures) { fail Inconsistent {} }
-    change.apply(edit measures)
-    states[id] = State { parent, change, visited, score: proof_only(measures) }
+    if not made.can_apply(measures) { fail Inconsistent {} }
+    made.apply(edit measures)
+    states[id] = State { parent, made_by: made, visited, score: proof_only(measures) }
     here = id
   }
 
@@ -178,6 +180,8 @@ pub fn History.is_same_as(self, other: History) -> Bool {
     and @states.size == other.states.size
     and @states.all((id, state) => {
       same = other.states.get(id) else return false
-      same.parent == state.parent and same.change == state.change and same.visited == state.visited
+      same.parent == state.parent
+        and same.made_by == state.made_by
+        and same.visited == state.visited
     })
 }

@@ -52,7 +52,7 @@ pub fn tree(history: History) -> Text {
     page.add("branch {branch.tip()}{origin}, age {branch.age}\n")
     for id in branch.states {
       mark = if id == history.current { "*" } else { " " }
-      what = history.states.get(id).map(state => describe(state.change)) else "the empty score"
+      what = history.states.get(id).map(state => describe(state.made_by)) else "the empty score"
       page.add("{mark} {id}: {what}")
       if names_by_state.get(id) is some(names) { page.add(" [{names.join(", ")}]") }
       page.add("\n")
@@ -88,8 +88,8 @@ fn add_measures(edit page: Text, sign: Str, measures: [Text], range: Range) {
   }
 }
 
-fn describe(change: Edit) -> Text {
-  match change {
+fn describe(made: Edit) -> Text {
+  match made {
     :insert(at, text) => "insert {at + 1} {json.encode(text)}"
     :replace(at, was, text) => "replace {at + 1} {json.encode(was)} with {json.encode(text)}"
     :delete(at, was) => "delete {at + 1} {json.encode(was)}"

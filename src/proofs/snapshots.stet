@@ -3,7 +3,7 @@ part of history
 
 spec fn has_edits_of(whole: States, part: States) -> Bool {
   every id, state in part {
-    whole.get(id) is some(same) and same.parent == state.parent and same.change == state.change
+    whole.get(id) is some(same) and same.parent == state.parent and same.made_by == state.made_by
   }
 }
 
