@@ -20,6 +20,25 @@ test "measures are inserted, replaced and deleted" with scenarios {
   })
 }
 
+test "after --, a measure -h is kept like any other" with scenarios {
+  with_score([], () => {
+    expect score("insert 1 -- -h 'F A\nC'") == "state 2, 2 measures\n"
+    expect score("goto 0") == "state 0, 0 measures\n"
+    expect score("redo 2") == "state 1, 1 measure\n"
+    expect score("prune --older-than 5 --older-than 0") == "removed 0 states\n"
+    expect score("peek 2") == "1 | -h\n2 | F A\n  | C\n"
+    expect failure("diff", 2) == "give either --edition or --state (see --help)"
+    expect score("repair") == "state 1, 1 measure\n"
+  })
+}
+
+test "without --, a measure -h prints the usage and adds nothing" with scenarios {
+  with_score([], () => {
+    expect score("append C -h E").starts_with("usage: ")
+    expect score("status") == "state 0, 0 measures\n"
+  })
+}
+
 test "a measure that isn't there is refused" with scenarios {
   with_score(["append C"], () => {
     expect failure("insert 3 D", 1) == "there's no measure 3: the score has 1"
