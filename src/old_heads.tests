@@ -142,8 +142,8 @@ test "repair takes turns with other commands" with scenarios {
   })
 }
 
-// # stands for a number that no other step has.
-table Work | commands: List<Str> {
+// # stands for a number that no other step has, since a crashed `unname` may leave its name in use.
+table Work | commands: List<Text> {
   append   | ["append C D"]
   long     | ["append {"C".repeat(400)} {"D".repeat(400)}"]
   undo     | ["append C", "undo"]
@@ -151,7 +151,7 @@ table Work | commands: List<Str> {
   name     | ["name n#"]
   unname   | ["name n#", "unname n#"]
   prune    | [prune]
-  wander   | replace_slow_log
+  wander   | replace_slow_log.map(command => command.replace("draft", "n#"))
 }
 
 type Changes = Int where 0 <= it <= max_changes
